@@ -1,0 +1,68 @@
+// Where the drink is. Other modules can change a Drink only through these methods, so its rules
+// hold whatever they do.
+import ./bodies
+import ./grid { Cell }
+
+// Liquid is counted in whole units, and this many fill a cell.
+pub const full = 1_048_576
+
+pub type Amount = Int where it >= 0
+
+// Whatever has been served is either in a cell or has been drunk.
+pub type Drink {
+  pub readonly amounts: List<Amount>,
+  pub readonly served: Amount = 0,
+  pub readonly drunk: Amount = 0,
+} where amounts.size == grid.cell_count
+  claim @amounts.sum() + @drunk == @served
+
+pub fn Drink.new() -> Drink {
+  claim result.served == 0
+
+  Drink { amounts: List.filled(grid.cell_count, 0) }
+}
+
+pub fn Drink.serve(edit self, cell: Cell, amount: Amount) {
+  claim @served == old @served + amount and @drunk == old @drunk
+
+  @amounts[cell] += amount
+  @served += amount
+}
+
+pub fn Drink.shift(edit self, from: Cell, to: Cell, amount: Amount) {
+  require amount <= @amounts[from]
+
+  claim @served == old @served and @drunk == old @drunk
+
+  @amounts[from] -= amount
+  @amounts[to] += amount
+}
+
+// A sip draws on this many cells, and takes one part in `sip_share` from each.
+const mouthful_cells = 36
+const sip_share = 10
+
+// One moment of a sip, from the liquid that's nearest to the lip. The rest has to flow there.
+pub fn Drink.sip(edit self, lip: [Cell]) {
+  spec connected = bodies.connected_to(lip, old @amounts)
+
+  // Only liquid that's connected to the lip is taken.
+  claim bodies.leads_back(connected, lip, old @amounts) and every cell in 0..grid.cell_count {
+    connected.has(cell) or @amounts[cell] == (old @amounts)[cell]
+  }
+
+  claim every cell in 0..grid.cell_count { @amounts[cell] <= (old @amounts)[cell] }
+  claim @served == old @served
+
+  // A dry lip gives nothing, and a wet one always gives something.
+  claim (@drunk > old @drunk) == (any cell in lip { (old @amounts)[cell] >= bodies.least_wet })
+
+  reached = bodies.connected_to(lip, @amounts)
+  for at, cell in reached[..min(reached.size, mouthful_cells)] {
+    invariant if at == 0 { identical(self, old self) } else { @drunk > old @drunk }
+
+    taken = @amounts[cell] / sip_share
+    @amounts[cell] -= taken
+    @drunk += taken
+  }
+}

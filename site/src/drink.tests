@@ -1,0 +1,42 @@
+fn with_full_cells(places: [(Int, Int)]) -> Drink {
+  var drink = Drink()
+  for (x, y) in places { drink.serve(grid.cell_at(x, y), full) }
+  drink
+}
+
+fn amount_at(drink: Drink, x: Int, y: Int) -> Int { drink.amounts[grid.cell_at(x, y)] }
+
+const lip = [grid.cell_at(10, 10)]
+
+test "a sip follows liquid round a bend, but not across a gap or a corner" {
+  var drink = with_full_cells([(10, 10), (11, 10), (11, 11), (12, 12), (8, 10)])
+  drink.sip(lip)
+  expect amount_at(drink, 11, 11) == full - full / 10
+  expect amount_at(drink, 12, 12) == full and amount_at(drink, 8, 10) == full
+  expect drink.drunk == 3 * (full / 10)
+}
+
+test "a dry lip gives nothing, however near the drink is" {
+  var drink = with_full_cells([(11, 10), (9, 10)])
+  drink.sip(lip)
+  expect drink.drunk == 0
+}
+
+test "a faint trace doesn't connect the drink to the lip" {
+  var drink = with_full_cells([(10, 10), (12, 10)])
+  drink.serve(grid.cell_at(11, 10), full / 20)
+  drink.sip(lip)
+  expect amount_at(drink, 12, 10) == full
+}
+
+test "a sip takes from the near end of a long body" {
+  var drink = with_full_cells(List.filled_by(100, k => (10 + k, 10)))
+  drink.sip(lip)
+  expect amount_at(drink, 12, 10) < full and amount_at(drink, 100, 10) == full
+}
+
+test "the end of one row isn't connected to the start of the next" {
+  var drink = with_full_cells([(grid.width - 1, 10), (0, 11)])
+  drink.sip([grid.cell_at(grid.width - 1, 10)])
+  expect amount_at(drink, 0, 11) == full
+}
