@@ -1,4 +1,5 @@
 // The cabin is a rectangle of square cells, numbered in rows from the top left.
+import shading { Vec2, vec2 }
 
 pub const width = 144
 pub const height = 90
@@ -36,5 +37,36 @@ pub fn neighbor(cell: Cell, side: Side) -> Cell? {
   if 0 <= x < width and 0 <= y < height { cell_at(x, y) } else { none }
 }
 
+// Places in the cabin are measured in cells, from its top left corner.
+pub fn center(cell: Cell) -> Vec2 { vec2(F32(column(cell)) + 0.5, F32(row(cell)) + 0.5) }
+
+// The cell that has this place in it, or else the nearest one.
+pub fn cell_under(place: Vec2) -> Cell {
+  cell_at(place.x.to_int_clamped(0, width - 1), place.y.to_int_clamped(0, height - 1))
+}
+
+// The cells whose centers are within `radius` of the line from `start` to `end`.
+pub fn cells_along(start: Vec2, end: Vec2, radius: F32) -> List<Cell> {
+  margin = vec2(radius, radius)
+  (first, last) = (cell_under(start.min(end) - margin), cell_under(start.max(end) + margin))
+  var cells = List<Cell>()
+  for y in row(first)..=row(last) {
+    for x in column(first)..=column(last) {
+      place = center(cell_at(x, y))
+      if (place - nearest_on_line(place, start, end)).length() <= radius { cells.push(cell_at(x, y)) }
+    }
+  }
+
+  cells
+}
+
+pub fn cells_around(place: Vec2, radius: F32) -> List<Cell> { cells_along(place, place, radius) }
+
+pub fn nearest_on_line(place: Vec2, start: Vec2, end: Vec2) -> Vec2 {
+  span = end - start
+  start + span * shading.saturate((place - start).dot(span) / max(span.length_squared(), 1e-6))
+}
+
+expect cells_around(vec2(0.0, 0.0), 1.0) == [cell_at(0, 0)]
 expect neighbor(cell_at(5, 7), :up) == cell_at(5, 6)
 expect neighbor(cell_at(width - 1, 7), :right) is none

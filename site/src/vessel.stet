@@ -1,0 +1,93 @@
+// The walls that a person has drawn, and their coatings.
+import shading { Vec2, saturate, vec2 }
+import ./grid { Cell }
+
+// `liking` is how hard a wall pulls on liquid, as a share of how hard more liquid would.
+pub table Coat | liking: F32 {
+  bare         | 0.52
+  loving       | 0.92
+  shedding     | 0.2
+}
+
+pub type Brush = wall | paint(Coat) | eraser
+
+// One straight piece of a drawing.
+pub data Stroke { brush: Brush, start: Vec2, end: Vec2 }
+
+// A wall is thick enough that liquid on one side can't feel the other side's.
+pub const wall_radius: F32 = 1.8
+
+pub table radius(brush: Brush) -> F32 {
+  :wall     => wall_radius
+  :paint(_) => 6
+  :eraser   => 4
+}
+
+// The cabin's own padding is this many cells thick. It can't be painted or erased.
+pub const hull_cells = 3
+
+// Distances are only kept up to this far from a wall.
+pub const far: F32 = 5
+
+// `distances` has each cell's distance from the nearest wall's surface, which is negative inside
+// the wall. Keeping that, and not just whether there's a wall, gives slanted walls no steps for the
+// liquid to catch on.
+pub type Vessel { pub readonly distances: List<F32>, pub readonly coats: List<Coat> }
+
+pub fn Vessel.new(strokes: [Stroke] = []) -> Vessel {
+  var vessel = Vessel {
+    distances: List.filled(grid.cell_count, far),
+    coats: List.filled(grid.cell_count, Coat.bare),
+  }
+
+  for stroke in strokes { vessel.draw(stroke) }
+  vessel
+}
+
+pub fn Vessel.draw(edit self, stroke: Stroke) {
+  for cell in grid.cells_along(stroke.start, stroke.end, radius(stroke.brush) + far) {
+    place = grid.center(cell)
+    to_brush = grid.nearest_on_line(place, stroke.start, stroke.end) - place
+    outside_brush = to_brush.length() - radius(stroke.brush)
+    match stroke.brush {
+      :wall => {
+        if outside_brush < @distances[cell] and @distances[cell] > 0 { @coats[cell] = :bare }
+        @distances[cell] = min(@distances[cell], outside_brush)
+      }
+      :paint(coat) => if outside_brush < 0 and @faces(cell, to_brush) { @coats[cell] = coat }
+      :eraser => @distances[cell] = max(@distances[cell], -outside_brush)
+    }
+  }
+}
+
+// Paint is sprayed, so it misses the far side of a wall, unless the brush is on the wall itself.
+fn Vessel.faces(self, cell: Cell, to_brush: Vec2) -> Bool {
+  var outward = Vec2.zero()
+  for side in grid.Side.all {
+    other = grid.neighbor(cell, side) else cell
+    outward += vec2(F32(side.x), F32(side.y)) * @distances[other]
+  }
+
+  outward.normalize_or_zero().dot(to_brush) > -2 * wall_radius
+}
+
+pub fn is_hull(cell: Cell) -> Bool {
+  not (hull_cells <= grid.column(cell) < grid.width - hull_cells
+    and hull_cells <= grid.row(cell) < grid.height - hull_cells)
+}
+
+// How much of the cell is taken up by wall, from 0.0 to 1.0.
+pub fn Vessel.solidity(self, cell: Cell) -> F32 {
+  if is_hull(cell) { 1 } else { saturate(0.5 - @distances[cell] / 1.5) }
+}
+
+// Whether liquid can enter the cell.
+pub fn Vessel.is_open(self, cell: Cell) -> Bool { @solidity(cell) < 0.9 }
+
+// Whether liquid in this cell is touching the vessel.
+pub fn Vessel.is_beside(self, cell: Cell) -> Bool { @distances[cell] < 1.5 }
+
+// Liquid doesn't like the cabin's padding at all, so it bounces off.
+pub fn Vessel.liking(self, cell: Cell) -> F32 {
+  if is_hull(cell) { 0 } else { @coats[cell].liking }
+}
