@@ -42,3 +42,29 @@ pub fn connected_to(sources: [Cell], amounts: [Amount]) -> List<Cell> {
 
   found
 }
+
+// Sorts these cells into groups that are joined by their sides.
+pub fn islands(cells: [Cell]) -> List<List<Cell>> {
+  var groups = List<List<Cell>>(), is_left = List.filled(grid.cell_count, false)
+  for cell in cells { is_left[cell] = true }
+  for first in cells {
+    if is_left[first] { groups.push(take_island(first, edit is_left)) }
+  }
+
+  groups
+}
+
+fn take_island(first: Cell, edit is_left: [Bool]) -> List<Cell> {
+  var island: List<Cell> = [first], next = 0
+  is_left[first] = false
+  while next < island.size {
+    for side in Side.all {
+      cell = grid.neighbor(island[next], side) else continue
+      if replace(edit is_left[cell], false) { island.push(cell) }
+    }
+
+    next += 1
+  }
+
+  island
+}

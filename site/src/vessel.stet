@@ -4,7 +4,7 @@ import ./grid { Cell }
 
 // `liking` is how hard a wall pulls on liquid, as a share of how hard more liquid would.
 pub table Coat | liking: F32 {
-  bare         | 0.52
+  bare         | 0.6
   loving       | 0.92
   shedding     | 0.2
 }
