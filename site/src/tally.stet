@@ -1,0 +1,89 @@
+// Says what has become of the drink.
+import ./bodies
+import ./drink { Amount, Drink, full }
+import ./grid { Cell, Side }
+import ./vessel { Vessel }
+
+// Liquid is held if it's connected to the lip or clings to a wall, and otherwise it's floating.
+pub type Fate = at_lip | stranded | floating
+
+pub data Tally {
+  served: Amount = 0,
+  drunk: Amount = 0,
+  at_lip: Amount = 0,
+  stranded: Amount = 0,
+  floating: Amount = 0,
+}
+
+pub fn Tally.held(self) -> Amount { @at_lip + @stranded }
+
+pub spec fn Tally.adds_up(self) -> Bool { @drunk + @at_lip + @stranded + @floating == @served }
+
+// The fate of the liquid in each cell. A body shares one fate, with the faint fringe around it.
+pub fn fates(amounts: [Amount], walls: Vessel, lip: [Cell]) -> List<Fate> {
+  var found = List.filled_by(grid.cell_count, cell => if walls.is_beside(cell) {
+    Fate.stranded
+  } else {
+    Fate.floating
+  })
+
+  var clinging = List<Cell>()
+  for cell, amount in amounts {
+    if amount > 0 and walls.is_beside(cell) { clinging.push(cell) }
+  }
+
+  mark(edit found, bodies.connected_to(clinging, amounts), :stranded)
+  mark(edit found, bodies.connected_to(lip, amounts), :at_lip)
+  found
+}
+
+fn mark(edit found: [Fate], body: [Cell], fate: Fate) {
+  for cell in body {
+    found[cell] = fate
+    for side in Side.all { found[grid.neighbor(cell, side) else cell] = fate }
+  }
+}
+
+pub fn Tally.of(liquid: Drink, cell_fates: [Fate]) -> Tally {
+  claim result.adds_up()
+  claim result.served == liquid.served and result.drunk == liquid.drunk
+
+  var tally = Tally { served: liquid.served, drunk: liquid.drunk }
+  for cell, amount in liquid.amounts {
+    invariant tally.at_lip + tally.stranded + tally.floating == liquid.amounts[..cell].sum()
+
+    match cell_fates[cell] {
+      :at_lip => tally.at_lip += amount
+      :stranded => tally.stranded += amount
+      :floating => tally.floating += amount
+    }
+  }
+
+  tally
+}
+
+pub const milliliter = 4 * full
+
+// The same in whole milliliters, which still add up, since it's the running totals that are
+// rounded.
+pub fn Tally.in_milliliters(self) -> Tally {
+  claim if @adds_up() { result.adds_up() }
+  claim (result.served * milliliter - @served).abs() <= milliliter / 2
+  claim (result.drunk * milliliter - @drunk).abs() <= milliliter / 2
+  claim (result.floating * milliliter - @floating).abs() < milliliter
+  claim (result.at_lip * milliliter - @at_lip).abs() < milliliter
+  claim (result.stranded * milliliter - @stranded).abs() < milliliter
+
+  drunk = rounded(@drunk)
+  with_floating = rounded(@drunk + @floating)
+  with_at_lip = rounded(@drunk + @floating + @at_lip)
+  Tally {
+    served: rounded(@served),
+    drunk,
+    floating: with_floating - drunk,
+    at_lip: with_at_lip - with_floating,
+    stranded: rounded(@drunk + @floating + @at_lip + @stranded) - with_at_lip,
+  }
+}
+
+fn rounded(amount: Amount) -> Amount { (amount + milliliter / 2) / milliliter }
