@@ -1,0 +1,100 @@
+// The cabin, with a cup and a drink in it, and all that a person can do to them.
+import shading { Vec2, smoothstep }
+import ./design { Design }
+import ./drink { Drink, full }
+import ./flow { Flow, Thrust }
+import ./grid { Cell, Side }
+import ./tally { Fate, Tally, milliliter }
+import ./terrain { Terrain }
+import ./vessel { Stroke, Vessel }
+
+pub const lip_radius: F32 = 3
+pub const puff_radius: F32 = 9
+const spout_radius: F32 = 3
+const thrust_strength = 120
+
+// The pouch gives no more while this much is left undrunk.
+pub const most_undrunk = 600 * milliliter
+
+// `thrust` is the side that the engines make the drink fall toward.
+pub type Cabin {
+  pub readonly walls: Vessel,
+  pub readonly liquid: Drink = Drink(),
+  pub readonly motion: Flow = Flow(),
+  pub lip: Vec2,
+  pub spout: Vec2,
+  pub thrust: Side? = none,
+  ground: Terrain,
+}
+
+pub fn Cabin.new(cup: Design) -> Cabin {
+  walls = Vessel(cup.strokes)
+  Cabin { ground: Terrain.of(walls), walls, lip: cup.lip, spout: cup.spout }
+}
+
+// Moves everything on by a sixtieth of a second.
+pub fn Cabin.tick(edit self) {
+  @seep_out_of_walls()
+  push = @thrust.map(side => Thrust { x: side.x * thrust_strength, y: side.y * thrust_strength })
+  @motion.tick(edit @liquid, @ground, push else Thrust {})
+}
+
+pub fn Cabin.fates(self) -> List<Fate> { tally.fates(@liquid.amounts, @walls, @lip_cells()) }
+
+pub fn Cabin.tally(self) -> Tally {
+  claim result.adds_up() and result.served == @liquid.served and result.drunk == @liquid.drunk
+
+  Tally.of(@liquid, @fates())
+}
+
+// ## The cup
+
+pub fn Cabin.draw(edit self, strokes: [Stroke]) {
+  for stroke in strokes { @walls.draw(stroke) }
+  @ground = Terrain.of(@walls)
+}
+
+// Swaps the cup for another, and leaves the drink where it is.
+pub fn Cabin.rebuild(edit self, cup: Design) {
+  (@walls, @lip, @spout) = (Vessel(), cup.lip, cup.spout)
+  @draw(cup.strokes)
+}
+
+// A wall that's drawn through the drink presses it out, slowly enough not to splash.
+fn Cabin.seep_out_of_walls(edit self) {
+  for cell in 0..grid.cell_count {
+    if @liquid.amounts[cell] == 0 or @ground.is_open[cell] { continue }
+    place = grid.center(cell)
+    ways_out = grid.cells_around(place, 5).filter(other => @ground.is_open[other])
+    nearest = ways_out.min_by(other => (grid.center(other) - place).length()) else continue
+    @liquid.shift(cell, nearest, min(@liquid.amounts[cell], full / 8))
+  }
+}
+
+// ## The drink
+
+// One tick's worth from the pouch, up to `limit` served in all. It stops if there's no room.
+pub fn Cabin.squeeze(edit self, limit: Int = Int.max_value()) {
+  for cell in grid.cells_around(@spout, spout_radius) {
+    room = full * 11 / 10 - @ground.taken[cell] - @liquid.amounts[cell]
+    left = min(limit - @liquid.served, most_undrunk - (@liquid.served - @liquid.drunk))
+    amount = min(min(room, left), full / 5)
+    if @ground.is_open[cell] and amount > 0 { @liquid.serve(cell, amount) }
+  }
+}
+
+// One tick's worth of a sip.
+pub fn Cabin.sip(edit self) { @liquid.sip(@lip_cells()) }
+
+fn Cabin.lip_cells(self) -> List<Cell> { grid.cells_around(@lip, lip_radius) }
+
+// When the cabin is knocked, the whole drink lurches at this velocity, in cells a second.
+pub fn Cabin.bump(edit self, velocity: Vec2) { @motion.push(_ => velocity) }
+
+// One tick's worth of a puff of air, which hurries the liquid near it.
+pub fn Cabin.blow(edit self, place: Vec2, wind: Vec2) {
+  @motion.push(other => wind * (0.08 * smoothstep(puff_radius, 0, (other - place).length())))
+}
+
+// Takes the drink away, and starts the count again.
+pub fn Cabin.mop(edit self) { (@liquid, @motion) = (Drink(), Flow()) }

@@ -1,0 +1,97 @@
+import shading { vec2 }
+import ./vessel { Brush }
+
+fn empty_cabin() -> Cabin { Cabin(Design { lip: vec2(100, 45), spout: vec2(60, 45) }) }
+
+fn Cabin.run(edit self, ticks: Int, each_tick: fn(edit Cabin)) {
+  for _ in 0..ticks {
+    each_tick(edit self)
+    @tick()
+  }
+}
+
+fn Cabin.pour(edit self, milliliters: Int) {
+  @run(120, (edit cabin) => cabin.squeeze(milliliters * milliliter))
+}
+
+test "a drink in midair floats, and can't be sipped until the lip is on it" {
+  var cabin = empty_cabin()
+  cabin.pour(50)
+  cabin.run(30, (edit it) => it.sip())
+  expect cabin.tally().in_milliliters() == Tally { served: 50, floating: 50 }
+
+  cabin.lip = cabin.spout
+  expect cabin.tally().in_milliliters().at_lip >= 49
+  cabin.run(30, (edit it) => it.sip())
+  expect cabin.tally().in_milliliters().drunk > 5
+}
+
+test "a wall drawn through the drink cuts it in two, and a sip leaves the far half alone" {
+  var cabin = empty_cabin()
+  cabin.pour(80)
+  cabin.draw([Stroke { brush: :wall, start: vec2(60, 0), end: vec2(60, 90) }])
+  cabin.run(60, (edit _) => {})
+  for cell, amount in cabin.liquid.amounts { expect amount == 0 or cabin.walls.is_open(cell) }
+
+  before = left_half(cabin)
+  cabin.lip = vec2(63, 45)
+  cabin.run(200, (edit it) => it.sip())
+  expect left_half(cabin) == before > 35 * milliliter
+  expect cabin.liquid.drunk > 20 * milliliter
+}
+
+fn left_half(cabin: Cabin) -> Int {
+  var sum = 0
+  for cell, amount in cabin.liquid.amounts {
+    if grid.column(cell) < 60 { sum += amount }
+  }
+
+  sum
+}
+
+test "the pouch stops when the cabin has had enough" {
+  var cabin = empty_cabin()
+  cabin.run(900, (edit it) => it.squeeze())
+  expect cabin.liquid.served == most_undrunk
+}
+
+type Move =
+  | squeeze(u8, u8)
+  | sip(u8, u8)
+  | bump(i8, i8)
+  | blow(u8, u8, i8, i8)
+  | thrust(Side?)
+  | draw(Brush, u8, u8, u8, u8)
+
+// These reach a little past the cabin on every side.
+fn place_of(x: u8, y: u8) -> Vec2 { vec2(F32(x) * 0.6 - 4, F32(y) * 0.4 - 4) }
+
+fn Cabin.make(edit self, move: Move) {
+  match move {
+    :squeeze(x, y) => {
+      @spout = place_of(x, y)
+      @squeeze()
+    }
+    :sip(x, y) => {
+      @lip = place_of(x, y)
+      @sip()
+    }
+    :bump(x, y) => @bump(vec2(F32(x), F32(y)))
+    :blow(x, y, across, down) => @blow(place_of(x, y), vec2(F32(across), F32(down)))
+    :thrust(side) => @thrust = side
+    :draw(brush, x, y, to_x, to_y) =>
+      @draw([Stroke { brush, start: place_of(x, y), end: place_of(to_x, to_y) }])
+  }
+}
+
+test "whatever is done, the figures add up and nothing enters the padding" (moves: [Move; 8]) {
+  var cabin = empty_cabin()
+  cabin.run(10, (edit it) => it.squeeze())
+  for move in moves {
+    cabin.run(3, (edit it) => it.make(move))
+    shown = cabin.tally().in_milliliters()
+    expect shown.drunk + shown.held() + shown.floating == shown.served
+  }
+
+  for cell, amount in cabin.liquid.amounts { expect amount == 0 or not vessel.is_hull(cell) }
+}
