@@ -8,7 +8,9 @@ pub data Design { strokes: List<Stroke> = [], lip: Vec2, spout: Vec2 }
 
 // Runs a brush through each of these places in turn.
 pub fn Design.trace(edit self, brush: Brush, path: [Vec2]) {
-  for k in 1..path.size { @strokes.push(Stroke { brush, start: path[k - 1], end: path[k] }) }
+  for k in 1..path.size {
+    @strokes.push(Stroke { brush, start: path[k - 1], end: path[k] })
+  }
 }
 
 // The nearest place that's clear of the cabin's padding.

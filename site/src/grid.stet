@@ -18,10 +18,10 @@ pub fn column(cell: Cell) -> Int { cell % width }
 pub fn row(cell: Cell) -> Int { cell / width }
 
 pub table Side | x: Int | y: Int {
-  left  | -1 | 0
-  up    | 0  | -1
-  down  | 0  | 1
-  right | 1  | 0
+  left         | -1     | 0
+  up           | 0      | -1
+  down         | 0      | 1
+  right        | 1      | 0
 }
 
 // Cells that meet only at a corner aren't neighbors.
@@ -53,7 +53,9 @@ pub fn cells_along(start: Vec2, end: Vec2, radius: F32) -> List<Cell> {
   for y in row(first)..=row(last) {
     for x in column(first)..=column(last) {
       place = center(cell_at(x, y))
-      if (place - nearest_on_line(place, start, end)).length() <= radius { cells.push(cell_at(x, y)) }
+      if (place - nearest_on_line(place, start, end)).length() <= radius {
+        cells.push(cell_at(x, y))
+      }
     }
   }
 

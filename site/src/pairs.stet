@@ -3,8 +3,8 @@ import ./drink { Drink }
 import ./grid { Cell }
 import ./tension { Pair }
 
-// The pairs of cells that lie along rows, or else those along columns. Each is listed under its first
-// cell, and its second is `stride` further on. `flows` is what moved in the last step.
+// The pairs of cells that lie along rows, or else those along columns. Each is listed under its
+// first cell, and its second is `stride` further on. `flows` is what moved in the last step.
 pub data Pairs {
   stride: Int,
   speeds: List<Int> = List.filled(grid.cell_count, 0),

@@ -10,9 +10,11 @@ pub data Terrain { is_open: List<Bool>, taken: List<Int>, pull: List<Int>, nearn
 pub fn Terrain.of(walls: Vessel) -> Terrain {
   is_open = List.filled_by(grid.cell_count, cell => walls.is_open(cell))
   taken = List.filled_by(grid.cell_count, cell => in_units(walls.solidity(cell)))
-  liked = List.filled_by(grid.cell_count, cell => in_units(walls.solidity(cell) * walls.liking(cell)))
+  liked =
+    List.filled_by(grid.cell_count, cell => in_units(walls.solidity(cell) * walls.liking(cell)))
   pull = List.filled_by(grid.cell_count, cell => if is_open[cell] { blur(liked, cell) } else { 0 })
-  nearness = List.filled_by(grid.cell_count, cell => if is_open[cell] { blur(taken, cell) } else { 0 })
+  nearness =
+    List.filled_by(grid.cell_count, cell => if is_open[cell] { blur(taken, cell) } else { 0 })
   Terrain { is_open, taken, pull, nearness }
 }
 

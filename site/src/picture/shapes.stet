@@ -1,0 +1,48 @@
+// Distances to simple shapes, which are negative inside them, and ways to paint with those.
+import graphics { Texture }
+import shading { Rgb, Rgba, Vec2, saturate, vec2 }
+import ../grid
+
+pub fn circle(at: Vec2, center: Vec2, radius: F32) -> F32 { (at - center).length() - radius }
+
+pub fn capsule(at: Vec2, start: Vec2, end: Vec2, radius: F32) -> F32 {
+  (at - grid.nearest_on_line(at, start, end)).length() - radius
+}
+
+pub fn rounded_box(at: Vec2, center: Vec2, half_size: Vec2, corner: F32) -> F32 {
+  past = (at - center).abs() - half_size + vec2(corner, corner)
+  past.max(Vec2.zero()).length() + min(max(past.x, past.y), 0) - corner
+}
+
+// How much of a pixel a shape covers, when pixels are `pixel_size` wide.
+pub fn cover(distance: F32, pixel_size: F32) -> F32 { saturate(0.5 - distance / pixel_size) }
+
+// The distance to the nearest multiple of `spacing`.
+pub fn ruled(position: F32, spacing: F32) -> F32 {
+  (shading.modulo(position + spacing / 2, spacing) - spacing / 2).abs()
+}
+
+pub const cabin_size = vec2(grid.width, grid.height)
+
+// Reads a texture that has a pixel for each cell. A cubic curve joins the cells, so no corners
+// show.
+pub fn sample_cells(texture: Texture, at: Vec2) -> Rgba {
+  corner = (at - vec2(0.5, 0.5)).map(shading.floor)
+  (x, y) = (cubic_taps(at.x - 0.5 - corner.x), cubic_taps(at.y - 0.5 - corner.y))
+  top = tap(texture, corner, x.x, y.x).mix(tap(texture, corner, x.y, y.x), x.z)
+  bottom = tap(texture, corner, x.x, y.y).mix(tap(texture, corner, x.y, y.y), x.z)
+  top.mix(bottom, y.z)
+}
+
+fn tap(texture: Texture, corner: Vec2, x: F32, y: F32) -> Rgba {
+  texture.sample((corner + vec2(x + 0.5, y + 0.5)) / cabin_size)
+}
+
+// A cubic weighs four cells, but a texture blends two in each sample. This gives the offsets of the
+// two samples that stand for them, and the weight of the second.
+fn cubic_taps(t: F32) -> shading.Vec3 {
+  (first, last) = ((1 - t).powi(3) / 6, t.powi(3) / 6)
+  second = (4 - 6 * t * t + 3 * t.powi(3)) / 6
+  near = first + second
+  shading.vec3(second / near - 1, last / (1 - near) + 1, 1 - near)
+}
