@@ -10,7 +10,7 @@ test "the first cup is drawn with its coats, and its drink creeps to the lip" {
   expect hue_at(tab, 76, 35) == :green and hue_at(tab, 29.6, 30.4) == :orange
   expect hue_at(tab, 95, 45) == :dark
 
-  wait(4s)
+  wait(5s)
   develop(tab)
   expect hue_at(tab, 95, 45) == :blue and hue_at(tab, 40, 45) == :dark
 }

@@ -1,21 +1,104 @@
-// Cups to start from.
+// Cups to start from. Each one shows something about how weightless water behaves.
 import math { pi }
-import shading { Vec2, direction, vec2 }
+import shading { Vec2, direction, mix, vec2 }
 import ./design { Design }
+import ./grid
+import ./vessel { Coat }
 
-fn arc(center: Vec2, radius: F32, from: F32, to: F32) -> List<Vec2> {
-  List.filled_by(17, k => center + direction(shading.mix(from, to, F32(k) / 16)) * radius)
+pub table Cup | title: Str      | lesson: Str {
+  teardrop    | "Teardrop"      | "A loving taper draws the drink all the way to the lip."
+  mug         | "Earth mug"     | "Nothing brings the drink to the rim, and nothing keeps it in."
+  scallop     | "Scallop"       | "Each gap between the ribs is a taper of its own."
+  trumpet     | "Trumpet"       | "A taper that points the wrong way pulls the drink from you."
+  nautilus    | "Nautilus"      | "A channel can wind about, so long as it keeps narrowing."
+  waxed       | "Waxed cone"    | "With a shedding coat, a taper spits the drink out."
+  straw       | "Painted straw" | "There's no taper here. The coats alone move the drink along."
 }
 
-// The same path on the other side of the cabin's middle row.
-fn mirrored(path: [Vec2]) -> List<Vec2> { path.map(place => vec2(place.x, 90 - place.y)) }
+pub fn Cup.design(self) -> Design {
+  match self {
+    :teardrop => teardrop()
+    :mug => mug()
+    :scallop => scallop()
+    :trumpet => trumpet()
+    :nautilus => nautilus()
+    :waxed => waxed()
+    :straw => straw()
+  }
+}
 
-pub fn teardrop() -> Design {
-  var cup = Design { lip: vec2(101, 45), spout: vec2(62, 45) }
+pub fn blank() -> Design { Design { lip: vec2(101, 45), spout: vec2(58, 45) } }
+
+fn teardrop() -> Design {
+  var cup = blank()
   back = arc(vec2(44, 45), 19, pi * 1.1, pi * 1.58)
-  taper = [back[16], vec2(101, 40)]
-  for path in [back, mirrored(back), taper[..], mirrored(taper)] { cup.trace(:wall, path) }
-  for path in [back, mirrored(back)] { cup.trace(:paint(:shedding), path) }
-  for path in [taper[..], mirrored(taper)] { cup.trace(:paint(:loving), path) }
+  add_both_sides(edit cup, back, :shedding)
+  add_both_sides(edit cup, [back[back.size - 1], vec2(101, 40)], :loving)
   cup
+}
+
+fn mug() -> Design {
+  var cup = Design { lip: vec2(97, 44), spout: vec2(78, 64) }
+  bottom = arc(vec2(64, 72), 6, pi, pi / 2) + arc(vec2(92, 72), 6, pi / 2, 0)
+  cup.trace(:wall, [vec2(58, 45)] + bottom + [vec2(98, 45)])
+  cup.trace(:wall, arc(vec2(56.5, 62), 10, pi * 0.47, pi * 1.53))
+  cup
+}
+
+fn scallop() -> Design {
+  var cup = Design { lip: vec2(101, 45), spout: vec2(74, 45) }
+  flare = curve(t => vec2(mix(48, 101, t), 40 - 26 * (1 - t).pow(1.4)))
+  add_both_sides(edit cup, arc(vec2(72, 45), 39.2, pi * 1.05, pi * 1.29), :shedding)
+  add_both_sides(edit cup, flare, :loving)
+  add_both_sides(edit cup, [vec2(46, 33), vec2(70, 40.5)], :loving)
+  cup
+}
+
+fn trumpet() -> Design {
+  var cup = Design { lip: vec2(100, 45), spout: vec2(78, 45) }
+  add_both_sides(edit cup, curve(t => vec2(mix(20, 100, t), 40 - 7 * t - 13 * t.powi(4))), :loving)
+  cup
+}
+
+// The channel winds around a hub, and narrows all the way.
+fn nautilus() -> Design {
+  var cup = Design { lip: vec2(88, 68), spout: vec2(46, 46) }
+  hub = vec2(68, 53)
+  outer = curve(t => hub + direction(mix(-pi * 0.35, -pi * 1.5, t)) * mix(45, 21.5, t))
+  add_wall(edit cup, curve(t => outer[0] + vec2(14 * (t * 2.3).sin(), 22 * t)), :shedding)
+  add_wall(edit cup, arc(hub, 10, pi * 0.1, -pi * 1.5) + [vec2(88, 63.5)], :loving)
+  add_wall(edit cup, outer + [vec2(88, 72.5)], :loving)
+  cup
+}
+
+fn waxed() -> Design {
+  var cup = Design { lip: vec2(101, 45), spout: vec2(82, 45) }
+  add_both_sides(edit cup, [vec2(70, 27), vec2(101, 40)], :shedding)
+  cup
+}
+
+fn straw() -> Design {
+  var cup = Design { lip: vec2(101, 45), spout: vec2(40, 45) }
+  add_both_sides(edit cup, [vec2(14, 36), vec2(44, 36)], :shedding)
+  add_both_sides(edit cup, [vec2(44, 36), vec2(86, 36)], :bare)
+  add_both_sides(edit cup, [vec2(86, 36), vec2(101, 36)], :loving)
+  cup
+}
+
+fn add_wall(edit cup: Design, path: [Vec2], coat: Coat) {
+  cup.trace(:wall, path)
+  cup.trace(:paint(coat), path)
+}
+
+// Adds a wall, and its mirror image across the cabin's middle row.
+fn add_both_sides(edit cup: Design, path: [Vec2], coat: Coat) {
+  add_wall(edit cup, path, coat)
+  add_wall(edit cup, path.map(place => vec2(place.x, grid.height - place.y)), coat)
+}
+
+// The places that `at` gives, from 0.0 to 1.0.
+fn curve(at: fn(F32) -> Vec2) -> List<Vec2> { List.filled_by(33, k => at(F32(k) / 32)) }
+
+fn arc(center: Vec2, radius: F32, from: F32, to: F32) -> List<Vec2> {
+  curve(t => center + direction(mix(from, to, t)) * radius)
 }

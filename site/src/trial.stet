@@ -1,0 +1,46 @@
+// The standard trial, which is the same for every cup: a serving, some sips, a bump, and more sips.
+import shading { Vec2, vec2 }
+import ./tally { milliliter }
+
+pub const serving = 200 * milliliter
+pub const sip_ticks = 100
+
+// A bump throws the drink at this many cells a second.
+pub const bump_speed: F32 = 58
+
+pub table Stage | ticks: Int    | caption: Str {
+  serving       | 200           | "Squeezing in 200 mL"
+  settling      | 220           | "Letting it find its shape"
+  first_sips    | 2 * sip_ticks | "Two sips"
+  bumped        | 300           | "A bump!"
+  last_sips     | 7 * sip_ticks | "Seven more sips"
+  resting       | 60            | "Measuring what's left"
+}
+
+pub type Deed = squeeze | start_sip | bump(Vec2)
+
+// `ticks` counts from the start of the stage.
+pub type Trial { pub readonly stage: Stage = :serving, ticks: Int = 0 }
+
+pub fn Trial.new() -> Trial { Trial {} }
+
+// What the trial calls for at this tick.
+pub fn Trial.deed(self) -> Deed? {
+  match @stage {
+    :serving => Deed.squeeze
+    :first_sips | :last_sips if @ticks % sip_ticks == 0 => Deed.start_sip
+    :bumped if @ticks == 30 => Deed.bump(vec2(-0.6, -0.8) * bump_speed)
+    else => none
+  }
+}
+
+// The trial a tick later, or none if it's over.
+pub fn Trial.next(self) -> Trial? {
+  if @ticks + 1 < @stage.ticks { return Trial { stage: @stage, ticks: @ticks + 1 } }
+  Trial { stage: try Stage.all.get(Int(@stage) + 1) }
+}
+
+pub fn Trial.percent_done(self) -> Int {
+  done = Stage.all[..Int(@stage)].sum(stage => stage.ticks) + @ticks
+  100 * done / Stage.all.sum(stage => stage.ticks)
+}
