@@ -1,34 +1,107 @@
-// All that's going on in the cabin. The page sends it input, and steps it 60 times a second.
+// All that's going on in the cabin. The page gives it orders, and steps it 60 times a second.
+import shading { Vec2 }
 import ./cabin { Cabin }
 import ./cups { Cup }
-import ./tally { Tally }
-import ./trial { Deed, Trial }
+import ./design { Design }
+import ./grid { Side }
+import ./hand { Hand, Tool }
+import ./logbook { Logbook }
+import ./trial { Trial }
+import ./workshop { Workshop }
 
 // The astronaut leans in before each sip, and drinks during these ticks of it.
 const drinking_from = 20
 const drinking_to = 75
 
-// How a cup did in a trial, in milliliters.
-pub data Report { key cup: Text, figures: Tally }
+// Turning by this much from one bump to the next never repeats a direction.
+const golden_angle: F32 = 2.39996
 
+pub type Order =
+  | choose(Cup)
+  | run_trial
+  | stop_trial
+  | sip
+  | bump
+  | mop
+  | thrust(Side?)
+  | undo
+  | redo
+  | clear
+  | point(Tool, Vec2?)
+  | press
+  | release
+
+// Until the person does something, the world tours the ready-made cups, with a trial of each.
 // `sip_age` is how many ticks ago the sip that's under way began.
 pub type World {
   pub readonly room: Cabin,
-  pub readonly cup: Cup,
-  pub readonly running: Trial? = none,
-  pub readonly reports: List<Report> = [],
+  pub readonly shop: Workshop,
+  pub readonly pointer: Hand = Hand(),
+  pub readonly running: Trial? = Trial(),
+  pub readonly log: Logbook = Logbook(),
+  pub readonly is_touring: Bool = true,
   sip_age: Int? = none,
+  bumps: Int = 0,
   ticks: Int = 0,
 }
 
-pub fn World.new(cup: Cup = :teardrop) -> World {
-  World { room: Cabin(cup.design()), cup, running: Trial() }
+pub fn World.new(own: Design = Cup.own.design()) -> World {
+  shop = Workshop(:teardrop, own)
+  World { room: Cabin(shop.design()), shop }
 }
 
 pub fn World.seconds(self) -> F32 { F32(@ticks) / 60 }
 
+pub fn World.obey(edit self, order: Order) {
+  // A trial that someone has meddled with wouldn't be fair, so it's called off.
+  if order is not :point(..) | :release { (@is_touring, @running) = (false, none) }
+
+  // A stroke has to end before its cup is swapped for another.
+  if order is :choose(_) | :run_trial | :undo | :redo | :clear | :press | :release {
+    @pointer.release(edit @room, edit @shop)
+  }
+
+  match order {
+    :choose(cup) => @choose(cup)
+    :run_trial => @start_trial()
+    :sip => @sip_age = @sip_age else 0
+    :bump => @bump_at_random()
+    :mop => @room.mop()
+    :thrust(side) => @room.thrust = side
+    :undo => @rework((edit shop) => shop.undo())
+    :redo => @rework((edit shop) => shop.redo())
+    :clear => @rework((edit shop) => shop.clear())
+    :point(tool, place) => @pointer.move(tool, place)
+    :press => @pointer.press(edit @room, edit @shop)
+    :stop_trial | :release => {}
+  }
+}
+
+fn World.choose(edit self, cup: Cup) {
+  @shop.cup = cup
+  @start_trial()
+  if cup == :own { @running = none }
+}
+
+fn World.start_trial(edit self) {
+  (@room, @running, @sip_age) = (Cabin(@shop.design()), Trial(), none)
+}
+
+fn World.rework(edit self, change: fn(edit Workshop)) {
+  change(edit @shop)
+  @room.rebuild(@shop.design())
+}
+
+fn World.bump_at_random(edit self) {
+  @bumps += 1
+  @bump(shading.direction(F32(@bumps) * golden_angle) * trial.bump_speed)
+}
+
+fn World.bump(edit self, velocity: Vec2) { @room.bump(velocity) }
+
 pub fn World.tick(edit self) {
   @ticks += 1
+  @pointer.tick(edit @room, edit @shop)
   @continue_trial()
   @continue_sip()
   @room.tick()
@@ -39,14 +112,16 @@ fn World.continue_trial(edit self) {
   match now.deed() {
     some(:squeeze) => @room.squeeze(trial.serving)
     some(:start_sip) => @sip_age = 0
-    some(:bump(velocity)) => @room.bump(velocity)
+    some(:bump(velocity)) => @bump(velocity)
     none => {}
   }
 
   @running = now.next()
-  if @running is none {
-    @reports.push(Report { cup: @cup.title, figures: @room.tally().in_milliliters() })
-  }
+  if @running is not none { return }
+  @log.record(@shop.cup, @room.tally().in_milliliters())
+
+  // The person's own cup is the last in the list, and the tour leaves it out.
+  if @is_touring { @choose(Cup.all[(Int(@shop.cup) + 1) % Int(Cup.own)]) }
 }
 
 fn World.continue_sip(edit self) {

@@ -1,11 +1,43 @@
-// Runs the standard trial, and returns what it reported.
-fn tried(cup: Cup) -> Tally {
-  var state = World(cup)
-  while state.running is not none { state.tick() }
-  expect state.reports.size == 1 and state.reports[0].cup == cup.title
-  figures = state.reports[0].figures
-  expect figures.drunk + figures.held() + figures.floating == figures.served == 200
-  figures
+import shading { vec2 }
+import ./logbook { Report }
+import ./tally { Tally }
+
+fn World.run(edit self, ticks: Int) {
+  for _ in 0..ticks { @tick() }
+}
+
+fn World.finish_trial(edit self) -> Report {
+  while @running is not none { @tick() }
+  report = @log.reports.last() else panic("the trial left no report")
+  expect report.drunk + report.held + report.floating == 200
+  report
+}
+
+fn tried(cup: Cup) -> Report {
+  var state = World()
+  state.obey(:choose(cup))
+  state.finish_trial()
+}
+
+fn World.drag(edit self, tool: Tool, start: Vec2, end: Vec2, ticks: Int = 10) {
+  @obey(:point(tool, start))
+  @obey(:press)
+  for k in 1..=ticks {
+    @obey(:point(tool, start.mix(end, F32(k) / F32(ticks))))
+    @tick()
+  }
+
+  @obey(:release)
+}
+
+fn World.has_wall_at(self, x: Int, y: Int) -> Bool { not @room.walls.is_open(grid.cell_at(x, y)) }
+
+fn World.figures(self) -> Tally { @room.tally().in_milliliters() }
+
+fn blank_world() -> World {
+  var state = World()
+  state.obey(:choose(:own))
+  state
 }
 
 test "a loving taper brings nearly all of the drink to the lip, and spills none" {
@@ -22,15 +54,100 @@ test "a scallop and a painted straw deliver most of it" {
 test "a mug gives no drink, and the bump sets most of it adrift" {
   set_time_limit(2m)
   figures = tried(:mug)
-  expect figures.drunk == 0 and figures.floating > 100 and figures.stranded > 0
+  expect figures.drunk == 0 and figures.floating > 100 and figures.held > 0
 }
 
 test "a taper that points away from the lip strands the whole drink" {
   set_time_limit(2m)
-  expect tried(:trumpet).stranded == 200
+  expect tried(:trumpet).held == 200
 }
 
 test "a waxed cone spits the whole drink out" {
   set_time_limit(2m)
   expect tried(:waxed).floating == 200
+}
+
+test "a taper that's drawn and painted by hand passes the trial" {
+  set_time_limit(2m)
+  var state = blank_world()
+  for tool in [Tool.wall, Tool.loving] {
+    state.drag(tool, vec2(50, 20), vec2(110, 35))
+    state.drag(tool, vec2(50, 60), vec2(110, 45))
+  }
+
+  state.drag(:lip, vec2(20, 20), vec2(110, 40))
+  state.drag(:squeeze, vec2(75, 40), vec2(75, 40))
+  state.obey(:run_trial)
+  report = state.finish_trial()
+  expect report.cup == "My cup 1" and report.drunk > 170
+}
+
+test "left alone, the world goes on to the next cup, even with the pointer over it" {
+  set_time_limit(2m)
+  var state = World()
+  state.obey(:point(:wall, vec2(20, 20)))
+  state.run(29 * 60)
+  expect state.shop.cup == :mug and state.running is not none
+  expect state.log.reports.map(report => report.cup) == ["Teardrop"]
+}
+
+test "meddling calls a trial off, and leaves the drink where it is" {
+  var state = World()
+  state.run(30)
+  served = state.figures().served
+  state.obey(:bump)
+  state.run(30)
+  expect state.running is none and state.figures().served == served > 0
+}
+
+test "drawing on a ready-made cup can be undone, and so can losing one's own to it" {
+  var state = blank_world()
+  state.drag(:wall, vec2(10, 80), vec2(30, 80))
+  state.obey(:choose(:teardrop))
+  state.drag(:wall, vec2(10, 10), vec2(30, 10))
+  expect state.shop.cup == :own and state.has_wall_at(20, 10) and state.has_wall_at(100, 40)
+
+  state.obey(:undo)
+  expect not state.has_wall_at(20, 10) and state.has_wall_at(100, 40)
+  state.obey(:undo)
+  expect state.has_wall_at(20, 80) and not state.has_wall_at(100, 40)
+  state.obey(:redo)
+  expect not state.has_wall_at(20, 80) and state.has_wall_at(100, 40)
+}
+
+test "choosing a cup in the middle of a stroke doesn't draw on it" {
+  var state = blank_world()
+  for order in [
+    Order.point(:wall, vec2(10, 10)), :press, :choose(:mug), :point(:wall, vec2(40, 10)),
+  ] {
+    state.obey(order)
+  }
+
+  state.run(10)
+  expect not state.has_wall_at(25, 10)
+}
+
+test "a blob can be blown across the cabin to the lip, and drunk there" {
+  var state = blank_world()
+  state.drag(:squeeze, vec2(60, 45), vec2(60, 45), ticks: 40)
+  state.run(60)
+  expect state.figures().at_lip == 0
+
+  state.drag(:blow, vec2(45, 45), vec2(80, 45), ticks: 40)
+  for _ in 0..300 {
+    state.obey(:sip)
+    state.tick()
+  }
+
+  expect state.figures().drunk > 10
+}
+
+test "thrust pours a mug out at its rim" {
+  var state = World()
+  state.obey(:choose(:mug))
+  state.run(300)
+  expect state.figures().at_lip == 0
+  state.obey(:thrust(Side.right))
+  state.run(90)
+  expect state.figures().at_lip > 150
 }

@@ -1,0 +1,54 @@
+// Which cup is on the bench, and the person's own, with its history.
+import shading { Vec2 }
+import extra/undo
+import ./cups { Cup }
+import ./design { Design }
+import ./vessel { Stroke }
+
+pub type Workshop {
+  pub cup: Cup,
+  pub readonly own: Design,
+  history: undo.History<Design> = undo.History<Design>.new(100),
+}
+
+pub fn Workshop.new(cup: Cup, own: Design) -> Workshop { Workshop { cup, own } }
+
+pub fn Workshop.design(self) -> Design { if @cup == :own { @own } else { @cup.design() } }
+
+// Starts a change that Undo takes back in one step. A change to a ready-made cup is made to a copy,
+// which takes the place of the person's own until a second Undo brings that back.
+pub fn Workshop.begin_change(edit self) {
+  if @cup != :own {
+    @history.record(@own)
+    @own = @cup.design()
+    @cup = :own
+  }
+
+  @history.record(@own)
+}
+
+pub fn Workshop.add(edit self, stroke: Stroke) { @own.strokes.push(stroke) }
+
+pub fn Workshop.move_lip(edit self, place: Vec2) { @own.lip = place }
+
+// A trial of the person's own cup is served wherever they last squeezed.
+pub fn Workshop.move_spout(edit self, place: Vec2) {
+  if @cup == :own { @own.spout = place }
+}
+
+pub fn Workshop.clear(edit self) {
+  @history.record(@own)
+  (@cup, @own) = (:own, Cup.own.design())
+}
+
+pub fn Workshop.can_undo(self) -> Bool { @cup == :own and @history.can_undo() }
+
+pub fn Workshop.can_redo(self) -> Bool { @cup == :own and @history.can_redo() }
+
+pub fn Workshop.undo(edit self) {
+  if @can_undo() { @history.undo(edit @own) }
+}
+
+pub fn Workshop.redo(edit self) {
+  if @can_redo() { @history.redo(edit @own) }
+}
