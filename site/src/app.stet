@@ -1,53 +1,66 @@
-// The page: it steps the world 60 times a second, and draws it on each frame.
-import browser
-import gpu
-import graphics
-import ./picture/scene
-import ./world { World }
+// The page's layout.
+import widgets/shortcuts { Command }
+import widgets/tabs
+import widgets/tooltips
+import ./cups { Cup }
+import ./hand { Tool }
+import ./page/panel
+import ./page/session
+import ./page/stage
+import ./world { Order }
 
-const tick_seconds = 1.0 / 60.0
+type Shortcut = give(Order) | pick_up(Tool)
 
-var screen: HTMLCanvasElement? = none
-var has_gpu: Bool? = none
+fn all_shortcuts() -> List<Command<Shortcut>> {
+  var commands: List<Command<Shortcut>> = [
+    Command { id: :give(:sip), label: "Sip", keys: "s" },
+    Command { id: :give(:bump), label: "Bump", keys: "b" },
+    Command { id: :give(:mop), label: "Mop", keys: "m" },
+    Command { id: :give(:undo), label: "Undo", keys: "mod+z" },
+    Command { id: :give(:redo), label: "Redo", keys: "mod+shift+z" },
+  ]
 
-// A browser may take its GPU away, as after a long sleep, and then have none for a while.
-task find_gpu {
-  loop {
-    @has_gpu = await gpu.start()
-    if @has_gpu == true {
-      await gpu.lost()
-      @has_gpu = none
-    }
-
-    await sleep(2s)
+  for tool in Tool.all {
+    commands.push(Command { id: :pick_up(tool), label: tool.title, keys: "{Int(tool) + 1}" })
   }
-}
 
-// The world keeps nothing on the GPU, so it outlasts losing that.
-task play {
-  var state = World()
-  var last_frame = await Window.next_frame(), unspent = tick_seconds / 4.0
-  loop {
-    now = await Window.next_frame()
-
-    // A hidden tab gets no frames, and a slow machine can't catch up, so the gap is limited.
-    unspent = min(unspent + (now - last_frame) / 1000.0, 2.25 * tick_seconds)
-    last_frame = now
-    while unspent >= tick_seconds {
-      state.tick()
-      unspent -= tick_seconds
-    }
-
-    if @has_gpu == true and @screen is some(canvas) {
-      graphics.resize_to_display(canvas)
-      scene.draw(state, canvas)
-    }
-  }
+  commands
 }
 
 view Page() {
-  <main>
-    <canvas role="img" aria-label="A cup in a space station" on.mount={@screen = element}></canvas>
-    if @has_gpu == false { <p>"This page needs WebGPU."</p> }
+  var listener = shortcuts.Listener()
+  live cup = session.status.cup
+
+  <main
+    class="dark"
+    on.keydown={match @listener.press(event, all_shortcuts()) {
+      some(:give(order)) => session.send(order)
+      some(:pick_up(tool)) => session.pick_up(tool)
+      none => {}
+    }}
+  >
+    <header>
+      <h1>"A Drink Without Gravity"</h1>
+      <tabs.Tabs
+        id="cups"
+        aria-label="Cups"
+        items={Cup.all}
+        selected={@cup}
+        on.select={session.send(:choose(value))}
+      >
+        view label(choice) { {choice.title} }
+      </tabs.Tabs>
+    </header>
+    <tabs.Panel id="cups" class="bench">
+      <p class="lesson">{@cup.lesson}</p>
+      <stage.Picture/>
+      <stage.Toolbar/>
+    </tabs.Panel>
+    <aside>
+      <panel.Figures/>
+      <panel.Tests/>
+      <panel.Log/>
+    </aside>
+    <tooltips.Tooltips/>
   </main>
 }

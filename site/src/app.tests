@@ -1,10 +1,10 @@
-import test_tabs { wait }
-import ./tabs { develop, hue_at, open_cabin }
+import test_tabs { css, wait }
+import ./viewer { Shown, develop, drag, figures, hue_at, open_cabin }
 
 with test_tabs
 
 test "the first cup is drawn with its coats, and its drink creeps to the lip" {
-  set_time_limit(2m)
+  set_time_limit(5m)
   tab = open_cabin()
   develop(tab)
   expect hue_at(tab, 76, 35) == :green and hue_at(tab, 29.6, 30.4) == :orange
@@ -13,4 +13,86 @@ test "the first cup is drawn with its coats, and its drink creeps to the lip" {
   wait(5s)
   develop(tab)
   expect hue_at(tab, 95, 45) == :blue and hue_at(tab, 40, 45) == :dark
+  expect figures(tab).served == 200 and figures(tab).at_lip >= 198
+  expect tab.texts(css(".tests [role=status]")) == ["Letting it find its shape"]
+}
+
+test "walls are drawn, painted, erased and undone under the pointer" {
+  set_time_limit(5m)
+  tab = open_cabin()
+  tab.click("My cup")
+  tab.click("Wall")
+  drag(tab, (20.0, 70.0), (90.0, 70.0))
+  tab.click("Loving")
+  drag(tab, (25.0, 66.0), (35.0, 66.0))
+  tab.press("5")
+  drag(tab, (45.0, 74.0), (55.0, 74.0))
+  tab.click("Erase")
+  drag(tab, (80.0, 70.0), (80.0, 70.0))
+  develop(tab)
+  expect hue_at(tab, 30, 68.4) == :green and hue_at(tab, 30, 71.5) == :pale
+  expect hue_at(tab, 50, 68.4) == :pale and hue_at(tab, 50, 71.5) == :orange
+  expect hue_at(tab, 80, 68.4) == :dark
+
+  tab.click("Undo")
+  develop(tab)
+  expect hue_at(tab, 80, 68.4) == :pale
+}
+
+test "a squeezed drink floats until the lip is put on it, and then can be sipped" {
+  set_time_limit(5m)
+  tab = open_cabin()
+  tab.click("My cup")
+  drag(tab, (30.0, 60.0), (30.0, 60.0), time: 500ms)
+  served = figures(tab).served
+  expect figures(tab) == Shown { served, drunk: 0, at_lip: 0, stranded: 0, floating: served }
+  expect served > 20
+
+  tab.click("Lip")
+  drag(tab, (30.0, 60.0), (30.0, 60.0))
+  tab.click("Sip")
+  wait(700ms)
+  expect figures(tab).drunk > 5 and figures(tab).at_lip > 5
+
+  tab.click("Mop")
+  wait(50ms)
+  expect figures(tab).served == 0
+}
+
+test "thrust and bumps move a still blob, and nothing else does" {
+  set_time_limit(5m)
+  tab = open_cabin()
+  tab.click("My cup")
+  drag(tab, (50.0, 35.0), (50.0, 35.0), time: 300ms)
+  wait(1s)
+  develop(tab)
+  expect hue_at(tab, 50, 35) == :blue
+
+  tab.click("Make the drink fall down")
+  wait(1s)
+  develop(tab)
+  expect hue_at(tab, 50, 35) == :dark and hue_at(tab, 50, 50) == :blue
+  expect tab.attribute("Make the drink fall down", "aria-pressed") == "true"
+
+  tab.click("Off")
+  tab.click("Bump")
+  wait(500ms)
+  develop(tab)
+  expect hue_at(tab, 50, 66) == :dark and hue_at(tab, 29, 82) == :blue
+}
+
+test "the drink outlasts the loss of the GPU" {
+  set_time_limit(5m)
+  tab = open_cabin()
+  tab.click("My cup")
+  drag(tab, (50.0, 35.0), (50.0, 35.0), time: 200ms)
+  tab.lose_gpu(missing_for: 1s)
+  wait(2200ms)
+  develop(tab)
+  expect hue_at(tab, 50, 35) == :blue
+}
+
+test "without a GPU the page says so" {
+  tab = test_tabs.open_tab("/")
+  expect tab.is_visible("This page needs WebGPU.")
 }

@@ -6,7 +6,7 @@ import ./grid
 pub fn open_cabin() -> BrowserTab {
   tab = open_blank_tab()
   tab.add_gpu()
-  tab.resize(720, 450)
+  tab.resize(700, 900)
   tab.set_gpu_drawing(false)
   tab.visit("/")
   tab
@@ -37,3 +37,30 @@ pub fn hue_at(tab: BrowserTab, x: F64, y: F64) -> Hue {
   if r > b + 80 and r > g + 30 { return :orange }
   if min(r, min(g, b)) > 150 { :pale } else { :other }
 }
+
+pub fn point_at(tab: BrowserTab, x: F64, y: F64) {
+  (left, top) = on_canvas(tab, x, y)
+  tab.point_at(css("canvas"), left, top)
+}
+
+pub fn drag(tab: BrowserTab, from: (F64, F64), to: (F64, F64), time: Duration = 50ms) {
+  point_at(tab, from.0, from.1)
+  tab.pointer_down()
+  point_at(tab, to.0, to.1)
+  wait(time)
+  tab.pointer_up()
+  wait(50ms)
+}
+
+// The milliliters that the panel shows.
+pub data Shown { served: Int, drunk: Int, at_lip: Int, stranded: Int, floating: Int }
+
+pub fn figures(tab: BrowserTab) -> Shown {
+  names = tab.texts(css(".figures dt"))
+  expect names == ["Drunk", "Held at the lip", "Held, but stranded", "Floating"]
+  [served, drunk, at_lip, stranded, floating] = tab.texts(css(".served, .figures dd")).map(milliliters) else panic("a figure is missing")
+  expect drunk + at_lip + stranded + floating == served
+  Shown { served, drunk, at_lip, stranded, floating }
+}
+
+fn milliliters(text: Text) -> Int { text.strip_suffix(" mL")?.to_int() else panic("not an amount") }

@@ -1,0 +1,100 @@
+// The panel beside the picture: where the drink is, ways to test the cup, and how past cups did.
+import extra/data_table
+import icons { Icon }
+import ../grid { Side }
+import ./session
+
+pub view Figures() {
+  live figures = session.status.figures
+
+  <section class="figures">
+    <h2>"Served" <span class="served">"{@figures.served} mL"</span></h2>
+    <div class="bar" aria-hidden="true">
+      <span class="drunk" style.flex-grow="{@figures.drunk}"></span>
+      <span class="at-lip" style.flex-grow="{@figures.at_lip}"></span>
+      <span class="stranded" style.flex-grow="{@figures.stranded}"></span>
+      <span class="floating" style.flex-grow="{@figures.floating}"></span>
+    </div>
+    <dl>
+      <div class="drunk"><dt>"Drunk"</dt><dd>"{@figures.drunk} mL"</dd></div>
+      <div class="at-lip"><dt>"Held at the lip"</dt><dd>"{@figures.at_lip} mL"</dd></div>
+      <div class="stranded"><dt>"Held, but stranded"</dt><dd>"{@figures.stranded} mL"</dd></div>
+      <div class="floating"><dt>"Floating"</dt><dd>"{@figures.floating} mL"</dd></div>
+    </dl>
+  </section>
+}
+
+pub view Tests() {
+  <section class="tests">
+    <h2>"Test it"</h2>
+    <TrialButton/>
+    <div class="deeds">
+      <button data-tip="Drink what's at the lip" data-tip-keys="S" on.click={session.send(:sip)}><Icon name={icons.cup_soda}/>"Sip"</button>
+      <button data-tip="Knock the cabin" data-tip-keys="B" on.click={session.send(:bump)}><Icon name={icons.vibrate}/>"Bump"</button>
+      <button data-tip="Take the drink away" data-tip-keys="M" on.click={session.send(:mop)}><Icon name={icons.sparkles}/>"Mop"</button>
+    </div>
+    <ThrustPicker/>
+  </section>
+}
+
+view TrialButton() {
+  live stage = session.status.stage
+
+  <button class="primary" on.click={session.send(if @stage is none { :run_trial } else { :stop_trial })}>
+    if @stage is none {
+      <Icon name={icons.play}/>"Run a trial"
+    } else {
+      <Icon name={icons.square}/>"Stop the trial"
+    }
+  </button>
+  <progress aria-label="Trial" max="100" value="{session.status.percent_done}"></progress>
+  <p class="muted" role="status">
+    {@stage.map(now => now.caption) else "A trial is 200 mL, nine sips and a bump."}
+  </p>
+}
+
+fn arrow(side: Side) -> icons.Drawing {
+  match side {
+    :left => icons.arrow_left
+    :up => icons.arrow_up
+    :down => icons.arrow_down
+    :right => icons.arrow_right
+  }
+}
+
+view ThrustPicker() {
+  <div class="thrust">
+    <span>"Thrust"</span>
+    <div class="segmented" role="group" aria-label="Thrust">
+      <button aria-pressed={session.status.thrust is none} on.click={session.send(:thrust(none))}>"Off"</button>
+      for side in Side.all {
+        <button
+          aria-label="Make the drink fall {side.name}"
+          data-tip="Make the drink fall {side.name}"
+          aria-pressed={session.status.thrust == side}
+          on.click={session.send(:thrust(side))}
+        ><Icon name={arrow(side)}/></button>
+      }
+    </div>
+  </div>
+}
+
+pub view Log() {
+  live reports = session.status.reports
+  live columns = [
+    data_table.column("cup", "Cup"),
+    data_table.column("drunk", "Drunk", numeric: true),
+    data_table.column("held", "Held", numeric: true),
+    data_table.column("floating", "Floating", numeric: true),
+  ]
+  live table = data_table.table(@reports, report => report.cup, @columns, default_sort: "-drunk", is_paged: false)
+
+  <section class="log">
+    <h2>"Logbook"</h2>
+    if @reports.is_empty() {
+      <p class="muted">"Each finished trial is entered here. Can a cup of yours beat the teardrop?"</p>
+    } else {
+      <data_table.Table table={@table} label="Trials, in milliliters" cards={false}/>
+    }
+  </section>
+}

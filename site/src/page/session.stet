@@ -1,0 +1,88 @@
+// Runs the world. The views send it orders, and show its status.
+import browser
+import gpu
+import graphics
+import ../cups { Cup }
+import ../grid { Side }
+import ../hand { Tool }
+import ../logbook { Report }
+import ../picture/scene
+import ../tally { Tally }
+import ../trial { Stage }
+import ../world { Order, World }
+
+const tick_seconds = 1.0 / 60.0
+
+// What the page shows in words. The figures are in milliliters.
+pub data Status {
+  cup: Cup = :teardrop,
+  figures: Tally = Tally {},
+  stage: Stage? = none,
+  percent_done: Int = 0,
+  thrust: Side? = none,
+  can_undo: Bool = false,
+  can_redo: Bool = false,
+  reports: List<Report> = [],
+}
+
+pub var status = Status {}
+pub var tool = Tool.squeeze
+pub var has_gpu: Bool? = none
+var screen: HTMLCanvasElement? = none
+var orders: List<Order> = []
+
+pub fn send(order: Order) { @orders.push(order) }
+
+pub fn pick_up(chosen: Tool) { @tool = chosen }
+
+pub fn draw_on(canvas: HTMLCanvasElement) { @screen = canvas }
+
+// A browser may take its GPU away, as after a long sleep, and then have none for a while.
+task find_gpu {
+  loop {
+    @has_gpu = await gpu.start()
+    if @has_gpu == true {
+      await gpu.lost()
+      @has_gpu = none
+    }
+
+    await sleep(2s)
+  }
+}
+
+// The world keeps nothing on the GPU, so it outlasts losing that.
+task play {
+  var state = World()
+  var last_frame = await Window.next_frame(), unspent = tick_seconds / 4.0
+  loop {
+    now = await Window.next_frame()
+    for order in replace(edit @orders, []) { state.obey(order) }
+
+    // A hidden tab gets no frames, and a slow machine can't catch up, so the gap is limited.
+    unspent = min(unspent + (now - last_frame) / 1000.0, 2.25 * tick_seconds)
+    last_frame = now
+    while unspent >= tick_seconds {
+      state.tick()
+      unspent -= tick_seconds
+    }
+
+    @status = status_of(state)
+    if @has_gpu == true and @screen is some(canvas) {
+      graphics.resize_to_display(canvas)
+      scene.draw(state, canvas)
+    }
+  }
+}
+
+fn status_of(state: World) -> Status {
+  Status {
+    cup: state.shop.cup,
+    figures: state.room.tally().in_milliliters(),
+    stage: state.running?.stage,
+    percent_done: state.running.map(now => now.percent_done()) else 0,
+    thrust: state.room.thrust,
+    can_undo: state.shop.can_undo(),
+    can_redo: state.shop.can_redo(),
+    reports: state.log.reports,
+  }
+}
