@@ -96,3 +96,18 @@ test "without a GPU the page says so" {
   tab = test_tabs.open_tab("/")
   expect tab.is_visible("This page needs WebGPU.")
 }
+
+test "the astronaut hovers by the lip, and follows it when it's moved" {
+  set_time_limit(5m)
+  tab = open_cabin()
+  tab.click("My cup")
+  develop(tab)
+  expect hue_at(tab, 118, 43) == :orange and hue_at(tab, 122, 52) == :pale
+  expect hue_at(tab, 58, 43) == :dark
+
+  tab.click("Lip")
+  drag(tab, (41.0, 45.0), (41.0, 45.0))
+  wait(2s)
+  develop(tab)
+  expect hue_at(tab, 58, 43) == :orange and hue_at(tab, 118, 50) == :dark
+}

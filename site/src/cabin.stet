@@ -39,6 +39,9 @@ pub fn Cabin.tick(edit self) {
   @motion.tick(edit @liquid, @ground, push else Thrust {})
 }
 
+// The direction in which loose things fall, which is zero without thrust.
+pub fn Cabin.fall(self) -> Vec2 { @thrust.map(side => side.direction()) else Vec2.zero() }
+
 pub fn Cabin.fates(self) -> List<Fate> { tally.fates(@liquid.amounts, @walls, @lip_cells()) }
 
 pub fn Cabin.tally(self) -> Tally {

@@ -13,7 +13,7 @@ pub table Cup | title: Str      | lesson: Str {
   nautilus    | "Nautilus"      | "A channel can wind about, so long as it keeps narrowing."
   waxed       | "Waxed cone"    | "With a shedding coat, a taper spits the drink out."
   straw       | "Painted straw" | "There's no taper here. The coats alone move the drink along."
-  own | "My cup" | "Draw walls, paint them, place the lip, and squeeze in a drink."
+  own         | "My cup"        | "Draw walls, paint them, place the lip, and squeeze in a drink."
 }
 
 pub fn Cup.design(self) -> Design {

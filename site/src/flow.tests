@@ -93,7 +93,7 @@ test "thrust carries a blob its own way and no other" {
   var tank = Tank()
   tank.fill(vec2(72, 45), vec2(72, 45), 6)
   tank.run(60, Thrust { x: side.x * 120, y: side.y * 120 })
-  (moved, way) = (tank.middle() - vec2(72, 45), vec2(F32(side.x), F32(side.y)))
+  (moved, way) = (tank.middle() - vec2(72, 45), side.direction())
   expect moved.dot(way) > 8 and moved.cross(way).abs() < 0.01
 }
 

@@ -24,6 +24,8 @@ pub table Side | x: Int | y: Int {
   right        | 1      | 0
 }
 
+pub fn Side.direction(self) -> Vec2 { vec2(F32(@x), F32(@y)) }
+
 // Cells that meet only at a corner aren't neighbors.
 pub spec fn are_neighbors(a: Cell, b: Cell) -> Bool {
   (column(a) - column(b)).abs() + (row(a) - row(b)).abs() == 1

@@ -6,13 +6,13 @@ import ./vessel { Brush, Stroke }
 import ./workshop { Workshop }
 
 pub table Tool | title: Str | hint: Str {
-  squeeze  | "Squeeze" | "Hold to squeeze in a drink"
-  blow     | "Blow"    | "Drag to blow the drink along"
-  wall     | "Wall"    | "Drag to draw a bare wall"
-  loving   | "Loving"  | "Paint a wall so that water clings to it"
-  shedding | "Shedding" | "Paint a wall so that water balls up on it"
-  eraser   | "Erase"   | "Drag to rub out walls"
-  lip      | "Lip"     | "Place the spot that's sipped from"
+  squeeze      | "Squeeze"  | "Hold to squeeze in a drink"
+  blow         | "Blow"     | "Drag to blow the drink along"
+  wall         | "Wall"     | "Drag to draw a bare wall"
+  loving       | "Loving"   | "Paint a wall so that water clings to it"
+  shedding     | "Shedding" | "Paint a wall so that water balls up on it"
+  eraser       | "Erase"    | "Drag to rub out walls"
+  lip          | "Lip"      | "Place the spot that's sipped from"
 }
 
 table brush_of(tool: Tool) -> Brush? {

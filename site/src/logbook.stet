@@ -11,10 +11,16 @@ pub type Logbook { pub readonly reports: List<Report> = [], own_trials: Int = 0 
 
 pub fn Logbook.new() -> Logbook { Logbook {} }
 
-// A ready-made cup does the same each time, so it has one line. Each of the person's own has another.
+// A ready-made cup does the same each time, so it has one line. Each of the person's own has
+// another.
 pub fn Logbook.record(edit self, cup: Cup, figures: Tally) {
   if cup == :own { @own_trials += 1 }
   name = if cup == :own { "{cup.title} {@own_trials}" } else { "{cup.title}" }
   @reports.retain(report => report.cup != name)
-  @reports.push(Report { cup: name, drunk: figures.drunk, held: figures.held(), floating: figures.floating })
+  @reports.push(Report {
+    cup: name,
+    drunk: figures.drunk,
+    held: figures.held(),
+    floating: figures.floating,
+  })
 }

@@ -1,5 +1,5 @@
 // The walls that a person has drawn, and their coatings.
-import shading { Vec2, saturate, vec2 }
+import shading { Vec2, saturate }
 import ./grid { Cell }
 
 // `liking` is how hard a wall pulls on liquid, as a share of how hard more liquid would.
@@ -65,7 +65,7 @@ fn Vessel.faces(self, cell: Cell, to_brush: Vec2) -> Bool {
   var outward = Vec2.zero()
   for side in grid.Side.all {
     other = grid.neighbor(cell, side) else cell
-    outward += vec2(F32(side.x), F32(side.y)) * @distances[other]
+    outward += side.direction() * @distances[other]
   }
 
   outward.normalize_or_zero().dot(to_brush) > -2 * wall_radius

@@ -1,3 +1,5 @@
+import shading { vec2 }
+
 const wall = Stroke { brush: :wall, start: vec2(20, 40), end: vec2(60, 40) }
 
 fn dab(brush: Brush, x: F32, y: F32) -> Stroke {

@@ -58,9 +58,12 @@ pub data Shown { served: Int, drunk: Int, at_lip: Int, stranded: Int, floating: 
 pub fn figures(tab: BrowserTab) -> Shown {
   names = tab.texts(css(".figures dt"))
   expect names == ["Drunk", "Held at the lip", "Held, but stranded", "Floating"]
-  [served, drunk, at_lip, stranded, floating] = tab.texts(css(".served, .figures dd")).map(milliliters) else panic("a figure is missing")
+  [served, drunk, at_lip, stranded, floating] =
+    tab.texts(css(".served, .figures dd")).map(milliliters) else panic("a figure is missing")
   expect drunk + at_lip + stranded + floating == served
   Shown { served, drunk, at_lip, stranded, floating }
 }
 
-fn milliliters(text: Text) -> Int { text.strip_suffix(" mL")?.to_int() else panic("not an amount") }
+fn milliliters(text: Text) -> Int {
+  text.strip_suffix(" mL")?.to_int() else panic("not an amount")
+}

@@ -13,7 +13,9 @@ pub type Workshop {
 
 pub fn Workshop.new(cup: Cup, own: Design) -> Workshop { Workshop { cup, own } }
 
-pub fn Workshop.design(self) -> Design { if @cup == :own { @own } else { @cup.design() } }
+pub fn Workshop.design(self) -> Design {
+  if @cup == :own { @own } else { @cup.design() }
+}
 
 // Starts a change that Undo takes back in one step. A change to a ready-made cup is made to a copy,
 // which takes the place of the person's own until a second Undo brings that back.

@@ -31,6 +31,8 @@ pub type Order =
   | press
   | release
 
+pub data Bump { velocity: Vec2, tick: Int }
+
 // Until the person does something, the world tours the ready-made cups, with a trial of each.
 // `sip_age` is how many ticks ago the sip that's under way began.
 pub type World {
@@ -40,6 +42,7 @@ pub type World {
   pub readonly running: Trial? = Trial(),
   pub readonly log: Logbook = Logbook(),
   pub readonly is_touring: Bool = true,
+  pub readonly last_bump: Bump? = none,
   sip_age: Int? = none,
   bumps: Int = 0,
   ticks: Int = 0,
@@ -51,6 +54,13 @@ pub fn World.new(own: Design = Cup.own.design()) -> World {
 }
 
 pub fn World.seconds(self) -> F32 { F32(@ticks) / 60 }
+
+pub fn World.is_leaning_in(self) -> Bool { @sip_age is some(age) and age < drinking_to }
+
+// It's a long time if there has never been one.
+pub fn World.seconds_since_bump(self) -> F32 {
+  @last_bump.map(bump => F32(@ticks - bump.tick) / 60) else 1000
+}
 
 pub fn World.obey(edit self, order: Order) {
   // A trial that someone has meddled with wouldn't be fair, so it's called off.
@@ -97,7 +107,10 @@ fn World.bump_at_random(edit self) {
   @bump(shading.direction(F32(@bumps) * golden_angle) * trial.bump_speed)
 }
 
-fn World.bump(edit self, velocity: Vec2) { @room.bump(velocity) }
+fn World.bump(edit self, velocity: Vec2) {
+  @room.bump(velocity)
+  @last_bump = Bump { velocity, tick: @ticks }
+}
 
 pub fn World.tick(edit self) {
   @ticks += 1

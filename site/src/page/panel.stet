@@ -1,6 +1,6 @@
 // The panel beside the picture: where the drink is, ways to test the cup, and how past cups did.
-import extra/data_table
 import icons { Icon }
+import extra/data_table
 import ../grid { Side }
 import ./session
 
@@ -29,9 +29,15 @@ pub view Tests() {
     <h2>"Test it"</h2>
     <TrialButton/>
     <div class="deeds">
-      <button data-tip="Drink what's at the lip" data-tip-keys="S" on.click={session.send(:sip)}><Icon name={icons.cup_soda}/>"Sip"</button>
-      <button data-tip="Knock the cabin" data-tip-keys="B" on.click={session.send(:bump)}><Icon name={icons.vibrate}/>"Bump"</button>
-      <button data-tip="Take the drink away" data-tip-keys="M" on.click={session.send(:mop)}><Icon name={icons.sparkles}/>"Mop"</button>
+      <button data-tip="Drink what's at the lip" data-tip-keys="S" on.click={session.send(:sip)}>
+        <Icon name={icons.cup_soda}/>"Sip"
+      </button>
+      <button data-tip="Knock the cabin" data-tip-keys="B" on.click={session.send(:bump)}>
+        <Icon name={icons.vibrate}/>"Bump"
+      </button>
+      <button data-tip="Take the drink away" data-tip-keys="M" on.click={session.send(:mop)}>
+        <Icon name={icons.sparkles}/>"Mop"
+      </button>
     </div>
     <ThrustPicker/>
   </section>
@@ -40,7 +46,10 @@ pub view Tests() {
 view TrialButton() {
   live stage = session.status.stage
 
-  <button class="primary" on.click={session.send(if @stage is none { :run_trial } else { :stop_trial })}>
+  <button
+    class="primary"
+    on.click={session.send(if @stage is none { :run_trial } else { :stop_trial })}
+  >
     if @stage is none {
       <Icon name={icons.play}/>"Run a trial"
     } else {
@@ -66,14 +75,18 @@ view ThrustPicker() {
   <div class="thrust">
     <span>"Thrust"</span>
     <div class="segmented" role="group" aria-label="Thrust">
-      <button aria-pressed={session.status.thrust is none} on.click={session.send(:thrust(none))}>"Off"</button>
+      <button aria-pressed={session.status.thrust is none} on.click={session.send(:thrust(none))}>
+        "Off"
+      </button>
       for side in Side.all {
         <button
           aria-label="Make the drink fall {side.name}"
           data-tip="Make the drink fall {side.name}"
           aria-pressed={session.status.thrust == side}
           on.click={session.send(:thrust(side))}
-        ><Icon name={arrow(side)}/></button>
+        >
+          <Icon name={arrow(side)}/>
+        </button>
       }
     </div>
   </div>
@@ -87,12 +100,20 @@ pub view Log() {
     data_table.column("held", "Held", numeric: true),
     data_table.column("floating", "Floating", numeric: true),
   ]
-  live table = data_table.table(@reports, report => report.cup, @columns, default_sort: "-drunk", is_paged: false)
+  live table = data_table.table(
+    @reports,
+    report => report.cup,
+    @columns,
+    default_sort: "-drunk",
+    is_paged: false,
+  )
 
   <section class="log">
     <h2>"Logbook"</h2>
     if @reports.is_empty() {
-      <p class="muted">"Each finished trial is entered here. Can a cup of yours beat the teardrop?"</p>
+      <p class="muted">
+        "Each finished trial is entered here. Can a cup of yours beat the teardrop?"
+      </p>
     } else {
       <data_table.Table table={@table} label="Trials, in milliliters" cards={false}/>
     }

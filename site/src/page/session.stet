@@ -7,6 +7,7 @@ import ../grid { Side }
 import ../hand { Tool }
 import ../logbook { Report }
 import ../picture/scene
+import ../scenery/scenery { Scenery }
 import ../tally { Tally }
 import ../trial { Stage }
 import ../world { Order, World }
@@ -52,7 +53,7 @@ task find_gpu {
 
 // The world keeps nothing on the GPU, so it outlasts losing that.
 task play {
-  var state = World()
+  var state = World(), extras = Scenery(state)
   var last_frame = await Window.next_frame(), unspent = tick_seconds / 4.0
   loop {
     now = await Window.next_frame()
@@ -63,13 +64,14 @@ task play {
     last_frame = now
     while unspent >= tick_seconds {
       state.tick()
+      extras.follow(state)
       unspent -= tick_seconds
     }
 
     @status = status_of(state)
     if @has_gpu == true and @screen is some(canvas) {
       graphics.resize_to_display(canvas)
-      scene.draw(state, canvas)
+      scene.draw(state, extras, canvas)
     }
   }
 }

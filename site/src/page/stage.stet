@@ -66,12 +66,37 @@ pub view Toolbar() {
         data-tip={tool.hint}
         data-tip-keys="{Int(tool) + 1}"
         on.click={session.pick_up(tool)}
-      ><Icon name={icon_of(tool)}/>{tool.title}</button>
+      >
+        <Icon name={icon_of(tool)}/>{tool.title}
+      </button>
     }
     <span class="history">
-      <button class="ghost icon" aria-label="Undo" data-tip="Undo" disabled={not session.status.can_undo} on.click={session.send(:undo)}><Icon name={icons.undo_2}/></button>
-      <button class="ghost icon" aria-label="Redo" data-tip="Redo" disabled={not session.status.can_redo} on.click={session.send(:redo)}><Icon name={icons.redo_2}/></button>
-      <button class="ghost icon" aria-label="Start a new cup" data-tip="Start a new cup" on.click={session.send(:clear)}><Icon name={icons.file_plus}/></button>
+      <button
+        class="ghost icon"
+        aria-label="Undo"
+        data-tip="Undo"
+        disabled={not session.status.can_undo}
+        on.click={session.send(:undo)}
+      >
+        <Icon name={icons.undo_2}/>
+      </button>
+      <button
+        class="ghost icon"
+        aria-label="Redo"
+        data-tip="Redo"
+        disabled={not session.status.can_redo}
+        on.click={session.send(:redo)}
+      >
+        <Icon name={icons.redo_2}/>
+      </button>
+      <button
+        class="ghost icon"
+        aria-label="Start a new cup"
+        data-tip="Start a new cup"
+        on.click={session.send(:clear)}
+      >
+        <Icon name={icons.file_plus}/>
+      </button>
     </span>
   </div>
 }

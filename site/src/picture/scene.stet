@@ -1,8 +1,11 @@
 // Draws the world, from back to front.
 import browser
+import gpu
 import graphics { Frame }
 import shading { Camera2d, Rgb, Vec2, vec2 }
+import ../scenery/scenery { Scenery }
 import ../world { World }
+import ./astronaut
 import ./fields { Fields }
 import ./shapes { cabin_size }
 import ./station
@@ -15,7 +18,7 @@ pub fn camera_for(picture_size: Vec2) -> Camera2d {
   Camera2d { top_left: (cabin_size - size) / 2, size }
 }
 
-pub fn draw(state: World, canvas: HTMLCanvasElement) {
+pub fn draw(state: World, extras: Scenery, canvas: HTMLCanvasElement) {
   var frame = Frame.new(canvas)
   camera = camera_for(vec2(F32(frame.width), F32(frame.height)))
   (pixel_size, time) = (camera.size.y / F32(frame.height), state.seconds())
@@ -24,6 +27,12 @@ pub fn draw(state: World, canvas: HTMLCanvasElement) {
   behind = frame.render_to_texture(frame.width, frame.height, shading.transparent, (edit pass) => {
     pass.camera = camera
     pass.fill(pixel => station.backdrop(pixel.position_2d(), time, pixel_size))
+    pass.draw_quads(
+      gpu.Buffer.of([extras.drinker.pose]),
+      :premultiplied,
+      pose => astronaut.quad(pose),
+      (pixel, pose) => astronaut.color_at(pose, pixel.position_2d(), time, pixel_size),
+    )
   })
 
   frame.render_to_screen(shading.black, (edit pass) => {

@@ -46,3 +46,16 @@ fn cubic_taps(t: F32) -> shading.Vec3 {
   near = first + second
   shading.vec3(second / near - 1, last / (1 - near) + 1, 1 - near)
 }
+
+// A picture that's built up from flat shapes, as seen at one pixel. Its color is premultiplied.
+pub data Layers { pixel_size: F32, color: Rgba = shading.transparent }
+
+pub fn Layers.add(edit self, distance: F32, color: Rgb, opacity: F32 = 1) {
+  @color = @color.mix(color.opaque(), cover(distance, @pixel_size) * opacity)
+}
+
+// Adds a shape with a dark line around it, and a little shade inside that.
+pub fn Layers.add_outlined(edit self, distance: F32, color: Rgb) {
+  @add(distance - 0.3, color * 0.08)
+  @add(distance, color * (0.68 + 0.32 * shading.smoothstep(0, -2.2, distance)))
+}
