@@ -1,5 +1,5 @@
 import test_tabs { css, wait }
-import ./viewer { Shown, develop, drag, figures, hue_at, open_cabin }
+import ./viewer { Shown, develop, drag, figures, hue_at, open_cabin, point_at }
 
 with test_tabs
 
@@ -110,4 +110,22 @@ test "the astronaut hovers by the lip, and follows it when it's moved" {
   wait(2s)
   develop(tab)
   expect hue_at(tab, 58, 43) == :orange and hue_at(tab, 118, 50) == :dark
+}
+
+test "the lip and the brush are marked, and the pouch comes to pour" {
+  set_time_limit(5m)
+  tab = open_cabin()
+  tab.click("My cup")
+  tab.click("Loving")
+  point_at(tab, 40, 20)
+  develop(tab)
+  expect hue_at(tab, 98, 45) == :pink and hue_at(tab, 46, 20) == :green
+  expect hue_at(tab, 69.4, 54.9) == :dark
+
+  tab.click("Squeeze")
+  point_at(tab, 80, 70)
+  tab.pointer_down()
+  wait(400ms)
+  develop(tab)
+  expect hue_at(tab, 69.4, 54.9) == :pale
 }

@@ -25,7 +25,7 @@ fn on_canvas(tab: BrowserTab, x: F64, y: F64) -> (F64, F64) {
   (box.width / 2.0 + (x - grid.width / 2) * scale, box.height / 2.0 + (y - grid.height / 2) * scale)
 }
 
-pub type Hue = dark | blue | green | orange | pale | other
+pub type Hue = dark | blue | green | orange | pale | pink | other
 
 // Roughly what color the picture has at a place in the cabin.
 pub fn hue_at(tab: BrowserTab, x: F64, y: F64) -> Hue {
@@ -34,6 +34,7 @@ pub fn hue_at(tab: BrowserTab, x: F64, y: F64) -> Hue {
   if max(r, max(g, b)) < 120 { return :dark }
   if b > r + 50 and b > g + 15 { return :blue }
   if g > r + 60 and g > b + 15 { return :green }
+  if r > g + 80 and b > g { return :pink }
   if r > b + 80 and r > g + 30 { return :orange }
   if min(r, min(g, b)) > 150 { :pale } else { :other }
 }

@@ -6,7 +6,7 @@ import ./design { Design }
 import ./grid { Side }
 import ./hand { Hand, Tool }
 import ./logbook { Logbook }
-import ./trial { Trial }
+import ./trial { Stage, Trial }
 import ./workshop { Workshop }
 
 // The astronaut leans in before each sip, and drinks during these ticks of it.
@@ -54,6 +54,11 @@ pub fn World.new(own: Design = Cup.own.design()) -> World {
 }
 
 pub fn World.seconds(self) -> F32 { F32(@ticks) / 60 }
+
+pub fn World.is_pouring(self) -> Bool {
+  is_serving = @running?.stage == Stage.serving and @room.liquid.served < trial.serving
+  is_serving or @pointer.is_using(:squeeze)
+}
 
 pub fn World.is_leaning_in(self) -> Bool { @sip_age is some(age) and age < drinking_to }
 

@@ -1,12 +1,13 @@
 // Draws the world, from back to front.
 import browser
 import gpu
-import graphics { Frame }
+import graphics { Frame, RenderPass, Texture }
 import shading { Camera2d, Rgb, Vec2, vec2 }
 import ../scenery/scenery { Scenery }
 import ../world { World }
 import ./astronaut
 import ./fields { Fields }
+import ./props
 import ./shapes { cabin_size }
 import ./station
 import ./walls
@@ -18,31 +19,59 @@ pub fn camera_for(picture_size: Vec2) -> Camera2d {
   Camera2d { top_left: (cabin_size - size) / 2, size }
 }
 
+// `pixel_size` is in cells, and `time` in seconds.
+data View { camera: Camera2d, pixel_size: F32, time: F32 }
+
 pub fn draw(state: World, extras: Scenery, canvas: HTMLCanvasElement) {
   var frame = Frame.new(canvas)
   camera = camera_for(vec2(F32(frame.width), F32(frame.height)))
-  (pixel_size, time) = (camera.size.y / F32(frame.height), state.seconds())
+  seen = View { camera, pixel_size: camera.size.y / F32(frame.height), time: state.seconds() }
   cells = Fields.of(edit frame, state.room)
 
+  // What's behind the drink is drawn apart, so that the drink can bend it.
   behind = frame.render_to_texture(frame.width, frame.height, shading.transparent, (edit pass) => {
     pass.camera = camera
-    pass.fill(pixel => station.backdrop(pixel.position_2d(), time, pixel_size))
-    pass.draw_quads(
-      gpu.Buffer.of([extras.drinker.pose]),
-      :premultiplied,
-      pose => astronaut.quad(pose),
-      (pixel, pose) => astronaut.color_at(pose, pixel.position_2d(), time, pixel_size),
-    )
+    draw_background(edit pass, extras, seen)
   })
 
   frame.render_to_screen(shading.black, (edit pass) => {
     pass.camera = camera
-    pass.fill(pixel => {
-      at = pixel.position_2d()
-      cell = shapes.sample_cells(cells.cells, at)
-      board = walls.cast_on(water.cast_on(behind.sample(pixel.uv).rgb(), at, cells), at, cells)
-      wet = water.lay_over(board, at, cell.r, cells, behind, camera, pixel_size)
-      station.pad(walls.lay_over(wet, at, cell, cells, pixel_size), at, pixel_size)
-    })
+    draw_cup_and_drink(edit pass, cells, behind, seen)
+    draw_props(edit pass, state, extras, seen)
   })
+}
+
+fn draw_background(edit pass: RenderPass, extras: Scenery, seen: View) {
+  pass.fill(pixel => station.backdrop(pixel.position_2d(), seen.time, seen.pixel_size))
+  pass.draw_quads(
+    gpu.Buffer.of([extras.drinker.pose]),
+    :premultiplied,
+    pose => astronaut.quad(pose),
+    (pixel, pose) => astronaut.color_at(pose, pixel.position_2d(), seen.time, seen.pixel_size),
+  )
+}
+
+fn draw_cup_and_drink(edit pass: RenderPass, cells: Fields, behind: Texture, seen: View) {
+  pass.fill(pixel => {
+    at = pixel.position_2d()
+    cell = shapes.sample_cells(cells.cells, at)
+    board = walls.cast_on(water.cast_on(behind.sample(pixel.uv).rgb(), at, cells), at, cells)
+    wet = water.lay_over(board, at, cell.r, cells, behind, seen.camera, seen.pixel_size)
+    station.pad(walls.lay_over(wet, at, cell, cells, seen.pixel_size), at, seen.pixel_size)
+  })
+}
+
+fn draw_props(edit pass: RenderPass, state: World, extras: Scenery, seen: View) {
+  pass.draw_quads(
+    gpu.Buffer.of(props.rings(state, 1 - extras.drinker.pose.pucker)),
+    :alpha,
+    ring => ring.quad(),
+    (pixel, ring) => ring.color_at(pixel.position_2d(), seen.time, seen.pixel_size),
+  )
+  pass.draw_quads(
+    gpu.Buffer.of([extras.bag]),
+    :premultiplied,
+    bag => props.pouch_quad(bag),
+    (pixel, bag) => props.pouch_color(bag, pixel.position_2d(), seen.time, seen.pixel_size),
+  )
 }

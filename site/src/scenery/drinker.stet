@@ -21,7 +21,7 @@ pub data Pose {
 // `drunk` is how much had been drunk at the last tick.
 pub type Drinker { pub readonly pose: Pose, drunk: Int = 0 }
 
-const hover_distance: F32 = 10
+const hover_distance: F32 = 9
 const sip_distance: F32 = 1.2
 
 pub fn Drinker.new(room: Cabin) -> Drinker {
