@@ -1,7 +1,13 @@
-import test_tabs { css, wait }
-import ./viewer { Shown, develop, drag, figures, hue_at, open_cabin, point_at }
+import test_tabs { BrowserTab, css, wait }
+import ./viewer { Shown, color_at, develop, drag, figures, hue_at, open_cabin, point_at }
 
 with test_tabs
+
+// How many places along 30 cells of a row are much paler than the one before.
+fn count_specks(tab: BrowserTab, left: F64, y: F64) -> Int {
+  reds = List.filled_by(100, k => color_at(tab, left + F64(k) * 0.3, y).r)
+  List.filled_by(99, k => reds[k + 1] - reds[k]).count(rise => rise > 35)
+}
 
 test "the first cup is drawn with its coats, and its drink creeps to the lip" {
   set_time_limit(5m)
@@ -12,7 +18,8 @@ test "the first cup is drawn with its coats, and its drink creeps to the lip" {
 
   wait(5s)
   develop(tab)
-  expect hue_at(tab, 95, 45) == :blue and hue_at(tab, 40, 45) == :dark
+  expect hue_at(tab, 95, 45) == :aqua and hue_at(tab, 40, 45) == :dark
+  expect count_specks(tab, 62, 45) >= 1
   expect figures(tab).served == 200 and figures(tab).at_lip >= 198
   expect tab.texts(css(".tests [role=status]")) == ["Letting it find its shape"]
 }
@@ -66,19 +73,20 @@ test "thrust and bumps move a still blob, and nothing else does" {
   drag(tab, (50.0, 35.0), (50.0, 35.0), time: 300ms)
   wait(1s)
   develop(tab)
-  expect hue_at(tab, 50, 35) == :blue
+  expect hue_at(tab, 50, 35) == :violet and hue_at(tab, 100, 86.5) == :dark
 
   tab.click("Make the drink fall down")
   wait(1s)
   develop(tab)
-  expect hue_at(tab, 50, 35) == :dark and hue_at(tab, 50, 50) == :blue
+  expect hue_at(tab, 50, 35) == :dark and hue_at(tab, 50, 50) == :violet
+  expect hue_at(tab, 100, 86.5) == :orange
   expect tab.attribute("Make the drink fall down", "aria-pressed") == "true"
 
   tab.click("Off")
   tab.click("Bump")
   wait(500ms)
   develop(tab)
-  expect hue_at(tab, 50, 66) == :dark and hue_at(tab, 29, 82) == :blue
+  expect hue_at(tab, 50, 66) == :dark and hue_at(tab, 29, 82) == :violet
 }
 
 test "the drink outlasts the loss of the GPU" {
@@ -89,7 +97,7 @@ test "the drink outlasts the loss of the GPU" {
   tab.lose_gpu(missing_for: 1s)
   wait(2200ms)
   develop(tab)
-  expect hue_at(tab, 50, 35) == :blue
+  expect hue_at(tab, 50, 35) == :violet
 }
 
 test "without a GPU the page says so" {
@@ -128,4 +136,14 @@ test "the lip and the brush are marked, and the pouch comes to pour" {
   wait(400ms)
   develop(tab)
   expect hue_at(tab, 69.4, 54.9) == :pale
+}
+
+test "a stranded drink is blue, and the Earth is in the window" {
+  set_time_limit(5m)
+  tab = open_cabin()
+  tab.click("Earth mug")
+  wait(2500ms)
+  develop(tab)
+  expect hue_at(tab, 68, 68) == :blue and figures(tab).stranded == figures(tab).served
+  expect hue_at(tab, 112, 11) == :dark and hue_at(tab, 128, 20) != :dark
 }

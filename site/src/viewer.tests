@@ -25,14 +25,19 @@ fn on_canvas(tab: BrowserTab, x: F64, y: F64) -> (F64, F64) {
   (box.width / 2.0 + (x - grid.width / 2) * scale, box.height / 2.0 + (y - grid.height / 2) * scale)
 }
 
-pub type Hue = dark | blue | green | orange | pale | pink | other
+pub fn color_at(tab: BrowserTab, x: F64, y: F64) -> TestColor {
+  (left, top) = on_canvas(tab, x, y)
+  tab.color_at(css("canvas"), left, top)
+}
+
+pub type Hue = dark | aqua | blue | violet | green | orange | pale | pink | other
 
 // Roughly what color the picture has at a place in the cabin.
 pub fn hue_at(tab: BrowserTab, x: F64, y: F64) -> Hue {
-  (left, top) = on_canvas(tab, x, y)
-  TestColor { r, g, b, .. } = tab.color_at(css("canvas"), left, top)
+  TestColor { r, g, b, .. } = color_at(tab, x, y)
   if max(r, max(g, b)) < 120 { return :dark }
-  if b > r + 50 and b > g + 15 { return :blue }
+  if b > g + 50 and r > g - 25 { return :violet }
+  if b > r + 50 and b > g + 15 { return if b > g + 58 { :blue } else { :aqua } }
   if g > r + 60 and g > b + 15 { return :green }
   if r > g + 80 and b > g { return :pink }
   if r > b + 80 and r > g + 30 { return :orange }

@@ -37,8 +37,8 @@ pub fn color_at(pose: Pose, place: Vec2, time: F32, pixel_size: F32) -> Rgba {
 fn add_body(edit layers: Layers, at: Vec2, time: F32, alarm: F32) {
   sway = sin(time * 0.8) * 0.16
   add_limb(edit layers, at, vec2(10, 10), -0.35 - sway - alarm * 0.5, -0.6, 2.1, skin)
-  add_limb(edit layers, at, vec2(13.5, 17), 1.05 + sway, -0.7, 2.6, trim)
-  add_limb(edit layers, at, vec2(10.5, 19.5), 1.75 - sway, -0.85, 2.7, trim)
+  add_limb(edit layers, at, vec2(13.5, 17), 1.15 + sway, -0.6, 2.6, trim)
+  add_limb(edit layers, at, vec2(10.5, 19.5), 1.85 - sway, -0.85, 2.7, trim)
   layers.add_outlined(capsule(at, vec2(6, 11.5), vec2(11.5, 16.5), 5.6), suit)
   badge = (at - vec2(8.6, 14.8)).rotate(direction(0.75))
   layers.add(rounded_box(badge, Vec2.zero(), vec2(2.6, 1.7), 0.6), trim * 0.5)

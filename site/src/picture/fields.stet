@@ -8,8 +8,9 @@ import ../grid
 import ../vessel { Coat }
 import ./shapes { cabin_size }
 
-// In `cells`, r is how full of liquid a cell is, g is its distance from a wall, and b is its coat.
-// In `swell`, r is the liquid blurred, which stands for its thickness, and g and b are its slope.
+// In `cells`, r is how full of liquid a cell is, g is its distance from a wall, b is its coat, and
+// a is r times the liquid's tint. In `swell`, r is the liquid blurred, which stands for its
+// thickness, and g and b are its slope.
 pub data Fields { cells: Texture, swell: Texture }
 
 table coat_number(coat: Coat) -> F32 {
@@ -18,15 +19,16 @@ table coat_number(coat: Coat) -> F32 {
   :shedding => -1
 }
 
-pub fn Fields.of(edit frame: Frame, room: Cabin) -> Fields {
+pub fn Fields.of(edit frame: Frame, room: Cabin, cell_tints: [F32]) -> Fields {
   amounts = gpu.Buffer.of(room.liquid.amounts.map(amount => F32(amount) / drink.full))
   distances = gpu.Buffer.of(room.walls.distances)
+  tints = gpu.Buffer.of(cell_tints)
   coats = gpu.Buffer.of(room.walls.coats.map(coat_number))
   cells = frame.render_to_texture(grid.width, grid.height, shading.transparent, (edit pass) => {
     pass.fill_with_alpha(:replace, pixel => {
       (x, y) = (pixel.column(), pixel.row())
-      level = level_at(amounts.items(), distances.items(), x, y)
-      rgba(level, distances.items()[index(x, y)], coats.items()[index(x, y)], 0)
+      (level, tint) = liquid_at(amounts.items(), tints.items(), distances.items(), x, y)
+      rgba(level, distances.items()[index(x, y)], coats.items()[index(x, y)], tint)
     })
   })
 
@@ -37,20 +39,22 @@ fn index(x: Int, y: Int) -> Int {
   y.clamp(0, grid.height - 1) * grid.width + x.clamp(0, grid.width - 1)
 }
 
-// The share of the room near a cell that liquid fills. Walls don't count as room, so the liquid is
-// drawn right up to them.
-fn level_at(amounts: [F32], distances: [F32], x: Int, y: Int) -> F32 {
-  var liquid: F32 = 0, room: F32 = 0
+// The share of the room near a cell that liquid fills, and its tint times that. Walls don't count
+// as room, so the liquid is drawn right up to them.
+fn liquid_at(amounts: [F32], tints: [F32], distances: [F32], x: Int, y: Int) -> (F32, F32) {
+  var liquid: F32 = 0, tint: F32 = 0, room: F32 = 0
   for down in -1..=1 {
     for across in -1..=1 {
       cell = index(x + across, y + down)
       weight: F32 = if across == 0 and down == 0 { 8 } else { 1 }
       liquid += weight * amounts[cell]
+      tint += weight * amounts[cell] * tints[cell]
       room += weight * saturate(0.5 + distances[cell] / 1.5)
     }
   }
 
-  min(liquid / max(room, 1), 1)
+  whole = max(max(room, liquid), 1)
+  (liquid / whole, tint / whole)
 }
 
 const swell_radius = 9

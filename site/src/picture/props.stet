@@ -17,7 +17,10 @@ pub fn pouch_color(bag: Pouch, place: Vec2, time: F32, pixel_size: F32) -> Rgba 
   var layers = Layers { pixel_size }
   layers.add(capsule(at, Vec2.zero(), vec2(12, 0), 0.65), srgb(0xdfe8f5), 0.85)
   flowing = bag.pinch * (0.75 + 0.25 * sin(at.x * 2 + time * 20))
-  layers.add(capsule(at, Vec2.zero(), vec2(12, 0), 0.36), srgb(0x33415e).mix(srgb(0x4cc4ff), flowing))
+  layers.add(
+    capsule(at, Vec2.zero(), vec2(12, 0), 0.36),
+    srgb(0x33415e).mix(srgb(0x4cc4ff), flowing),
+  )
 
   waist = bag.pinch * (1.1 + 0.25 * sin(time * 9)) * smoothstep(6, 0, (at.x - 19.5).abs())
   pinched = vec2(at.x, at.y * (1 + waist * 0.25))
@@ -25,7 +28,10 @@ pub fn pouch_color(bag: Pouch, place: Vec2, time: F32, pixel_size: F32) -> Rgba 
   crimp = if at.x > 24.2 { 0.75 + 0.25 * sin(at.y * 7) } else { sheen }
   layers.add_outlined(rounded_box(pinched, vec2(19, 0), vec2(7, 4.8), 1.1), srgb(0xd5dceb) * crimp)
   layers.add(rounded_box(pinched, vec2(18.4, 0), vec2(3.7, 3.1), 0.7), srgb(0x1f6fd0))
-  layers.add(capsule(pinched, vec2(16.2, 0), vec2(19.2, 0), 0) - smoothstep(15.2, 20, at.x) * 1.6, shading.white)
+  layers.add(
+    capsule(pinched, vec2(16.2, 0), vec2(19.2, 0), 0) - smoothstep(15.2, 20, at.x) * 1.6,
+    shading.white,
+  )
   layers.add_outlined(rounded_box(at, vec2(11.4, 0), vec2(1.2, 1.4), 0.4), srgb(0xff6b5e))
   layers.color
 }
@@ -47,17 +53,31 @@ table tool_color(tool: Tool) -> Rgb {
 // The lip, the spout of the person's own cup, and the reach of their tool.
 pub fn rings(state: World, lip_opacity: F32) -> List<Ring> {
   var found: List<Ring> = [
-    Ring { center: state.room.lip, radius: cabin.lip_radius, color: lip_color.with_alpha(lip_opacity) },
+    Ring {
+      center: state.room.lip,
+      radius: cabin.lip_radius,
+      color: lip_color.with_alpha(lip_opacity),
+    },
   ]
 
   if state.shop.cup == :own {
-    found.push(Ring { center: state.room.spout, radius: 2.2, color: spout_color.with_alpha(0.7), dashes: 6 })
+    found.push(Ring {
+      center: state.room.spout,
+      radius: 2.2,
+      color: spout_color.with_alpha(0.7),
+      dashes: 6,
+    })
   }
 
   if state.pointer.place is some(center) {
     tool = state.pointer.tool
     dashes: F32 = if tool is :blow | :eraser { 14 } else { 0 }
-    found.push(Ring { center, radius: tool.reach(), color: tool_color(tool).with_alpha(0.8), dashes })
+    found.push(Ring {
+      center,
+      radius: tool.reach(),
+      color: tool_color(tool).with_alpha(0.8),
+      dashes,
+    })
   }
 
   found

@@ -9,6 +9,7 @@ import ./astronaut
 import ./fields { Fields }
 import ./props
 import ./shapes { cabin_size }
+import ./sparkles
 import ./station
 import ./walls
 import ./water
@@ -24,9 +25,10 @@ data View { camera: Camera2d, pixel_size: F32, time: F32 }
 
 pub fn draw(state: World, extras: Scenery, canvas: HTMLCanvasElement) {
   var frame = Frame.new(canvas)
-  camera = camera_for(vec2(F32(frame.width), F32(frame.height)))
+  steady = camera_for(vec2(F32(frame.width), F32(frame.height)))
+  camera = Camera2d { ..steady, top_left: steady.top_left - scenery.shake(state) }
   seen = View { camera, pixel_size: camera.size.y / F32(frame.height), time: state.seconds() }
-  cells = Fields.of(edit frame, state.room)
+  cells = Fields.of(edit frame, state.room, extras.cell_tints)
 
   // What's behind the drink is drawn apart, so that the drink can bend it.
   behind = frame.render_to_texture(frame.width, frame.height, shading.transparent, (edit pass) => {
@@ -42,7 +44,19 @@ pub fn draw(state: World, extras: Scenery, canvas: HTMLCanvasElement) {
 }
 
 fn draw_background(edit pass: RenderPass, extras: Scenery, seen: View) {
-  pass.fill(pixel => station.backdrop(pixel.position_2d(), seen.time, seen.pixel_size))
+  fall = extras.fall
+  pass.fill(pixel => {
+    at = pixel.position_2d()
+    station.backdrop(at, seen.time, seen.pixel_size)
+      + station.thrust_glow(at, fall, seen.time, seen.pixel_size)
+  })
+
+  pass.draw_quads(
+    gpu.Buffer.of(extras.dots.motes),
+    :add,
+    mote => sparkles.mote_quad(mote),
+    (pixel, mote) => sparkles.mote_color(mote, pixel.position_2d(), seen.pixel_size),
+  )
   pass.draw_quads(
     gpu.Buffer.of([extras.drinker.pose]),
     :premultiplied,
@@ -56,12 +70,18 @@ fn draw_cup_and_drink(edit pass: RenderPass, cells: Fields, behind: Texture, see
     at = pixel.position_2d()
     cell = shapes.sample_cells(cells.cells, at)
     board = walls.cast_on(water.cast_on(behind.sample(pixel.uv).rgb(), at, cells), at, cells)
-    wet = water.lay_over(board, at, cell.r, cells, behind, seen.camera, seen.pixel_size)
+    wet = water.lay_over(board, at, cell, cells, behind, seen.camera, seen.pixel_size)
     station.pad(walls.lay_over(wet, at, cell, cells, seen.pixel_size), at, seen.pixel_size)
   })
 }
 
 fn draw_props(edit pass: RenderPass, state: World, extras: Scenery, seen: View) {
+  pass.draw_quads(
+    gpu.Buffer.of(extras.dots.bubbles),
+    :add,
+    bubble => sparkles.bubble_quad(bubble),
+    (pixel, bubble) => sparkles.bubble_color(bubble, pixel.position_2d(), seen.pixel_size),
+  )
   pass.draw_quads(
     gpu.Buffer.of(props.rings(state, 1 - extras.drinker.pose.pucker)),
     :alpha,

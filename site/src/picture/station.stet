@@ -97,3 +97,14 @@ pub fn pad(inside: Rgb, at: Vec2, pixel_size: F32) -> Rgb {
   shaded = inside * (0.5 + 0.5 * smoothstep(0, -5, depth))
   shaded.mix(quilt, cover(-depth, pixel_size)).mix(beyond, cover(2.6 - depth, pixel_size))
 }
+
+// Under thrust, chevrons run across the board in the direction that things fall.
+pub fn thrust_glow(at: Vec2, fall: Vec2, time: F32, pixel_size: F32) -> Rgb {
+  way = fall.normalize_or_zero()
+  (along, across) = ((at - cabin_size / 2).dot(way), ruled((at - cabin_size / 2).cross(way), 30))
+  chevron = max(ruled(along + across * 0.7 - time * 9, 22) - 0.7, across - 4)
+  floor = exp((along - (cabin_size / 2).dot(way.abs()) + 3) / 3)
+  off_window = smoothstep(3, 5, circle(at, window_center, window_radius))
+  rgb(1, 0.36, 0.04)
+    * (fall.length() * off_window * (cover(chevron, pixel_size) * 0.16 + min(floor, 1) * 0.7))
+}

@@ -1,30 +1,35 @@
 // The look of the drink: a lens that bends what's behind it, with a bright rim and glints.
 import graphics { Texture }
-import shading { Camera2d, Rgb, Vec2, Vec3, rgb, saturate, smoothstep, vec2, vec3 }
+import shading { Camera2d, Rgb, Rgba, Vec2, Vec3, rgb, saturate, smoothstep, vec2, vec3 }
 import ./fields { Fields }
 import ./shapes { cabin_size, cover, sample_cells }
 
 // The surface is drawn where cells are this full.
 const surface_level: F32 = 0.24
 
-const tint = rgb(0.03, 0.36, 0.85)
+const stranded_color = rgb(0.04, 0.27, 0.95)
+const at_lip_color = rgb(0.01, 0.85, 1.15)
+const floating_color = rgb(0.3, 0.26, 1.0)
 
 // The drink shades the board below and to the right of it, and focuses light inside that shadow.
 pub fn cast_on(board: Rgb, at: Vec2, fields: Fields) -> Rgb {
   swell = fields.swell.sample((at - vec2(2.2, 3.2)) / cabin_size).r
-  board * (1 - 0.45 * smoothstep(0.1, 0.45, swell)) + tint * (0.1 * smoothstep(0.45, 0.95, swell))
+  board * (1 - 0.45 * smoothstep(0.1, 0.45, swell))
+    + at_lip_color * (0.07 * smoothstep(0.45, 0.95, swell))
 }
 
-// `behind` is a picture of what's behind the drink, as `camera` sees it.
+// `cell` is the texture of cells, read at this place. `behind` is a picture of what's behind the
+// drink, as `camera` sees it.
 pub fn lay_over(
   color: Rgb,
   at: Vec2,
-  level: F32,
+  cell: Rgba,
   fields: Fields,
   behind: Texture,
   camera: Camera2d,
   pixel_size: F32,
 ) -> Rgb {
+  level = cell.r
   if level < 0.1 { return color }
   steepness = vec2(
     sample_cells(fields.cells, at + vec2(0.4, 0)).r - level,
@@ -37,15 +42,22 @@ pub fn lay_over(
   tilt = swell.gb() * -9 - steepness.normalize_or_zero() * (edge * edge * 1.6)
   normal = Vec3.of(tilt, 1).normalize_or_zero()
   seen = behind.sample((at + swell.gb() * 34 - camera.top_left) / camera.size).rgb()
-  color.mix(shade(seen, normal, swell.r), coverage)
+  color.mix(shade(seen, normal, swell.r, color_of(cell.a / level)), coverage)
 }
 
-fn shade(seen: Rgb, normal: Vec3, thickness: F32) -> Rgb {
+fn color_of(tint: F32) -> Rgb {
+  stranded_color.mix(at_lip_color, saturate(tint)).mix(floating_color, saturate(-tint))
+}
+
+fn shade(seen: Rgb, normal: Vec3, thickness: F32, tint: Rgb) -> Rgb {
   lamp = vec3(-0.42, -0.55, 0.72)
 
   // Light that enters on the lamp's side gathers on the far one.
   gathered = saturate(normal.xy().dot(vec2(0.6, 0.8))).powi(2)
-  body = seen * rgb(1.0, 3.4, 3.2) + tint * (0.26 - 0.16 * thickness + 1.1 * gathered)
+
+  // Bright things behind it would be blinding if they were lifted as much as the dark board is.
+  lifted = seen * 4 / (1 + 4 * max(seen.r, max(seen.g, seen.b)))
+  body = lifted * tint.mix(shading.white, 0.45) + tint * (0.26 - 0.16 * thickness + 1.1 * gathered)
   rim = (tint + rgb(0.35, 0.5, 0.4)) * (1 - normal.z).powi(3) * 2.2
   glint =
     smoothstep(0.975, 0.992, normal.dot(lamp)) * 0.9 + saturate(normal.dot(lamp)).powi(14) * 0.12

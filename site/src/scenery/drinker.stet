@@ -21,7 +21,7 @@ pub data Pose {
 // `drunk` is how much had been drunk at the last tick.
 pub type Drinker { pub readonly pose: Pose, drunk: Int = 0 }
 
-const hover_distance: F32 = 9
+const hover_distance: F32 = 8
 const sip_distance: F32 = 1.2
 
 pub fn Drinker.new(room: Cabin) -> Drinker {
@@ -29,7 +29,8 @@ pub fn Drinker.new(room: Cabin) -> Drinker {
   Drinker { pose: Pose { mouth: room.lip + back * hover_distance, back } }
 }
 
-pub fn Drinker.follow(edit self, state: World) {
+pub fn Drinker.follow(edit self, state: World, fall: Vec2) {
+  @pose.fall = fall
   @drift(state)
   is_swallowing = state.room.liquid.drunk > replace(edit @drunk, state.room.liquid.drunk)
   @react(state, is_swallowing)
@@ -47,7 +48,6 @@ fn Drinker.drift(edit self, state: World) {
   }
 
   @pose.mouth = @pose.mouth.mix(room.lip + offset, if state.is_leaning_in() { 0.14 } else { 0.04 })
-  @pose.fall = @pose.fall.mix(room.fall(), 0.05)
 }
 
 fn Drinker.react(edit self, state: World, is_swallowing: Bool) {

@@ -2,8 +2,8 @@
 import shading { Vec2, mix, vec2 }
 import ../world { World }
 
-// `nozzle` is the tip of its straw, `angle` leads from there to the bag, and `pinch` runs from 0.0 to
-// 1.0 as it's squeezed.
+// `nozzle` is the tip of its straw, `angle` leads from there to the bag, and `pinch` runs from 0.0
+// to 1.0 as it's squeezed.
 pub data Pouch { nozzle: Vec2 = parking_place, angle: F32 = parked_angle, pinch: F32 = 0 }
 
 const parking_place = vec2(13, 56)
