@@ -147,3 +147,44 @@ test "a stranded drink is blue, and the Earth is in the window" {
   expect hue_at(tab, 68, 68) == :blue and figures(tab).stranded == figures(tab).served
   expect hue_at(tab, 112, 11) == :dark and hue_at(tab, 128, 20) != :dark
 }
+
+test "one's own cup is still there after a reload" {
+  set_time_limit(5m)
+  tab = open_cabin()
+  tab.click("Start a new cup")
+  tab.click("Wall")
+  drag(tab, (30.0, 70.0), (90.0, 70.0))
+  tab.reload()
+  tab.set_gpu_drawing(false)
+  tab.click("My cup")
+  develop(tab)
+  expect hue_at(tab, 60, 68.4) == :pale
+}
+
+test "a finished trial is entered in the logbook, and the tour goes on" {
+  set_time_limit(5m)
+  tab = test_tabs.open_tab("/")
+  wait(27s)
+  expect tab.count(css(".log tbody tr")) == 0
+  Shown { drunk, at_lip, stranded, .. } = figures(tab)
+
+  wait(2s)
+  expect tab.texts(css(".log th")) == ["Cup", "Drunk", "Held", "Floating"]
+  expect tab.texts(css(".log td")) == ["Teardrop", "{drunk}", "{at_lip + stranded}", "0"]
+  expect drunk > 180
+  expect tab.texts(css(".lesson")) == [Cup.mug.lesson]
+}
+
+test "a trial can be stopped and run again" {
+  tab = test_tabs.open_tab("/")
+  wait(300ms)
+  tab.click("Stop the trial")
+  wait(50ms)
+  served = figures(tab).served
+  wait(300ms)
+  expect figures(tab).served == served > 10
+
+  tab.click("Run a trial")
+  wait(50ms)
+  expect figures(tab).served < served and tab.is_visible("Squeezing in 200 mL")
+}

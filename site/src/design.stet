@@ -1,10 +1,12 @@
 // A cup as its maker drew it.
+import json { Json }
 import shading { Vec2, vec2 }
 import ./grid
 import ./vessel { Brush, Stroke }
 
 // The drink is squeezed in at `spout`, and sipped at `lip`.
 pub data Design { strokes: List<Stroke> = [], lip: Vec2, spout: Vec2 }
+pub Design is Json
 
 // Runs a brush through each of these places in turn.
 pub fn Design.trace(edit self, brush: Brush, path: [Vec2]) {

@@ -1,4 +1,5 @@
 // The walls that a person has drawn, and their coatings.
+import json { Json }
 import shading { Vec2, saturate }
 import ./grid { Cell }
 
@@ -8,11 +9,14 @@ pub table Coat | liking: F32 {
   loving       | 0.92
   shedding     | 0.2
 }
+pub Coat is Json
 
 pub type Brush = wall | paint(Coat) | eraser
+pub Brush is Json
 
 // One straight piece of a drawing.
 pub data Stroke { brush: Brush, start: Vec2, end: Vec2 }
+pub Stroke is Json
 
 // A wall is thick enough that liquid on one side can't feel the other side's.
 pub const wall_radius: F32 = 1.8

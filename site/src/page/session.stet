@@ -2,6 +2,7 @@
 import browser
 import gpu
 import graphics
+import storage
 import ../cups { Cup }
 import ../grid { Side }
 import ../hand { Tool }
@@ -31,6 +32,7 @@ pub var tool = Tool.squeeze
 pub var has_gpu: Bool? = none
 var screen: HTMLCanvasElement? = none
 var orders: List<Order> = []
+live own_cup = storage.slot("own-cup", Cup.own.design())
 
 pub fn send(order: Order) { @orders.push(order) }
 
@@ -53,11 +55,11 @@ task find_gpu {
 
 // The world keeps nothing on the GPU, so it outlasts losing that.
 task play {
-  var state = World(), extras = Scenery(state)
+  var state = World(@own_cup.value), extras = Scenery(state)
   var last_frame = await Window.next_frame(), unspent = tick_seconds / 4.0
   loop {
     now = await Window.next_frame()
-    for order in replace(edit @orders, []) { state.obey(order) }
+    pass_on_orders(edit state)
 
     // A hidden tab gets no frames, and a slow machine can't catch up, so the gap is limited.
     unspent = min(unspent + (now - last_frame) / 1000.0, 2.25 * tick_seconds)
@@ -73,6 +75,14 @@ task play {
       graphics.resize_to_display(canvas)
       scene.draw(state, extras, canvas)
     }
+  }
+}
+
+fn pass_on_orders(edit state: World) {
+  for order in replace(edit @orders, []) {
+    state.obey(order)
+    ends_a_change = order is :release | :undo | :redo | :clear
+    if ends_a_change and state.shop.cup == :own { @own_cup.set(state.shop.own) }
   }
 }
 
