@@ -42,6 +42,7 @@ canvas { position: absolute; width: 100%; height: 100%; touch-action: none; curs
 .history { display: flex; margin-inline-start: 1rem; }
 
 /* The panel */
+aside button:not(.primary), .segmented { --secondary: #1f2c47; --muted: #1f2c47; }
 aside { display: flex; flex-direction: column; gap: 0.75rem; overflow-y: auto; }
 aside section { display: grid; gap: 0.6rem; padding: 0.9rem 1rem; border: 1px solid var(--line); border-radius: 0.75rem; background: var(--panel); }
 aside h2 { display: flex; justify-content: space-between; margin: 0; font-size: 1.05rem; }
@@ -62,8 +63,8 @@ aside p, aside dl { margin: 0; }
 .deeds { display: grid; grid-template-columns: repeat(3, 1fr); gap: 0.4rem; }
 .thrust { display: flex; align-items: center; justify-content: space-between; }
 progress { width: 100%; height: 0.3rem; }
-.log { grid-template-columns: minmax(0, 1fr); }
-.log th, .log td { padding-inline: 0.25rem; font-size: 0.9rem; }
+.log { grid-template-columns: minmax(0, 1fr); --background: var(--panel); --row-background: var(--panel); }
+.log th, .log td { padding: 0.3rem 0.15rem; height: auto; font-size: 0.9rem; }
 
 @media (max-width: 860px) {
   main { grid-template: none / minmax(0, 1fr); height: auto; padding: 0.5rem; }

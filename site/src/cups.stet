@@ -1,6 +1,6 @@
 // Cups to start from. Each one shows something about how weightless water behaves.
 import math { pi }
-import shading { Vec2, direction, mix, vec2 }
+import shading { Vec2, direction, mix, sin, vec2 }
 import ./design { Design }
 import ./grid
 import ./vessel { Coat }
@@ -8,7 +8,7 @@ import ./vessel { Coat }
 pub table Cup | title: Str      | lesson: Str {
   teardrop    | "Teardrop"      | "A loving taper draws the drink all the way to the lip."
   mug         | "Earth mug"     | "Nothing brings the drink to the rim, and nothing keeps it in."
-  scallop     | "Scallop"       | "Each gap between the ribs is a taper of its own."
+  scallop     | "Scallop"       | "A rib down the middle splits one wide taper into two narrow ones."
   trumpet     | "Trumpet"       | "A taper that points the wrong way pulls the drink from you."
   nautilus    | "Nautilus"      | "A channel can wind about, so long as it keeps narrowing."
   waxed       | "Waxed cone"    | "With a shedding coat, a taper spits the drink out."
@@ -48,11 +48,11 @@ fn mug() -> Design {
 }
 
 fn scallop() -> Design {
-  var cup = Design { lip: vec2(101, 45), spout: vec2(74, 45) }
-  flare = curve(t => vec2(mix(48, 101, t), 40 - 26 * (1 - t).pow(1.4)))
+  var cup = Design { lip: vec2(101, 45), spout: vec2(81, 45) }
+  flare = curve(t => vec2(mix(48, 101, t), 39.5 - 25.5 * (1 - t).pow(1.35)))
   add_both_sides(edit cup, arc(vec2(72, 45), 39.2, pi * 1.05, pi * 1.29), :shedding)
   add_both_sides(edit cup, flare, :loving)
-  add_both_sides(edit cup, [vec2(46, 33), vec2(70, 40.5)], :loving)
+  add_wall(edit cup, [vec2(46, 45), vec2(75, 45)], :loving)
   cup
 }
 
@@ -64,12 +64,12 @@ fn trumpet() -> Design {
 
 // The channel winds around a hub, and narrows all the way.
 fn nautilus() -> Design {
-  var cup = Design { lip: vec2(88, 68), spout: vec2(46, 46) }
-  hub = vec2(68, 53)
-  outer = curve(t => hub + direction(mix(-pi * 0.35, -pi * 1.5, t)) * mix(45, 21.5, t))
-  add_wall(edit cup, curve(t => outer[0] + vec2(14 * (t * 2.3).sin(), 22 * t)), :shedding)
-  add_wall(edit cup, arc(hub, 10, pi * 0.1, -pi * 1.5) + [vec2(88, 63.5)], :loving)
-  add_wall(edit cup, outer + [vec2(88, 72.5)], :loving)
+  var cup = Design { lip: vec2(84, 66.5), spout: vec2(44, 44) }
+  hub = vec2(66, 51)
+  outer = curve(t => hub + direction(mix(-pi * 0.12, -pi * 1.5, t)) * mix(24, 42, sin((1 - t) * 1.9)))
+  add_wall(edit cup, outer + [vec2(84, 71.5)], :loving)
+  add_wall(edit cup, arc(hub, 10, pi * 0.1, -pi * 1.5) + [vec2(84, 61.5)], :loving)
+  cup.trace(:paint(:shedding), outer[..8])
   cup
 }
 

@@ -38,9 +38,8 @@ pub fn Drink.shift(edit self, from: Cell, to: Cell, amount: Amount) {
   @amounts[to] += amount
 }
 
-// A sip draws on this many cells, and takes one part in `sip_share` from each.
-const mouthful_cells = 36
-const sip_share = 10
+// A sip takes one part in this many from each cell that it draws on.
+const sip_share = 8
 
 // One moment of a sip, from the liquid that's nearest to the lip. The rest has to flow there.
 pub fn Drink.sip(edit self, lip: [Cell]) {
@@ -58,7 +57,10 @@ pub fn Drink.sip(edit self, lip: [Cell]) {
   claim (@drunk > old @drunk) == (any cell in lip { (old @amounts)[cell] >= bodies.least_wet })
 
   reached = bodies.connected_to(lip, @amounts)
-  for at, cell in reached[..min(reached.size, mouthful_cells)] {
+
+  // A lip that's barely wet draws on few cells, so the drink isn't torn away from it.
+  mouthful = lip.count(cell => @amounts[cell] >= full / 2) * 4 + 1
+  for at, cell in reached[..min(reached.size, mouthful)] {
     invariant if at == 0 { identical(self, old self) } else { @drunk > old @drunk }
 
     taken = @amounts[cell] / sip_share

@@ -11,9 +11,9 @@ const lip = [grid.cell_at(10, 10)]
 test "a sip follows liquid round a bend, but not across a gap or a corner" {
   var drink = with_full_cells([(10, 10), (11, 10), (11, 11), (12, 12), (8, 10)])
   drink.sip(lip)
-  expect amount_at(drink, 11, 11) == full - full / 10
+  expect amount_at(drink, 11, 11) == full - full / 8
   expect amount_at(drink, 12, 12) == full and amount_at(drink, 8, 10) == full
-  expect drink.drunk == 3 * (full / 10)
+  expect drink.drunk == 3 * (full / 8)
 }
 
 test "a dry lip gives nothing, however near the drink is" {

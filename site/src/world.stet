@@ -11,7 +11,7 @@ import ./workshop { Workshop }
 
 // The astronaut leans in before each sip, and drinks during these ticks of it.
 const drinking_from = 20
-const drinking_to = 75
+const drinking_to = 80
 
 // Turning by this much from one bump to the next never repeats a direction.
 const golden_angle: F32 = 2.39996

@@ -151,3 +151,12 @@ test "thrust pours a mug out at its rim" {
   state.run(90)
   expect state.figures().at_lip > 150
 }
+
+test "a sip doesn't tear the drink away from the lip" {
+  var state = World()
+  while state.running?.stage != Stage.first_sips { state.tick() }
+  for _ in 0..2 * trial.sip_ticks {
+    state.tick()
+    expect state.figures().at_lip > 100
+  }
+}

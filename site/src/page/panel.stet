@@ -95,10 +95,10 @@ view ThrustPicker() {
 pub view Log() {
   live reports = session.status.reports
   live columns = [
-    data_table.column("cup", "Cup"),
-    data_table.column("drunk", "Drunk", numeric: true),
-    data_table.column("held", "Held", numeric: true),
-    data_table.column("floating", "Floating", numeric: true),
+    data_table.column("cup", "Cup", width: 96),
+    data_table.column("drunk", "Drunk", width: 66, numeric: true),
+    data_table.column("held", "Held", width: 54, numeric: true),
+    data_table.column("floating", "Floating", width: 72, numeric: true),
   ]
   live table = data_table.table(
     @reports,
