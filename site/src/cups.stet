@@ -66,7 +66,8 @@ fn trumpet() -> Design {
 fn nautilus() -> Design {
   var cup = Design { lip: vec2(84, 66.5), spout: vec2(44, 44) }
   hub = vec2(66, 51)
-  outer = curve(t => hub + direction(mix(-pi * 0.12, -pi * 1.5, t)) * mix(24, 42, sin((1 - t) * 1.9)))
+  outer =
+    curve(t => hub + direction(mix(-pi * 0.12, -pi * 1.5, t)) * mix(24, 42, sin((1 - t) * 1.9)))
   add_wall(edit cup, outer + [vec2(84, 71.5)], :loving)
   add_wall(edit cup, arc(hub, 10, pi * 0.1, -pi * 1.5) + [vec2(84, 61.5)], :loving)
   cup.trace(:paint(:shedding), outer[..8])

@@ -9,6 +9,7 @@ pub table Coat | liking: F32 {
   loving       | 0.92
   shedding     | 0.2
 }
+
 pub Coat is Json
 
 pub type Brush = wall | paint(Coat) | eraser

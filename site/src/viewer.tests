@@ -37,7 +37,10 @@ pub fn hue_at(tab: BrowserTab, x: F64, y: F64) -> Hue {
   TestColor { r, g, b, .. } = color_at(tab, x, y)
   if max(r, max(g, b)) < 120 { return :dark }
   if b > g + 50 and r > g - 25 { return :violet }
-  if b > r + 50 and b > g + 15 { return if b > g + 58 { :blue } else { :aqua } }
+  if b > r + 50 and b > g + 15 {
+    return if b > g + 58 { :blue } else { :aqua }
+  }
+
   if g > r + 60 and g > b + 15 { return :green }
   if r > g + 80 and b > g { return :pink }
   if r > b + 80 and r > g + 30 { return :orange }

@@ -62,9 +62,11 @@ fn earth(place: Vec2, light: F32) -> Rgb {
   sea = srgb(0x0c3f8f).mix(srgb(0x1a8fb5), smoothstep(0.46, 0.54, height))
   soil = srgb(0x3f7a3c).mix(srgb(0xc2a468), smoothstep(0.56, 0.68, height))
   clouds = smoothstep(0.5, 0.72, rough(place * 1.5 + vec2(40, height * 2)))
-  cities = land * (1 - clouds) * noise(place * 34).powi(7) * smoothstep(0.1, -0.1, light)
-  sea.mix(soil, land).mix(shading.gray(0.95), clouds) * (0.025 + smoothstep(-0.1, 0.7, light))
-    + rgb(2.4, 1.4, 0.4) * cities
+  cities = land * (1 - clouds) * noise(place * 34).powi(7) * noise(place * 5)
+    * smoothstep(0.1, -0.1, light)
+  sea.mix(soil, land).mix(shading.gray(0.95), clouds) * (
+    rgb(0.012, 0.025, 0.07) + shading.gray(smoothstep(-0.1, 0.7, light))
+  ) + rgb(2.4, 1.4, 0.4) * cities
 }
 
 fn rough(at: Vec2) -> F32 {
