@@ -13,8 +13,8 @@ pub const puff_radius: F32 = 9
 const spout_radius: F32 = 3
 const thrust_strength = 120
 
-// The pouch gives no more while this much is left undrunk.
-pub const most_undrunk = 600 * milliliter
+// The pouch gives no more while this much is left undrunk, since each wet cell takes time to move.
+pub const most_undrunk = 500 * milliliter
 
 // `thrust` is the side that the engines make the drink fall toward.
 pub type Cabin {
