@@ -64,7 +64,7 @@ fn trumpet() -> Design {
 
 // The channel winds around a hub, and narrows all the way.
 fn nautilus() -> Design {
-  var cup = Design { lip: vec2(84, 66.5), spout: vec2(44, 44) }
+  var cup = Design { lip: vec2(83, 66.5), spout: vec2(44, 44) }
   hub = vec2(66, 51)
   outer =
     curve(t => hub + direction(mix(-pi * 0.12, -pi * 1.5, t)) * mix(24, 42, sin((1 - t) * 1.9)))

@@ -38,7 +38,8 @@ pub fn Drink.shift(edit self, from: Cell, to: Cell, amount: Amount) {
   @amounts[to] += amount
 }
 
-// A sip takes one part in this many from each cell that it draws on.
+// A sip draws on at most this many cells, and takes one part in `sip_share` from each.
+const most_sipped_cells = 48
 const sip_share = 8
 
 // One moment of a sip, from the liquid that's nearest to the lip. The rest has to flow there.
@@ -59,7 +60,7 @@ pub fn Drink.sip(edit self, lip: [Cell]) {
   reached = bodies.connected_to(lip, @amounts)
 
   // A lip that's barely wet draws on few cells, so the drink isn't torn away from it.
-  mouthful = lip.count(cell => @amounts[cell] >= full / 2) * 4 + 1
+  mouthful = min(lip.count(cell => @amounts[cell] >= full / 2) * 4 + 1, most_sipped_cells)
   for at, cell in reached[..min(reached.size, mouthful)] {
     invariant if at == 0 { identical(self, old self) } else { @drunk > old @drunk }
 
