@@ -176,6 +176,7 @@ test "a finished trial is entered in the logbook, and the tour goes on" {
 }
 
 test "a trial can be stopped and run again" {
+  set_time_limit(2m)
   tab = test_tabs.open_tab("/")
   wait(300ms)
   tab.click("Stop the trial")

@@ -23,7 +23,10 @@ fn in_her_terms(pose: Pose, way: Vec2) -> Vec2 {
 pub fn color_at(pose: Pose, place: Vec2, time: F32, pixel_size: F32) -> Rgba {
   at = in_her_terms(pose, place - pose.mouth) + mouth(pose)
   var layers = Layers { pixel_size }
-  add_body(edit layers, at.rotate(direction(sin(time * 0.45) * 0.06)), time, pose.alarm)
+
+  // Near the floor, she swings her body up behind her.
+  swing = sin(time * 0.45) * 0.06 + 0.75 * smoothstep(48, 66, pose.mouth.y)
+  add_body(edit layers, at.rotate(direction(swing)), time, pose.alarm)
   add_ponytail(edit layers, at, time, in_her_terms(pose, pose.fall))
   if at.length() < 13 {
     add_head(edit layers, at)

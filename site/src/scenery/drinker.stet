@@ -67,15 +67,14 @@ fn Drinker.react(edit self, state: World, is_swallowing: Bool) {
 
 fn turn_between(from: Vec2, to: Vec2) -> F32 { from.cross(to).atan2(from.dot(to)) }
 
-// The direction in which there's room for her head. Given the choice, she keeps to the right,
-// and swings her legs up off the floor.
+// The direction in which there's room for her head. Given the choice, she keeps to the right.
 fn way_out(room: Cabin) -> Vec2 {
   var away = Vec2.zero()
   for cell in grid.cells_around(room.lip, 12) {
     if not room.walls.is_open(cell) { away += room.lip - grid.center(cell) }
   }
 
-  (away.normalize_or_zero() + vec2(0.7, min(50 - room.lip.y, 0) / 14)).normalize_or_zero()
+  (away.normalize_or_zero() + vec2(0.7, 0)).normalize_or_zero()
 }
 
 // A sample of the cells is near enough. With no drink, she looks to where it would be served.
