@@ -67,6 +67,24 @@ test "a waxed cone spits the whole drink out" {
   expect tried(:waxed).floating == 200
 }
 
+test "each ready-made cup's trial takes 28 seconds, and gives its own figures" {
+  set_time_limit(2m)
+  (cup, drunk, held, floating) = each(
+    (Cup.teardrop, 190, 10, 0),
+    (Cup.mug, 0, 58, 142),
+    (Cup.scallop, 186, 14, 0),
+    (Cup.trumpet, 0, 200, 0),
+    (Cup.nautilus, 187, 13, 0),
+    (Cup.waxed, 0, 0, 200),
+    (Cup.straw, 143, 57, 0),
+  )
+
+  var state = World()
+  state.obey(:choose(cup))
+  expect state.finish_trial() == Report { cup: cup.title, drunk, held, floating }
+  expect state.seconds() == 28
+}
+
 test "a taper that's drawn and painted by hand passes the trial" {
   set_time_limit(2m)
   var state = blank_world()
