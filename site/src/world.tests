@@ -30,6 +30,12 @@ fn World.drag(edit self, tool: Tool, start: Vec2, end: Vec2, ticks: Int = 10) {
   @obey(:release)
 }
 
+fn World.trace(edit self, tool: Tool, path: [Vec2]) {
+  for k in 1..path.size { @drag(tool, path[k - 1], path[k], ticks: 1) }
+}
+
+fn World.tap(edit self, tool: Tool, place: Vec2) { @drag(tool, place, place, ticks: 1) }
+
 fn World.has_wall_at(self, x: Int, y: Int) -> Bool { not @room.walls.is_open(grid.cell_at(x, y)) }
 
 fn World.figures(self) -> Tally { @room.tally().in_milliliters() }
@@ -37,6 +43,28 @@ fn World.figures(self) -> Tally { @room.tally().in_milliliters() }
 fn blank_world() -> World {
   var state = World()
   state.obey(:choose(:own))
+  state
+}
+
+fn small_cone() -> World {
+  var state = blank_world()
+  for tool in [Tool.wall, Tool.loving] {
+    state.trace(tool, [vec2(100, 41.5), vec2(65, 33), vec2(65, 57), vec2(100, 48.5)])
+  }
+
+  state.tap(:squeeze, vec2(79, 45))
+  state
+}
+
+fn narrow_straw() -> World {
+  var state = blank_world()
+  for tool in [Tool.wall, Tool.loving] {
+    state.trace(tool, [vec2(20, 41.5), vec2(110, 41.5)])
+    state.trace(tool, [vec2(20, 48.5), vec2(110, 48.5)])
+  }
+
+  state.tap(:lip, vec2(110, 45))
+  state.tap(:squeeze, vec2(40, 45))
   state
 }
 
@@ -98,6 +126,32 @@ test "a taper that's drawn and painted by hand passes the trial" {
   state.obey(:run_trial)
   report = state.finish_trial()
   expect report.cup == "My cup 1" and report.drunk > 170
+}
+
+test "a small cone gets all 200 mL, and only then settles, for the usual time" {
+  set_time_limit(2m)
+  var state = small_cone()
+  state.obey(:run_trial)
+  while state.running?.stage == Stage.serving {
+    expect state.is_pouring()
+    state.tick()
+  }
+
+  expect state.figures().served == 200
+  state.run(219)
+  expect state.running?.stage == Stage.settling and not state.is_pouring()
+  state.run(1)
+  expect state.running?.stage == Stage.first_sips
+  expect state.finish_trial().cup == "My cup 1"
+}
+
+test "a narrow straw is still being served after 6 seconds, and gets all 200 mL" {
+  set_time_limit(2m)
+  var state = narrow_straw()
+  state.obey(:run_trial)
+  state.run(6 * 60)
+  expect state.is_pouring()
+  expect state.finish_trial().cup == "My cup 1"
 }
 
 test "left alone, the world goes on to the next cup, even with the pointer over it" {
