@@ -8,12 +8,16 @@ pub data Report { cup: Text, drunk: Int, held: Int, floating: Int }
 pub Report is fields.Fields
 
 pub type Logbook { pub readonly reports: List<Report> = [], own_trials: Int = 0 }
+  // The lines can be compared, since each accounts for the same 200 mL.
+  claim every report in @reports { report.drunk + report.held + report.floating == 200 }
 
 pub fn Logbook.new() -> Logbook { Logbook {} }
 
 // A ready-made cup does the same each time, so it has one line. Each of the person's own has
 // another.
 pub fn Logbook.record(edit self, cup: Cup, figures: Tally) {
+  proved require figures.adds_up() and figures.served == 200
+
   if cup == :own { @own_trials += 1 }
   name = if cup == :own { "{cup.title} {@own_trials}" } else { "{cup.title}" }
   @reports.retain(report => report.cup != name)

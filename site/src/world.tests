@@ -1,6 +1,7 @@
 import shading { vec2 }
 import ./logbook { Report }
 import ./tally { Tally }
+import ./vessel { Brush, Coat }
 
 fn World.run(edit self, ticks: Int) {
   for _ in 0..ticks { @tick() }
@@ -152,6 +153,47 @@ test "a narrow straw is still being served after 6 seconds, and gets all 200 mL"
   state.run(6 * 60)
   expect state.is_pouring()
   expect state.finish_trial().cup == "My cup 1"
+}
+
+type Span = Int where 0 <= it <= 16
+
+// These run from a solid lump, through straws and sealed boxes, to roomy cones. `back` and `front`
+// are how far each end's corners are from the middle row.
+data Cone {
+  back: Span,
+  front: Span,
+  has_back: Bool,
+  has_lid: Bool,
+  coat: Coat,
+  spout: (Span, Span),
+}
+
+fn Cone.design(self) -> Design {
+  (back, front) = (vec2(0, F32(@back)), vec2(0, F32(@front)))
+  (base, lip) = (vec2(65, 45), vec2(100, 45))
+  var cup = Design { lip, spout: base + vec2(F32(@spout.0) * 2, F32(@spout.1) / 2) }
+  for brush in [Brush.wall, Brush.paint(@coat)] {
+    cup.trace(brush, [base - back, lip - front])
+    cup.trace(brush, [base + back, lip + front])
+    if @has_back { cup.trace(brush, [base - back, base + back]) }
+    if @has_lid { cup.trace(brush, [lip - front, lip + front]) }
+  }
+
+  cup
+}
+
+test "whatever the cup, its trial ends, and any line for it adds up to 200 mL" (cone: Cone) {
+  set_time_limit(5m)
+  var state = World(cone.design()), percent = 0
+  state.obey(:choose(:own))
+  state.obey(:run_trial)
+  while state.running is some(now) {
+    expect now.percent_done() >= percent and state.seconds() < 40
+    percent = now.percent_done()
+    state.tick()
+  }
+
+  expect state.log.reports.all(report => report.drunk + report.held + report.floating == 200)
 }
 
 test "left alone, the world goes on to the next cup, even with the pointer over it" {
