@@ -5,6 +5,9 @@ import ./tally { milliliter }
 pub const serving = 200 * milliliter
 pub const sip_ticks = 100
 
+// Serving runs past its usual time until it's all in, but for no longer than this in all.
+const most_serving_ticks = 15 * 60
+
 // A bump throws the drink at this many cells a second.
 pub const bump_speed: F32 = 58
 
@@ -34,13 +37,20 @@ pub fn Trial.deed(self) -> Deed? {
   }
 }
 
-// The trial a tick later, or none if it's over.
-pub fn Trial.next(self) -> Trial? {
-  if @ticks + 1 < @stage.ticks { return Trial { stage: @stage, ticks: @ticks + 1 } }
-  Trial { stage: try Stage.all.get(Int(@stage) + 1) }
+pub type Outcome = going(Trial) | finished | fell_short
+
+// What has become of the trial a tick later, when this much has been served.
+pub fn Trial.next(self, served: Int) -> Outcome {
+  is_short = @stage == :serving and served < serving
+  length = if is_short { most_serving_ticks } else { @stage.ticks }
+  if @ticks + 1 < length { return :going(Trial { stage: @stage, ticks: @ticks + 1 }) }
+  if is_short { return :fell_short }
+  stage = Stage.all.get(Int(@stage) + 1) else return :finished
+  :going(Trial { stage })
 }
 
+// It stands still while serving runs past its usual time.
 pub fn Trial.percent_done(self) -> Int {
-  done = Stage.all[..Int(@stage)].sum(stage => stage.ticks) + @ticks
+  done = Stage.all[..Int(@stage)].sum(stage => stage.ticks) + min(@ticks, @stage.ticks)
   100 * done / Stage.all.sum(stage => stage.ticks)
 }

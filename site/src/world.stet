@@ -47,6 +47,12 @@ pub type World {
   bumps: Int = 0,
   ticks: Int = 0,
 }
+  // A trial never serves too much, and goes no further than serving until it has served it all.
+  claim if @running is some(now) {
+    not @pointer.is_pressed()
+      and @room.liquid.served <= trial.serving
+      and (now.stage == :serving or @room.liquid.served == trial.serving)
+  }
 
 pub fn World.new(own: Design = Cup.own.design()) -> World {
   shop = Workshop(:teardrop, own)
@@ -93,12 +99,16 @@ pub fn World.obey(edit self, order: Order) {
 }
 
 fn World.choose(edit self, cup: Cup) {
+  proved require not @pointer.is_pressed()
+
   @shop.cup = cup
   @start_trial()
   if cup == :own { @running = none }
 }
 
 fn World.start_trial(edit self) {
+  proved require not @pointer.is_pressed()
+
   (@room, @running, @sip_age) = (Cabin(@shop.design()), Trial(), none)
 }
 
@@ -134,8 +144,17 @@ fn World.continue_trial(edit self) {
     none => {}
   }
 
-  @running = now.next()
-  if @running is not none { return }
+  match now.next(@room.liquid.served) {
+    :going(later) => @running = later
+    :finished => @end_trial()
+    :fell_short => @running = none
+  }
+}
+
+fn World.end_trial(edit self) {
+  proved require @running is some(now) and now.stage != :serving
+
+  @running = none
   @log.record(@shop.cup, @room.tally().in_milliliters())
 
   // The person's own cup is the last in the list, and the tour leaves it out.

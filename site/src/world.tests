@@ -1,4 +1,5 @@
-import shading { vec2 }
+import math { pi }
+import shading { direction, vec2 }
 import ./logbook { Report }
 import ./tally { Tally }
 import ./vessel { Brush, Coat }
@@ -66,6 +67,20 @@ fn narrow_straw() -> World {
 
   state.tap(:lip, vec2(110, 45))
   state.tap(:squeeze, vec2(40, 45))
+  state
+}
+
+const ring_center = vec2(60, 45)
+
+fn ring(radius: F32) -> List<Vec2> {
+  List.filled_by(33, k => ring_center + direction(F32(k) * pi / 16) * radius)
+}
+
+fn closed_ring(radius: F32) -> World {
+  var state = blank_world()
+  state.trace(:wall, ring(radius))
+  state.tap(:lip, ring_center)
+  state.tap(:squeeze, ring_center)
   state
 }
 
@@ -155,6 +170,35 @@ test "a narrow straw is still being served after 6 seconds, and gets all 200 mL"
   expect state.finish_trial().cup == "My cup 1"
 }
 
+test "a sealed ring's trial is called off after 15 seconds, and uses up no number" {
+  set_time_limit(2m)
+  var state = closed_ring(8)
+  state.obey(:run_trial)
+  state.run(15 * 60 - 1)
+  expect state.is_pouring()
+  state.run(1)
+  expect state.running is none and not state.is_pouring()
+
+  state.run(2 * trial.sip_ticks)
+  expect state.figures() == Tally { served: 31, at_lip: 31 } and state.log.reports.is_empty()
+
+  state.trace(:eraser, ring(8))
+  state.obey(:run_trial)
+  expect state.finish_trial().cup == "My cup 1"
+}
+
+test "a bump calls off a serving that's running long" {
+  set_time_limit(2m)
+  var state = narrow_straw()
+  state.obey(:run_trial)
+  state.run(5 * 60)
+  served = state.figures().served
+  state.obey(:bump)
+  state.run(11 * 60)
+  expect state.running is none and state.figures().served == served < 200
+  expect state.log.reports.is_empty()
+}
+
 type Span = Int where 0 <= it <= 16
 
 // These run from a solid lump, through straws and sealed boxes, to roomy cones. `back` and `front`
@@ -183,7 +227,7 @@ fn Cone.design(self) -> Design {
 }
 
 test "whatever the cup, its trial ends, and any line for it adds up to 200 mL" (cone: Cone) {
-  set_time_limit(5m)
+  set_time_limit(2m)
   var state = World(cone.design()), percent = 0
   state.obey(:choose(:own))
   state.obey(:run_trial)
