@@ -1,3 +1,4 @@
+import math { pi }
 import test_tabs { BrowserTab, css, wait }
 import ./viewer { Shown, color_at, develop, drag, figures, hue_at, open_cabin, point_at }
 
@@ -188,4 +189,61 @@ test "a trial can be stopped and run again" {
   tab.click("Run a trial")
   wait(50ms)
   expect figures(tab).served < served and tab.is_visible("Squeezing in 200 mL")
+}
+
+test "a cup that takes too little is told so, until the next trial" {
+  set_time_limit(5m)
+  tab = open_cabin()
+  tab.click("My cup")
+  tab.click("Wall")
+  ring = List
+    .filled_by(33, k => F64(k) * pi / 16.0)
+    .map(angle => (60.0 + 8.0 * angle.cos(), 45.0 + 8.0 * angle.sin()))
+  for k in 1..ring.size { drag(tab, ring[k - 1], ring[k]) }
+  for tool in ["Lip", "Squeeze"] {
+    tab.click(tool)
+    drag(tab, (60.0, 45.0), (60.0, 45.0))
+  }
+
+  tab.click("Run a trial")
+  wait(14800ms)
+  expect tab.texts(css(".tests [role=status]")) == ["Squeezing in 200 mL"]
+  wait(400ms)
+  reason = "The cup took only 31 mL of the 200. Make it roomier, or squeeze somewhere else."
+  expect tab.texts(css(".tests [role=status]")) == [reason]
+  expect figures(tab) == Shown { served: 31, drunk: 0, at_lip: 31, stranded: 0, floating: 0 }
+  expect tab.count(css(".log tbody tr")) == 0
+
+  tab.click("Erase")
+  drag(tab, (68.0, 45.0), (68.0, 45.0))
+  expect tab.is_visible(reason)
+  tab.click("Run a trial")
+  wait(50ms)
+  expect tab.texts(css(".tests [role=status]")) == ["Squeezing in 200 mL"]
+}
+
+test "the pouch goes on pouring into a narrow straw, until a bump calls the trial off" {
+  set_time_limit(5m)
+  tab = open_cabin()
+  tab.click("My cup")
+  for tool in ["Wall", "Loving"] {
+    tab.click(tool)
+    for y in [41.5, 48.5] { drag(tab, (20.0, y), (110.0, y)) }
+  }
+
+  tab.click("Lip")
+  drag(tab, (110.0, 45.0), (110.0, 45.0))
+  tab.click("Squeeze")
+  drag(tab, (40.0, 45.0), (40.0, 45.0))
+  tab.click("Run a trial")
+  wait(6s)
+  develop(tab)
+  expect hue_at(tab, 29.4, 29.9) == :pale and tab.is_visible("Squeezing in 200 mL")
+  expect tab.attribute(css("progress"), "value") == "11"
+
+  tab.click("Bump")
+  wait(2s)
+  develop(tab)
+  expect hue_at(tab, 29.4, 29.9) == :dark and figures(tab).served < 200
+  expect tab.texts(css(".tests [role=status]")) == ["A trial is 200 mL, nine sips and a bump."]
 }

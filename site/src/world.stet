@@ -34,12 +34,14 @@ pub type Order =
 pub data Bump { velocity: Vec2, tick: Int }
 
 // Until the person does something, the world tours the ready-made cups, with a trial of each.
-// `sip_age` is how many ticks ago the sip that's under way began.
+// `sip_age` is how many ticks ago the sip that's under way began. `short_serving` is how many
+// milliliters the cup took, if the last trial was called off because that was too little.
 pub type World {
   pub readonly room: Cabin,
   pub readonly shop: Workshop,
   pub readonly pointer: Hand = Hand(),
   pub readonly running: Trial? = Trial(),
+  pub readonly short_serving: Int? = none,
   pub readonly log: Logbook = Logbook(),
   pub readonly is_touring: Bool = true,
   pub readonly last_bump: Bump? = none,
@@ -110,6 +112,7 @@ fn World.start_trial(edit self) {
   proved require not @pointer.is_pressed()
 
   (@room, @running, @sip_age) = (Cabin(@shop.design()), Trial(), none)
+  @short_serving = none
 }
 
 fn World.rework(edit self, change: fn(edit Workshop)) {
@@ -147,8 +150,14 @@ fn World.continue_trial(edit self) {
   match now.next(@room.liquid.served) {
     :going(later) => @running = later
     :finished => @end_trial()
-    :fell_short => @running = none
+    :fell_short => @give_up_trial()
   }
+}
+
+// A serving that's just a drop short would otherwise round up to "only 200 mL of the 200".
+fn World.give_up_trial(edit self) {
+  @running = none
+  @short_serving = min(@room.tally().in_milliliters().served, 199)
 }
 
 fn World.end_trial(edit self) {

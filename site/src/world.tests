@@ -175,16 +175,40 @@ test "a sealed ring's trial is called off after 15 seconds, and uses up no numbe
   var state = closed_ring(8)
   state.obey(:run_trial)
   state.run(15 * 60 - 1)
-  expect state.is_pouring()
+  expect state.is_pouring() and state.short_serving is none
   state.run(1)
-  expect state.running is none and not state.is_pouring()
+  expect state.running is none and not state.is_pouring() and state.short_serving == 31
 
   state.run(2 * trial.sip_ticks)
   expect state.figures() == Tally { served: 31, at_lip: 31 } and state.log.reports.is_empty()
 
   state.trace(:eraser, ring(8))
+  expect state.short_serving == 31
   state.obey(:run_trial)
-  expect state.finish_trial().cup == "My cup 1"
+  expect state.short_serving is none and state.finish_trial().cup == "My cup 1"
+}
+
+test "a cup that's a drop short isn't said to have taken 200 mL" {
+  set_time_limit(2m)
+  var state = closed_ring(17.28)
+  state.obey(:run_trial)
+  state.run(15 * 60)
+  expect state.figures().served == 200 and state.short_serving == 199
+}
+
+test "a short serving is remembered through play, until another cup is chosen" {
+  set_time_limit(2m)
+  var state = closed_ring(8)
+  state.obey(:run_trial)
+  state.run(15 * 60)
+  for order in [Order.sip, :bump, :mop, :thrust(Side.up), :undo, :redo, :clear] {
+    state.obey(order)
+    state.tick()
+    expect state.short_serving == 31
+  }
+
+  state.obey(:choose(:mug))
+  expect state.short_serving is none
 }
 
 test "a bump calls off a serving that's running long" {
@@ -196,7 +220,7 @@ test "a bump calls off a serving that's running long" {
   state.obey(:bump)
   state.run(11 * 60)
   expect state.running is none and state.figures().served == served < 200
-  expect state.log.reports.is_empty()
+  expect state.log.reports.is_empty() and state.short_serving is none
 }
 
 type Span = Int where 0 <= it <= 16
@@ -226,7 +250,9 @@ fn Cone.design(self) -> Design {
   cup
 }
 
-test "whatever the cup, its trial ends, and any line for it adds up to 200 mL" (cone: Cone) {
+test "whatever the cup, its trial ends with a line that adds up to 200 mL, or a reason" (
+  cone: Cone,
+) {
   set_time_limit(2m)
   var state = World(cone.design()), percent = 0
   state.obey(:choose(:own))
@@ -237,7 +263,13 @@ test "whatever the cup, its trial ends, and any line for it adds up to 200 mL" (
     state.tick()
   }
 
-  expect state.log.reports.all(report => report.drunk + report.held + report.floating == 200)
+  totals = state.log.reports.map(report => report.drunk + report.held + report.floating)
+  if state.short_serving is some(taken) {
+    expect totals.is_empty() and state.seconds() == 15 and state.figures().drunk == 0
+    expect taken < 200 and state.figures().served - taken is 0 | 1
+  } else {
+    expect totals == [200]
+  }
 }
 
 test "left alone, the world goes on to the next cup, even with the pointer over it" {

@@ -45,6 +45,7 @@ pub view Tests() {
 
 view TrialButton() {
   live stage = session.status.stage
+  live short_serving = session.status.short_serving
 
   <button
     class="primary"
@@ -57,8 +58,12 @@ view TrialButton() {
     }
   </button>
   <progress aria-label="Trial" max="100" value="{session.status.percent_done}"></progress>
-  <p class="muted" role="status">
-    {@stage.map(now => now.caption) else "A trial is 200 mL, nine sips and a bump."}
+  <p class={if @short_serving is none { "muted" } else { "warning" }} role="status">
+    if @short_serving is some(taken) {
+      "The cup took only {taken} mL of the 200. Make it roomier, or squeeze somewhere else."
+    } else {
+      {@stage.map(now => now.caption) else "A trial is 200 mL, nine sips and a bump."}
+    }
   </p>
 }
 

@@ -21,6 +21,7 @@ pub data Status {
   figures: Tally = Tally {},
   stage: Stage? = none,
   percent_done: Int = 0,
+  short_serving: Int? = none,
   thrust: Side? = none,
   can_undo: Bool = false,
   can_redo: Bool = false,
@@ -92,6 +93,7 @@ fn status_of(state: World) -> Status {
     figures: state.room.tally().in_milliliters(),
     stage: state.running?.stage,
     percent_done: state.running.map(now => now.percent_done()) else 0,
+    short_serving: state.short_serving,
     thrust: state.room.thrust,
     can_undo: state.shop.can_undo(),
     can_redo: state.shop.can_redo(),
