@@ -18,6 +18,9 @@ pub fn Logbook.new() -> Logbook { Logbook {} }
 pub fn Logbook.record(edit self, cup: Cup, figures: Tally) {
   proved require figures.adds_up() and figures.served == 200
 
+  claim @reports.last() is some(line)
+    and (line.drunk, line.floating) == (figures.drunk, figures.floating)
+
   if cup == :own { @own_trials += 1 }
   name = if cup == :own { "{cup.title} {@own_trials}" } else { "{cup.title}" }
   @reports.retain(report => report.cup != name)

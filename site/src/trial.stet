@@ -24,6 +24,14 @@ pub type Deed = squeeze | start_sip | bump(Vec2)
 
 // `ticks` counts from the start of the stage.
 pub type Trial { pub readonly stage: Stage = :serving, ticks: Int = 0 }
+  claim 0 <= @ticks < longest(@stage)
+
+spec fn longest(stage: Stage) -> Int {
+  if stage == :serving { most_serving_ticks } else { stage.ticks }
+}
+
+// The most ticks that the trial can still take.
+pub spec fn Trial.time_left(self) -> Int { Stage.all[Int(@stage)..].sum(longest) - @ticks }
 
 pub fn Trial.new() -> Trial { Trial {} }
 
@@ -41,6 +49,15 @@ pub type Outcome = going(Trial) | finished | fell_short
 
 // What has become of the trial a tick later, when this much has been served.
 pub fn Trial.next(self, served: Int) -> Outcome {
+  // No trial goes on forever, and its progress bar never goes backward.
+  claim if result is :going(later) {
+    0 < later.time_left() < @time_left() <= 40 * 60 and later.percent_done() >= @percent_done()
+  }
+
+  // It finishes only in its last stage, and falls short only after 15 seconds of squeezing.
+  claim if result is :finished { @stage == :resting }
+  claim if result is :fell_short { served < serving and @ticks + 1 == 15 * 60 }
+
   is_short = @stage == :serving and served < serving
   length = if is_short { most_serving_ticks } else { @stage.ticks }
   if @ticks + 1 < length { return :going(Trial { stage: @stage, ticks: @ticks + 1 }) }

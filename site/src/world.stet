@@ -50,8 +50,10 @@ pub type World {
   ticks: Int = 0,
 }
   // A trial never serves too much, and goes no further than serving until it has served it all.
+  // Meanwhile nobody can squeeze in more by hand, and no earlier trial's reason shows.
   claim if @running is some(now) {
     not @pointer.is_pressed()
+      and @short_serving is none
       and @room.liquid.served <= trial.serving
       and (now.stage == :serving or @room.liquid.served == trial.serving)
   }
@@ -131,6 +133,13 @@ fn World.bump(edit self, velocity: Vec2) {
 }
 
 pub fn World.tick(edit self) {
+  // A trial gets nearer to its end, or else ends with a line in the logbook or a reason.
+  claim if old @running is some(before) {
+    (@running is some(after) and after.time_left() < before.time_left())
+      or Logbook.record called
+      or (@short_serving is some(taken) and taken < 200 and identical(@log, old @log))
+  }
+
   @ticks += 1
   @pointer.tick(edit @room, edit @shop)
   @continue_trial()
