@@ -135,7 +135,9 @@ fn World.bump(edit self, velocity: Vec2) {
 pub fn World.tick(edit self) {
   // A trial gets nearer to its end, or else ends with a line in the logbook or a reason.
   claim if old @running is some(before) {
-    (@running is some(after) and after.time_left() < before.time_left())
+    (@running is some(after)
+        and after.time_left() < before.time_left()
+        and after.percent_done() >= before.percent_done())
       or Logbook.record called
       or (@short_serving is some(taken) and taken < 200 and identical(@log, old @log))
   }
