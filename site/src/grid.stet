@@ -54,8 +54,7 @@ pub fn cells_along(start: Vec2, end: Vec2, radius: F32) -> List<Cell> {
   var cells = List<Cell>()
   for y in row(first)..=row(last) {
     for x in column(first)..=column(last) {
-      place = center(cell_at(x, y))
-      if (place - nearest_on_line(place, start, end)).length() <= radius {
+      if way_to_line(center(cell_at(x, y)), start, end).length() <= radius {
         cells.push(cell_at(x, y))
       }
     }
@@ -66,9 +65,11 @@ pub fn cells_along(start: Vec2, end: Vec2, radius: F32) -> List<Cell> {
 
 pub fn cells_around(place: Vec2, radius: F32) -> List<Cell> { cells_along(place, place, radius) }
 
-pub fn nearest_on_line(place: Vec2, start: Vec2, end: Vec2) -> Vec2 {
-  span = end - start
-  start + span * shading.saturate((place - start).dot(span) / max(span.length_squared(), 1e-6))
+// The shortest way from a place to a line. It's worked out from differences alone, so that it rounds
+// alike in every part of the cabin.
+pub fn way_to_line(place: Vec2, start: Vec2, end: Vec2) -> Vec2 {
+  (span, from_start) = (end - start, place - start)
+  span * shading.saturate(from_start.dot(span) / max(span.length_squared(), 1e-6)) - from_start
 }
 
 expect cells_around(vec2(0.0, 0.0), 1.0) == [cell_at(0, 0)]

@@ -51,8 +51,7 @@ pub fn Vessel.new(strokes: [Stroke] = []) -> Vessel {
 
 pub fn Vessel.draw(edit self, stroke: Stroke) {
   for cell in grid.cells_along(stroke.start, stroke.end, radius(stroke.brush) + far) {
-    place = grid.center(cell)
-    to_brush = grid.nearest_on_line(place, stroke.start, stroke.end) - place
+    to_brush = grid.way_to_line(grid.center(cell), stroke.start, stroke.end)
     outside_brush = to_brush.length() - radius(stroke.brush)
     match stroke.brush {
       :wall => {

@@ -6,7 +6,7 @@ import ../grid
 pub fn circle(at: Vec2, center: Vec2, radius: F32) -> F32 { (at - center).length() - radius }
 
 pub fn capsule(at: Vec2, start: Vec2, end: Vec2, radius: F32) -> F32 {
-  (at - grid.nearest_on_line(at, start, end)).length() - radius
+  grid.way_to_line(at, start, end).length() - radius
 }
 
 pub fn rounded_box(at: Vec2, center: Vec2, half_size: Vec2, corner: F32) -> F32 {

@@ -1,0 +1,123 @@
+// A cabin and its mirrored or turned copy have the same things done to them, and are compared.
+import shading { Vec2, vec2 }
+import ./cabin { Cabin }
+import ./design { Design }
+import ./grid { Cell, Side }
+import ./vessel { Coat, Stroke }
+
+// One of the grid's eight symmetries. The cabin isn't square, so a scene is played near the top
+// left corner, and its copy near whichever corner the mirror takes that to.
+data Mirror { swaps: Bool = false, flips_x: Bool = false, flips_y: Bool = false }
+
+fn Mirror.way(self, way: Vec2) -> Vec2 {
+  turned = if @swaps { vec2(way.y, way.x) } else { way }
+  vec2(if @flips_x { -turned.x } else { turned.x }, if @flips_y { -turned.y } else { turned.y })
+}
+
+fn Mirror.place(self, place: Vec2) -> Vec2 {
+  @way(place) + vec2(if @flips_x { grid.width } else { 0 }, if @flips_y { grid.height } else { 0 })
+}
+
+fn Mirror.side(self, side: Side) -> Side {
+  Side.all.first_where(other => other.direction() == @way(side.direction())) else panic("no side")
+}
+
+// The most units by which a cell differs from its place in the copy.
+fn Mirror.difference(self, room: Cabin, image: Cabin) -> Int {
+  expect room.liquid.served == image.liquid.served and room.liquid.drunk == image.liquid.drunk
+  var most = 0
+  for cell, amount in room.liquid.amounts {
+    if amount == 0 and grid.column(cell) >= grid.height { continue }
+    other = grid.cell_under(@place(grid.center(cell)))
+    most = max(most, (amount - image.liquid.amounts[other]).abs())
+  }
+
+  most
+}
+
+// Places are in quarters of a cell, which a mirror can reflect without rounding.
+type Quarters = Int where 0 <= it <= 80
+data Spot { x: Quarters, y: Quarters }
+
+fn Spot.place(self) -> Vec2 { vec2(5 + F32(@x) / 4, 5 + F32(@y) / 4) }
+
+data Wall { start: Spot, end: Spot, coat: Coat, painted_from: Spot }
+
+fn Wall.strokes(self, mirror: Mirror) -> List<Stroke> {
+  (start, end) = (mirror.place(@start.place()), mirror.place(@end.place()))
+  [
+    Stroke { brush: :wall, start, end },
+    Stroke { brush: :paint(@coat), start: mirror.place(@painted_from.place()), end },
+  ]
+}
+
+type Act =
+  | wait
+  | bump(i8, i8)
+  | blow(Spot, i8, i8)
+  | thrust(Side?)
+  | squeeze(Spot)
+  | erase(Spot, Spot)
+
+fn Cabin.act(edit self, act: Act, mirror: Mirror) {
+  match act {
+    :wait => {}
+    :bump(x, y) => @bump(mirror.way(vec2(F32(x), F32(y)) / 8))
+    :blow(spot, x, y) => @blow(mirror.place(spot.place()), mirror.way(vec2(F32(x), F32(y))))
+    :thrust(side) => @thrust = side.map(it => mirror.side(it))
+    :squeeze(spot) => {
+      @spout = mirror.place(spot.place())
+      @squeeze()
+    }
+    :erase(start, end) => @draw([
+      Stroke { brush: :eraser, start: mirror.place(start.place()), end: mirror.place(end.place()) },
+    ])
+  }
+
+  @tick()
+}
+
+// A cup of these walls, with a drink freshly squeezed in.
+fn served_in(walls: [Wall], spout: Spot, mirror: Mirror) -> Cabin {
+  place = mirror.place(spout.place())
+  var room = Cabin(Design {
+    strokes: walls.flat_map(wall => wall.strokes(mirror)),
+    lip: place,
+    spout: place,
+  })
+
+  for _ in 0..12 { room.act(:squeeze(spout), mirror) }
+  room
+}
+
+fn expect_alike(mirror: Mirror, walls: [Wall], spout: Spot, acts: [Act]) {
+  var room = served_in(walls, spout, Mirror {}), image = served_in(walls, spout, mirror)
+  for act in acts {
+    for _ in 0..4 {
+      room.act(act, Mirror {})
+      image.act(act, mirror)
+    }
+
+    expect mirror.difference(room, image) == 0
+  }
+}
+
+test "whatever is done among coated walls, the drink moves exactly as its copy in a mirror does" (
+  mirror: Mirror,
+  walls: [Wall; 2],
+  spout: Spot,
+  acts: [Act; 8],
+) {
+  expect_alike(mirror, walls, spout, acts)
+}
+
+fn all_mirrors() -> List<Mirror> {
+  List.filled_by(8, k => Mirror { swaps: k >= 4, flips_x: k % 4 >= 2, flips_y: k % 2 == 1 })
+}
+
+fn spot(x: Quarters, y: Quarters) -> Spot { Spot { x, y } }
+
+test "a slanted wall is the same to the last unit in every corner of the cabin" {
+  wall = Wall { start: spot(4, 0), end: spot(0, 1), coat: :shedding, painted_from: spot(0, 0) }
+  expect_alike(each(all_mirrors()), [wall], spot(0, 0), [:wait])
+}
