@@ -1,7 +1,7 @@
 // The cabin, with a cup and a drink in it, and all that a person can do to them.
 import shading { Vec2, smoothstep }
 import ./design { Design }
-import ./drink { Drink, full }
+import ./drink { Amount, Drink, full }
 import ./flow { Flow, Thrust }
 import ./grid { Cell, Side }
 import ./tally { Fate, Tally, milliliter }
@@ -78,12 +78,26 @@ fn Cabin.seep_out_of_walls(edit self) {
 
 // One tick's worth from the pouch, up to `limit` served in all. It stops if there's no room.
 pub fn Cabin.squeeze(edit self, limit: Int = Int.max_value()) {
-  for cell in grid.cells_around(@spout, spout_radius) {
-    room = full * 11 / 10 - @ground.taken[cell] - @liquid.amounts[cell]
-    left = min(limit - @liquid.served, most_undrunk - (@liquid.served - @liquid.drunk))
-    amount = min(min(room, left), full / 5)
-    if @ground.is_open[cell] and amount > 0 { @liquid.serve(cell, amount) }
+  cells = grid.cells_around(@spout, spout_radius)
+  offers = cells.map(cell => @room_to_pour(cell))
+  whole = offers.sum()
+  left = min(limit - @liquid.served, most_undrunk - (@liquid.served - @liquid.drunk))
+  poured = min(whole, left)
+  if poured <= 0 { return }
+
+  // If there isn't enough for them all, each gets its share, or the drink would lean to one side.
+  var carry = 0
+  for at, cell in cells {
+    due = offers[at] * poured + carry
+    @liquid.serve(cell, due / whole)
+    carry = due % whole
   }
+}
+
+// The most that the pouch can put in a cell in one tick.
+fn Cabin.room_to_pour(self, cell: Cell) -> Amount {
+  room = full * 11 / 10 - @ground.taken[cell] - @liquid.amounts[cell]
+  if @ground.is_open[cell] { room.clamp(0, full / 5) } else { 0 }
 }
 
 // One tick's worth of a sip.

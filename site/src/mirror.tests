@@ -3,6 +3,7 @@ import shading { Vec2, vec2 }
 import ./cabin { Cabin }
 import ./design { Design }
 import ./grid { Cell, Side }
+import ./tally { milliliter }
 import ./vessel { Coat, Stroke }
 
 // One of the grid's eight symmetries. The cabin isn't square, so a scene is played near the top
@@ -120,4 +121,19 @@ fn spot(x: Quarters, y: Quarters) -> Spot { Spot { x, y } }
 test "a slanted wall is the same to the last unit in every corner of the cabin" {
   wall = Wall { start: spot(4, 0), end: spot(0, 1), coat: :shedding, painted_from: spot(0, 0) }
   expect_alike(each(all_mirrors()), [wall], spot(0, 0), [:wait])
+}
+
+type Sixteenths = Int where 1 <= it <= 16
+
+test "the last of a serving is shared all round the spout, as evenly as whole units allow" (
+  mirror: Mirror,
+  walls: [Wall; 1],
+  spout: Spot,
+  sixteenths: Sixteenths,
+) {
+  var room = served_in(walls, spout, Mirror {}), image = served_in(walls, spout, mirror)
+  limit = room.liquid.served + sixteenths * milliliter / 16
+  room.squeeze(limit)
+  image.squeeze(limit)
+  expect mirror.difference(room, image) <= 1
 }
