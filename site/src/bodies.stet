@@ -14,12 +14,15 @@ pub spec fn leads_back(chain: [Cell], sources: [Cell], amounts: [Amount]) -> Boo
   }
 }
 
-// The cells that are connected to `sources` through liquid, nearest first.
-pub fn connected_to(sources: [Cell], amounts: [Amount]) -> List<Cell> {
+// Connected cells, nearest first. `steps[k]` is how many steps `cells[k]` is from a source.
+pub data Body { cells: List<Cell>, steps: List<Int> }
+
+// The cells that are connected to `sources` through liquid.
+pub fn connected_to(sources: [Cell], amounts: [Amount]) -> Body {
   require amounts.size == grid.cell_count
 
-  claim leads_back(result, sources, amounts)
-  claim every cell in sources { amounts[cell] < least_wet or result.has(cell) }
+  claim leads_back(result.cells, sources, amounts)
+  claim every cell in sources { amounts[cell] < least_wet or result.cells.has(cell) }
 
   var found = List<Cell>(), is_found = List.filled(grid.cell_count, false)
   for cell in sources {
@@ -28,19 +31,20 @@ pub fn connected_to(sources: [Cell], amounts: [Amount]) -> List<Cell> {
     found.push(cell)
   }
 
-  var next = 0
+  var steps = List.filled(found.size, 0), next = 0
   while next < found.size {
     for side in Side.all {
       cell = grid.neighbor(found[next], side) else continue
       if amounts[cell] < least_wet or is_found[cell] { continue }
       is_found[cell] = true
       found.push(cell)
+      steps.push(steps[next] + 1)
     }
 
     next += 1
   }
 
-  found
+  Body { cells: found, steps }
 }
 
 // Sorts these cells into groups that are joined by their sides.

@@ -38,13 +38,13 @@ pub fn Drink.shift(edit self, from: Cell, to: Cell, amount: Amount) {
   @amounts[to] += amount
 }
 
-// A sip draws on at most this many cells, and takes one part in `sip_share` from each.
+// A sip draws on at most this many cells' worth, and takes one part in `sip_share` from each.
 const most_sipped_cells = 48
 const sip_share = 8
 
 // One moment of a sip, from the liquid that's nearest to the lip. The rest has to flow there.
 pub fn Drink.sip(edit self, lip: [Cell]) {
-  spec connected = bodies.connected_to(lip, old @amounts)
+  spec connected = bodies.connected_to(lip, old @amounts).cells
 
   // Only liquid that's connected to the lip is taken.
   claim bodies.leads_back(connected, lip, old @amounts) and every cell in 0..grid.cell_count {
@@ -61,10 +61,16 @@ pub fn Drink.sip(edit self, lip: [Cell]) {
 
   // A lip that's barely wet draws on few cells, so the drink isn't torn away from it.
   mouthful = min(lip.count(cell => @amounts[cell] >= full / 2) * 4 + 1, most_sipped_cells)
-  for at, cell in reached[..min(reached.size, mouthful)] {
+
+  // Cells that are equally far away share what's left of the mouthful, so that no side is favored.
+  farthest = reached.steps[..min(reached.steps.size, mouthful)].last() else return
+  nearer = reached.steps.count(steps => steps < farthest)
+  tied = reached.steps.count(steps => steps == farthest)
+  for at, cell in reached.cells[..nearer + tied] {
     invariant if at == 0 { identical(self, old self) } else { @drunk > old @drunk }
 
-    taken = @amounts[cell] / sip_share
+    whole = @amounts[cell] / sip_share
+    taken = if at < nearer { whole } else { whole * min(mouthful - nearer, tied) / tied }
     @amounts[cell] -= taken
     @drunk += taken
   }

@@ -35,6 +35,17 @@ test "a sip takes from the near end of a long body" {
   expect amount_at(drink, 12, 10) < full and amount_at(drink, 100, 10) == full
 }
 
+test "cells that are equally far from the lip share the last of a mouthful" {
+  // A lip of one full cell draws on five. That's itself, two neighbors, and two of the next four.
+  near = [(10, 10), (9, 10), (11, 10)]
+  next = [(8, 10), (12, 10), (9, 9), (11, 11)]
+  var drink = with_full_cells(near[..] + next + [(13, 10)])
+  drink.sip(lip)
+  for (x, y) in near { expect amount_at(drink, x, y) == full - full / 8 }
+  for (x, y) in next { expect amount_at(drink, x, y) == full - full / 16 }
+  expect drink.drunk == 5 * (full / 8)
+}
+
 test "the end of one row isn't connected to the start of the next" {
   var drink = with_full_cells([(grid.width - 1, 10), (0, 11)])
   drink.sip([grid.cell_at(grid.width - 1, 10)])

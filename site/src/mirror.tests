@@ -58,6 +58,7 @@ type Act =
   | blow(Spot, i8, i8)
   | thrust(Side?)
   | squeeze(Spot)
+  | sip(Spot)
   | erase(Spot, Spot)
 
 fn Cabin.act(edit self, act: Act, mirror: Mirror) {
@@ -69,6 +70,10 @@ fn Cabin.act(edit self, act: Act, mirror: Mirror) {
     :squeeze(spot) => {
       @spout = mirror.place(spot.place())
       @squeeze()
+    }
+    :sip(spot) => {
+      @lip = mirror.place(spot.place())
+      @sip()
     }
     :erase(start, end) => @draw([
       Stroke { brush: :eraser, start: mirror.place(start.place()), end: mirror.place(end.place()) },
@@ -136,4 +141,9 @@ test "the last of a serving is shared all round the spout, as evenly as whole un
   room.squeeze(limit)
   image.squeeze(limit)
   expect mirror.difference(room, image) <= 1
+}
+
+test "a sip draws alike on every side, from the middle of a blob or from its edge" {
+  lip = each(spot(40, 40), spot(42, 41), spot(60, 44), spot(66, 50))
+  expect_alike(each(all_mirrors()), [], spot(40, 40), [:sip(lip), :sip(lip), :sip(lip)])
 }

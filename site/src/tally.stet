@@ -32,8 +32,8 @@ pub fn fates(amounts: [Amount], walls: Vessel, lip: [Cell]) -> List<Fate> {
     if amount > 0 and walls.is_beside(cell) { clinging.push(cell) }
   }
 
-  mark(edit found, bodies.connected_to(clinging, amounts), :stranded)
-  mark(edit found, bodies.connected_to(lip, amounts), :at_lip)
+  mark(edit found, bodies.connected_to(clinging, amounts).cells, :stranded)
+  mark(edit found, bodies.connected_to(lip, amounts).cells, :at_lip)
   found
 }
 

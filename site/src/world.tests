@@ -116,11 +116,11 @@ test "each ready-made cup's trial takes 28 seconds, and gives its own figures" {
   (cup, drunk, held, floating) = each(
     (Cup.teardrop, 190, 10, 0),
     (Cup.mug, 0, 58, 142),
-    (Cup.scallop, 186, 14, 0),
+    (Cup.scallop, 187, 13, 0),
     (Cup.trumpet, 0, 200, 0),
-    (Cup.nautilus, 187, 13, 0),
+    (Cup.nautilus, 188, 12, 0),
     (Cup.waxed, 0, 0, 200),
-    (Cup.straw, 143, 57, 0),
+    (Cup.straw, 142, 58, 0),
   )
 
   var state = World()
