@@ -4,6 +4,7 @@ import ./design { Design }
 import ./drink { Amount, Drink, full }
 import ./flow { Flow, Thrust }
 import ./grid { Cell, Side }
+import ./seepage { Seepage }
 import ./tally { Fate, Tally, milliliter }
 import ./terrain { Terrain }
 import ./vessel { Stroke, Vessel }
@@ -25,6 +26,7 @@ pub type Cabin {
   pub spout: Vec2,
   pub thrust: Side? = none,
   ground: Terrain,
+  seeping: Seepage = Seepage(),
 }
 
 pub fn Cabin.new(cup: Design) -> Cabin {
@@ -34,7 +36,7 @@ pub fn Cabin.new(cup: Design) -> Cabin {
 
 // Moves everything on by a sixtieth of a second.
 pub fn Cabin.tick(edit self) {
-  @seep_out_of_walls()
+  @seeping.tick(edit @liquid, @ground.is_open)
   push = @thrust.map(side => Thrust { x: side.x * thrust_strength, y: side.y * thrust_strength })
   @motion.tick(edit @liquid, @ground, push else Thrust {})
 }
@@ -54,24 +56,14 @@ pub fn Cabin.tally(self) -> Tally {
 
 pub fn Cabin.draw(edit self, strokes: [Stroke]) {
   for stroke in strokes { @walls.draw(stroke) }
-  @ground = Terrain.of(@walls)
+  before = replace(edit @ground, Terrain.of(@walls))
+  @seeping.soften(before.is_open, @ground.is_open, @liquid.amounts)
 }
 
 // Swaps the cup for another, and leaves the drink where it is.
 pub fn Cabin.rebuild(edit self, cup: Design) {
   (@walls, @lip, @spout) = (Vessel(), cup.lip, cup.spout)
   @draw(cup.strokes)
-}
-
-// A wall that's drawn through the drink presses it out, slowly enough not to splash.
-fn Cabin.seep_out_of_walls(edit self) {
-  for cell in 0..grid.cell_count {
-    if @liquid.amounts[cell] == 0 or @ground.is_open[cell] { continue }
-    place = grid.center(cell)
-    ways_out = grid.cells_around(place, 5).filter(other => @ground.is_open[other])
-    nearest = ways_out.min_by(other => (grid.center(other) - place).length()) else continue
-    @liquid.shift(cell, nearest, min(@liquid.amounts[cell], full / 8))
-  }
 }
 
 // ## The drink

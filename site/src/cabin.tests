@@ -49,6 +49,60 @@ fn left_half(cabin: Cabin) -> Int {
   sum
 }
 
+// A sealed tube with a drink in it, whose inside is three cells high.
+fn full_tube() -> Cabin {
+  var cup = Design { lip: vec2(100, 45), spout: vec2(60, 45.5) }
+  cup.trace(:wall, [vec2(45, 43), vec2(75, 43), vec2(75, 48), vec2(45, 48), vec2(45, 43)])
+  var cabin = Cabin(cup)
+  cabin.pour(5)
+  cabin
+}
+
+fn is_in_tube(cell: Cell) -> Bool { 46 <= grid.column(cell) < 74 and 44 <= grid.row(cell) < 47 }
+
+fn buried(cabin: Cabin) -> Int {
+  var sum = 0
+  for cell, amount in cabin.liquid.amounts {
+    if not cabin.walls.is_open(cell) { sum += amount }
+  }
+
+  sum
+}
+
+test "a wall drawn inside a tube presses the drink along it, and not through its sides" {
+  var cabin = full_tube()
+  cabin.draw([Stroke { brush: :wall, start: vec2(54, 45.5), end: vec2(66, 45.5) }])
+  expect buried(cabin) > 2 * milliliter
+  cabin.run(120, (edit _) => {})
+  for cell, amount in cabin.liquid.amounts { expect amount == 0 or is_in_tube(cell) }
+  expect buried(cabin) < 100
+}
+
+test "a drink with no way out stays in the wall, stranded, until the eraser makes one" {
+  var cabin = full_tube()
+  cabin.draw([Stroke { brush: :wall, start: vec2(45, 45.5), end: vec2(75, 45.5) }])
+  cabin.run(10, (edit _) => {})
+  expect buried(cabin) == 5 * milliliter == cabin.tally().stranded
+
+  cabin.draw([Stroke { brush: :eraser, start: vec2(60, 45), end: vec2(60, 45) }])
+  cabin.run(120, (edit _) => {})
+  expect buried(cabin) < 100
+}
+
+test "a drop that a wall covers completely is pressed out of it" {
+  var cabin = empty_cabin()
+  cabin.pour(1)
+  cabin.draw([43, 45, 47].map(y => Stroke {
+    brush: :wall,
+    start: vec2(50, F32(y)),
+    end: vec2(70, F32(y)),
+  }))
+
+  expect buried(cabin) > milliliter * 9 / 10
+  cabin.run(60, (edit _) => {})
+  expect buried(cabin) < 100
+}
+
 test "the pouch stops when the cabin has had enough" {
   var cabin = empty_cabin()
   cabin.run(900, (edit it) => it.squeeze())

@@ -59,6 +59,7 @@ type Act =
   | thrust(Side?)
   | squeeze(Spot)
   | sip(Spot)
+  | draw(Wall)
   | erase(Spot, Spot)
 
 fn Cabin.act(edit self, act: Act, mirror: Mirror) {
@@ -75,6 +76,7 @@ fn Cabin.act(edit self, act: Act, mirror: Mirror) {
       @lip = mirror.place(spot.place())
       @sip()
     }
+    :draw(wall) => @draw(wall.strokes(mirror))
     :erase(start, end) => @draw([
       Stroke { brush: :eraser, start: mirror.place(start.place()), end: mirror.place(end.place()) },
     ])
@@ -146,4 +148,10 @@ test "the last of a serving is shared all round the spout, as evenly as whole un
 test "a sip draws alike on every side, from the middle of a blob or from its edge" {
   lip = each(spot(40, 40), spot(42, 41), spot(60, 44), spot(66, 50))
   expect_alike(each(all_mirrors()), [], spot(40, 40), [:sip(lip), :sip(lip), :sip(lip)])
+}
+
+test "a wall through the middle of a blob presses it out alike on both sides" {
+  (start, end) = each((spot(42, 0), spot(42, 80)), (spot(0, 0), spot(80, 80)))
+  wall = Wall { start, end, coat: :bare, painted_from: start }
+  expect_alike(each(all_mirrors()), [], spot(42, 42), [:draw(wall), :wait, :wait, :wait])
 }
