@@ -103,6 +103,21 @@ test "a drop that a wall covers completely is pressed out of it" {
   expect buried(cabin) < 100
 }
 
+test "a drink floats where a wall has been rubbed out, just as if there had never been one" {
+  (start, end) = (vec2(30, 45.5), vec2(90, 45.5))
+  aside = vec2(0, each(0.0, 1.0, 2.0))
+  var cabin = empty_cabin(), untouched = empty_cabin()
+  cabin.draw([
+    Stroke { brush: :wall, start, end },
+    Stroke { brush: :eraser, start: start + aside, end: end + aside },
+  ])
+
+  cabin.pour(50)
+  untouched.pour(50)
+  expect cabin.tally().in_milliliters() == Tally { served: 50, floating: 50 }
+  expect cabin.liquid.amounts == untouched.liquid.amounts
+}
+
 test "the pouch stops when the cabin has had enough" {
   var cabin = empty_cabin()
   cabin.run(900, (edit it) => it.squeeze())

@@ -62,6 +62,26 @@ pub fn Vessel.draw(edit self, stroke: Stroke) {
       :eraser => @distances[cell] = max(@distances[cell], -outside_brush)
     }
   }
+
+  if stroke.brush == :eraser { @remeasure(stroke) }
+}
+
+// The air around a wall that's been erased still has its distance from that wall, so the drink
+// would cling to nothing, and count as held. It's measured again from the walls that are left.
+fn Vessel.remeasure(edit self, erased: Stroke) {
+  reach = radius(:eraser) + far
+  surface = grid.cells_along(erased.start, erased.end, reach + far)
+    .filter(cell => -1.5 < @distances[cell] <= 0)
+  for cell in grid.cells_along(erased.start, erased.end, reach) {
+    if not (0 < @distances[cell] < far) { continue }
+    var nearest = far
+    for wall in surface {
+      nearest = min(nearest, (grid.center(wall) - grid.center(cell)).length() + @distances[wall])
+    }
+
+    // That's a little rough, so a distance that it bears out is left as it was.
+    if nearest == far or nearest > @distances[cell] + 0.25 { @distances[cell] = nearest }
+  }
 }
 
 // Paint is sprayed, so it misses the far side of a wall, unless the brush is on the wall itself.
