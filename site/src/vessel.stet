@@ -36,13 +36,19 @@ pub const far: F32 = 5
 
 // `distances` has each cell's distance from the nearest wall's surface, which is negative inside
 // the wall. Keeping that, and not just whether there's a wall, gives slanted walls no steps for the
-// liquid to catch on.
-pub type Vessel { pub readonly distances: List<F32>, pub readonly coats: List<Coat> }
+// liquid to catch on. `is_cut` marks the cells of a wall that lie along an edge that the eraser
+// left.
+pub type Vessel {
+  pub readonly distances: List<F32>,
+  pub readonly coats: List<Coat>,
+  is_cut: List<Bool>,
+}
 
 pub fn Vessel.new(strokes: [Stroke] = []) -> Vessel {
   var vessel = Vessel {
     distances: List.filled(grid.cell_count, far),
     coats: List.filled(grid.cell_count, Coat.bare),
+    is_cut: List.filled(grid.cell_count, false),
   }
 
   for stroke in strokes { vessel.draw(stroke) }
@@ -59,7 +65,10 @@ pub fn Vessel.draw(edit self, stroke: Stroke) {
         @distances[cell] = min(@distances[cell], outside_brush)
       }
       :paint(coat) => if outside_brush < 0 and @faces(cell, to_brush) { @coats[cell] = coat }
-      :eraser => @distances[cell] = max(@distances[cell], -outside_brush)
+      :eraser => {
+        @distances[cell] = max(@distances[cell], -outside_brush)
+        if outside_brush <= 1 { @is_cut[cell] = @distances[cell] <= 0 }
+      }
     }
   }
 
@@ -105,8 +114,9 @@ pub fn Vessel.solidity(self, cell: Cell) -> F32 {
   if is_hull(cell) { 1 } else { saturate(0.5 - @distances[cell] / 1.5) }
 }
 
-// Whether liquid can enter the cell.
-pub fn Vessel.is_open(self, cell: Cell) -> Bool { @solidity(cell) < 0.9 }
+// Whether liquid can enter the cell. A wall that's been shaved may be too thin to fill any cell, so
+// its cut edge is closed too.
+pub fn Vessel.is_open(self, cell: Cell) -> Bool { @solidity(cell) < 0.9 and not @is_cut[cell] }
 
 // Whether liquid in this cell is touching the vessel.
 pub fn Vessel.is_beside(self, cell: Cell) -> Bool { @distances[cell] < 1.5 }

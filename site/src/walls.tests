@@ -1,0 +1,151 @@
+// Liquid can't pass through a wall. These tests tell inside from outside by geometry alone.
+import math { pi }
+import shading { Vec2, direction, vec2 }
+import ./cabin { Cabin }
+import ./cups { Cup }
+import ./design { Design }
+import ./grid { Side }
+import ./hand { Tool }
+import ./tally { milliliter }
+import ./vessel { Brush, Coat, Stroke, Vessel }
+import ./world { World }
+
+// Whether the line from `from` to `to` meets the middle of this wall.
+fn crosses(from: Vec2, to: Vec2, wall: Stroke) -> Bool {
+  (step, span) = (to - from, wall.end - wall.start)
+  (span.cross(from - wall.start) > 0) != (span.cross(to - wall.start) > 0)
+    and (step.cross(wall.start - from) > 0) != (step.cross(wall.end - from) > 0)
+}
+
+fn expect_no_gap(walls: Vessel, wall: Stroke) {
+  for cell in grid.cells_along(wall.start, wall.end, 2) {
+    for side in Side.all {
+      other = grid.neighbor(cell, side) else continue
+      if crosses(grid.center(cell), grid.center(other), wall) {
+        expect not (walls.is_open(cell) and walls.is_open(other))
+      }
+    }
+  }
+}
+
+fn expect_no_gaps(strokes: [Stroke]) {
+  walls = Vessel(strokes)
+  for stroke in strokes {
+    if stroke.brush == :wall { expect_no_gap(walls, stroke) }
+  }
+}
+
+test "no ready-made cup has open cells that meet across a wall" {
+  expect_no_gaps(each(Cup.all[..Int(Cup.own)]).design().strokes)
+}
+
+// A line that wanders about, by steps from a hundredth of a cell to 20 cells.
+data Bend { turn: i8, length: u8, coat: Coat }
+
+test "nor has any line, however it's curved, kinked or coated" (bends: [Bend; 12]) {
+  var cup = Cup.own.design(), place = vec2(72, 45), angle: F32 = 0.3
+  for bend in bends {
+    angle += F32(bend.turn) * pi / 128
+    end = place + direction(angle) * (0.01 + (F32(bend.length) / 57).powi(2))
+    cup.trace(:wall, [place, end])
+    cup.trace(:paint(bend.coat), [place, end])
+    place = end
+  }
+
+  expect_no_gaps(cup.strokes)
+}
+
+const middle = vec2(72, 45)
+
+// Whether a ray from this place crosses a closed line an odd number of times.
+fn is_inside(place: Vec2, outline: [Stroke]) -> Bool {
+  outline.count(wall => crosses(place, place + vec2(300, 17.3), wall)) % 2 == 1
+}
+
+fn expect_none_outside(room: Cabin, outline: [Stroke]) {
+  expect room.liquid.served > 5 * milliliter
+  for cell, amount in room.liquid.amounts {
+    expect amount == 0 or is_inside(grid.center(cell), outline)
+  }
+}
+
+// Draws as a person does, with the pen trailing behind the pointer.
+fn sweep(edit state: World, tool: Tool, path: [Vec2]) {
+  state.obey(:point(tool, path[0]))
+  state.obey(:press)
+  for place in path {
+    state.obey(:point(tool, place))
+    state.tick()
+  }
+
+  state.obey(:release)
+}
+
+type Reach = Int where 8 <= it <= 22
+type Shake = bump | thrust(Side) | blow(Side) | squeeze | sip | paint(Bool) | divide(u8)
+
+fn shake(edit state: World, how: Shake) {
+  match how {
+    :bump => state.obey(:bump)
+    :thrust(side) => state.obey(:thrust(side))
+    :blow(side) =>
+      sweep(edit state, :blow, List.filled_by(8, k => middle + side.direction() * F32(k * 3 - 6)))
+    :squeeze => sweep(edit state, :squeeze, List.filled(15, middle))
+    :sip => state.obey(:sip)
+    :paint(is_loving) => sweep(edit state, if is_loving { :loving } else { :shedding }, [middle])
+    :divide(turn) => sweep(edit state, :wall, [middle, middle + direction(F32(turn) / 40) * 30])
+  }
+
+  for _ in 0..12 { state.tick() }
+}
+
+test "a closed cup that's drawn and painted by hand keeps its drink, whatever is done to it" (
+  corners: [(Reach, Coat); 7],
+  shakes: [Shake; 4],
+) {
+  var state = World(Design { lip: middle, spout: middle })
+  state.obey(:choose(:own))
+  path = List.filled_by(8, k => middle + direction(F32(k % 7) * 2 * pi / 7) * F32(corners[k % 7].0))
+
+  // Each corner is pointed at twice, and the joint is where the pen is lifted and put down again.
+  slow_path = path.flat_map(place => [place, place])
+  sweep(edit state, :wall, slow_path[..8])
+  sweep(edit state, :wall, slow_path[7..])
+  outline = copy state.shop.own.strokes
+  for k, (_, coat) in corners {
+    if coat != :bare {
+      sweep(edit state, if coat == :loving { :loving } else { :shedding }, [path[k]])
+    }
+  }
+
+  shake(edit state, :squeeze)
+  for how in shakes { shake(edit state, how) }
+  expect_none_outside(state.room, outline)
+}
+
+// A box, of which the eraser has left only this much of the floor's thickness.
+fn shaved_box(thickness: F32, slope: F32) -> List<Stroke> {
+  along = direction(slope)
+  down = vec2(-along.y, along.x)
+  corners = [(-1, -1), (1, -1), (1, 1), (-1, 1), (-1, -1)].map(
+    ((x, y)) => middle + along * F32(x * 12) + down * F32(y * 7)
+  )
+  var cup = Cup.own.design()
+  cup.trace(:wall, corners)
+  cup.trace(:paint(:loving), corners)
+  aside = down * (thickness - vessel.wall_radius + vessel.radius(:eraser))
+  cup.trace(:eraser, [corners[2] + aside, corners[3] + aside])
+  cup.strokes
+}
+
+test "a wall that the eraser has shaved holds, so long as it's a cell thick" {
+  strokes = shaved_box(each(1.05, 1.5, 2.0), each(0.0, 0.2, 0.785))
+  var room = Cabin(Design { strokes, lip: middle, spout: middle })
+  room.thrust = :down
+  for _ in 0..90 {
+    room.squeeze(40 * milliliter)
+    room.tick()
+  }
+
+  expect_none_outside(room, strokes[..4])
+}
