@@ -15,7 +15,7 @@ pub spec fn leads_back(chain: [Cell], sources: [Cell], amounts: [Amount]) -> Boo
 }
 
 // Connected cells, nearest first. `steps[k]` is how many steps `cells[k]` is from a source.
-pub data Body { cells: List<Cell>, steps: List<Int> }
+pub data Body { cells: List<Cell>, steps: List<Size> } where steps.size == cells.size
 
 // The cells that are connected to `sources` through liquid.
 pub fn connected_to(sources: [Cell], amounts: [Amount]) -> Body {
@@ -23,6 +23,7 @@ pub fn connected_to(sources: [Cell], amounts: [Amount]) -> Body {
 
   claim leads_back(result.cells, sources, amounts)
   claim every cell in sources { amounts[cell] < least_wet or result.cells.has(cell) }
+  claim result.steps.first() is none | some(0)
 
   var found = List<Cell>(), is_found = List.filled(grid.cell_count, false)
   for cell in sources {
@@ -31,7 +32,7 @@ pub fn connected_to(sources: [Cell], amounts: [Amount]) -> Body {
     found.push(cell)
   }
 
-  var steps = List.filled(found.size, 0), next = 0
+  var steps: List<Size> = List.filled(found.size, 0), next = 0
   while next < found.size {
     for side in Side.all {
       cell = grid.neighbor(found[next], side) else continue

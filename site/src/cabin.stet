@@ -70,6 +70,10 @@ pub fn Cabin.rebuild(edit self, cup: Design) {
 
 // One tick's worth from the pouch, up to `limit` served in all. It stops if there's no room.
 pub fn Cabin.squeeze(edit self, limit: Int = Int.max_value()) {
+  claim old @liquid.served <= @liquid.served <= max(limit, old @liquid.served)
+  claim @liquid.served - @liquid.drunk <= max(most_undrunk, old @liquid.served - old @liquid.drunk)
+  claim @liquid.drunk == old @liquid.drunk
+
   cells = grid.cells_around(@spout, spout_radius)
   offers = cells.map(cell => @room_to_pour(cell))
   whole = offers.sum()
@@ -80,6 +84,9 @@ pub fn Cabin.squeeze(edit self, limit: Int = Int.max_value()) {
   // If there isn't enough for them all, each gets its share, or the drink would lean to one side.
   var carry = 0
   for at, cell in cells {
+    invariant 0 <= carry < whole
+    invariant (@liquid.served - old @liquid.served) * whole + carry == poured * offers[..at].sum()
+
     due = offers[at] * poured + carry
     @liquid.serve(cell, due / whole)
     carry = due % whole

@@ -63,15 +63,25 @@ pub fn Drink.sip(edit self, lip: [Cell]) {
   mouthful = min(lip.count(cell => @amounts[cell] >= full / 2) * 4 + 1, most_sipped_cells)
 
   // Cells that are equally far away share what's left of the mouthful, so that no side is favored.
-  farthest = reached.steps[..min(reached.steps.size, mouthful)].last() else return
-  nearer = reached.steps.count(steps => steps < farthest)
+  nearest = reached.steps[..min(reached.steps.size, mouthful)]
+  farthest = nearest.last() else return
+  room = nearest.count(steps => steps == farthest)
   tied = reached.steps.count(steps => steps == farthest)
-  for at, cell in reached.cells[..nearer + tied] {
+  for at, cell in reached.cells {
     invariant if at == 0 { identical(self, old self) } else { @drunk > old @drunk }
 
+    if reached.steps[at] > farthest { break }
     whole = @amounts[cell] / sip_share
-    taken = if at < nearer { whole } else { whole * min(mouthful - nearer, tied) / tied }
+    taken = if reached.steps[at] < farthest { whole } else { part_of(whole, room, tied) }
     @amounts[cell] -= taken
     @drunk += taken
   }
+}
+
+fn part_of(whole: Amount, share: Int, out_of: Int) -> Amount {
+  require 0 < share <= out_of
+
+  claim result <= whole and (result > 0) == (whole > 0)
+
+  (whole * share).ceil_div(out_of)
 }

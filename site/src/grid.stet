@@ -65,8 +65,8 @@ pub fn cells_along(start: Vec2, end: Vec2, radius: F32) -> List<Cell> {
 
 pub fn cells_around(place: Vec2, radius: F32) -> List<Cell> { cells_along(place, place, radius) }
 
-// The shortest way from a place to a line. It's worked out from differences alone, so that it rounds
-// alike in every part of the cabin.
+// The shortest way from a place to a line. It's worked out from differences alone, so that it
+// rounds alike in every part of the cabin.
 pub fn way_to_line(place: Vec2, start: Vec2, end: Vec2) -> Vec2 {
   (span, from_start) = (end - start, place - start)
   span * shading.saturate(from_start.dot(span) / max(span.length_squared(), 1e-6)) - from_start

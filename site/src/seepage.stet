@@ -5,8 +5,8 @@ import ./grid { Cell, Side }
 // No more than this can be left over when a cell's liquid is split evenly among its neighbors.
 const trace = 3
 
-// A new wall's cells are `soft` until the drink has stopped seeping out of them. It can seep through
-// no others, so it stays on its own side of the older walls.
+// A new wall's cells are `soft` until the drink has stopped seeping out of them. It can seep
+// through no others, so it stays on its own side of the older walls.
 pub type Seepage { pub readonly soft: List<Cell> = [] }
 
 pub fn Seepage.new() -> Seepage { Seepage {} }
