@@ -1,5 +1,6 @@
 // The cabin, with a cup and a drink in it, and all that a person can do to them.
 import shading { Vec2, smoothstep }
+import ./bodies
 import ./design { Design }
 import ./drink { Amount, Drink, full }
 import ./flow { Flow, Thrust }
@@ -100,7 +101,28 @@ fn Cabin.room_to_pour(self, cell: Cell) -> Amount {
 }
 
 // One tick's worth of a sip.
-pub fn Cabin.sip(edit self) { @liquid.sip(@lip_cells()) }
+pub fn Cabin.sip(edit self) {
+  spec before = old @liquid.amounts
+  spec ring = grid.cells_around(old @lip, lip_radius)
+  spec connected = bodies.connected_to(ring, before).cells
+
+  // It takes only liquid that a chain of wet cells joins to a cell under the pink ring.
+  claim every cell in ring { grid.is_within(cell, @lip, lip_radius) }
+  claim bodies.leads_back(connected, ring, before) and every cell in 0..grid.cell_count {
+    connected.has(cell) or @liquid.amounts[cell] == before[cell]
+  }
+
+  // It takes something exactly when there's a wet cell anywhere under the ring.
+  claim if grid.is_in_cabin(@lip) {
+    (@liquid.drunk > old @liquid.drunk) == (any cell: Cell {
+      grid.is_within(cell, @lip, lip_radius) and before[cell] >= bodies.least_wet
+    })
+  }
+
+  claim @liquid.served == old @liquid.served and identical(@lip, old @lip)
+
+  @liquid.sip(@lip_cells())
+}
 
 fn Cabin.lip_cells(self) -> List<Cell> { grid.cells_around(@lip, lip_radius) }
 

@@ -47,23 +47,93 @@ pub fn cell_under(place: Vec2) -> Cell {
   cell_at(place.x.to_int_clamped(0, width - 1), place.y.to_int_clamped(0, height - 1))
 }
 
-// The cells whose centers are within `radius` of the line from `start` to `end`.
-pub fn cells_along(start: Vec2, end: Vec2, radius: F32) -> List<Cell> {
-  margin = vec2(radius, radius)
-  (first, last) = (cell_under(start.min(end) - margin), cell_under(start.max(end) + margin))
+// The cells from one corner of a box to the other, in rows.
+fn cells_between(first: Cell, last: Cell) -> List<Cell> {
+  claim every cell: Cell {
+    result.has(cell)
+      == (column(first) <= column(cell) <= column(last) and row(first) <= row(cell) <= row(last))
+  }
+
   var cells = List<Cell>()
-  for y in row(first)..=row(last) {
-    for x in column(first)..=column(last) {
-      if way_to_line(center(cell_at(x, y)), start, end).length() <= radius {
-        cells.push(cell_at(x, y))
+  for y in row(first)..row(last) + 1 {
+    invariant every cell: Cell {
+      cells.has(cell)
+        == (column(first) <= column(cell) <= column(last) and row(first) <= row(cell) < y)
+    }
+
+    for x in column(first)..column(last) + 1 {
+      invariant every cell: Cell {
+        cells.has(cell)
+          == (column(first) <= column(cell) <= column(last)
+            and row(first) <= row(cell)
+            and (row(cell) < y or (row(cell) == y and column(cell) < x)))
       }
+
+      cells.push(cell_at(x, y))
     }
   }
 
   cells
 }
 
-pub fn cells_around(place: Vec2, radius: F32) -> List<Cell> { cells_along(place, place, radius) }
+// The cells whose centers are within `radius` of the line from `start` to `end`.
+pub fn cells_along(start: Vec2, end: Vec2, radius: F32) -> List<Cell> {
+  margin = vec2(radius, radius)
+  cells_between(cell_under(start.min(end) - margin), cell_under(start.max(end) + margin))
+    .filter(cell => way_to_line(center(cell), start, end).length() <= radius)
+}
+
+pub spec fn is_in_cabin(place: Vec2) -> Bool { 0 <= place.x <= width and 0 <= place.y <= height }
+
+pub spec fn is_within(cell: Cell, place: Vec2, radius: F32) -> Bool {
+  (center(cell) - place).length() <= radius
+}
+
+pub fn cells_around(place: Vec2, radius: F32) -> List<Cell> {
+  claim every cell in result { is_within(cell, place, radius) }
+  claim if is_in_cabin(place) and 0 <= radius <= 20 {
+    every cell: Cell { result.has(cell) or not is_within(cell, place, radius) }
+  }
+
+  prove every cell: Cell {
+    if is_in_cabin(place) and 0 <= radius <= 20 and is_within(cell, place, radius) {
+      (place.x - radius).to_int_clamped(0, width - 1)
+          <= column(cell)
+          <= (place.x + radius).to_int_clamped(0, width - 1)
+        and (place.y - radius).to_int_clamped(0, height - 1)
+          <= row(cell)
+          <= (place.y + radius).to_int_clamped(0, height - 1)
+    }
+  } by {
+    legs_are_shorter(center(cell).x - place.x, center(cell).y - place.y, radius)
+    is_in_span(column(cell), place.x, radius, width - 1)
+    is_in_span(row(cell), place.y, radius, height - 1)
+  }
+
+  margin = vec2(radius, radius)
+  cells_between(cell_under(place - margin), cell_under(place + margin))
+    .filter(cell => (center(cell) - place).length() <= radius)
+}
+
+proof fn legs_are_shorter(x: F32, y: F32, radius: F32) {
+  require x.abs() <= 200 and y.abs() <= 200 and 0 <= radius <= 20
+  require (x * x + y * y).sqrt() <= radius
+
+  claim x.abs() <= radius + 0.25 and y.abs() <= radius + 0.25
+
+  prove x * x <= x * x + y * y and y * y <= x * x + y * y
+  prove (x * x).sqrt() <= (x * x + y * y).sqrt() + 0.1
+  prove (y * y).sqrt() <= (x * x + y * y).sqrt() + 0.1
+  prove x.abs() <= (x * x).sqrt() + 0.1
+  prove y.abs() <= (y * y).sqrt() + 0.1
+}
+
+proof fn is_in_span(at: Int, middle: F32, radius: F32, last: Int) {
+  require 0 <= at <= last < 200 and 0 <= middle <= 200 and 0 <= radius <= 20
+  require (F32(at) + 0.5 - middle).abs() <= radius + 0.25
+
+  claim (middle - radius).to_int_clamped(0, last) <= at <= (middle + radius).to_int_clamped(0, last)
+}
 
 // The shortest way from a place to a line. It's worked out from differences alone, so that it
 // rounds alike in every part of the cabin.

@@ -3,6 +3,7 @@ import shading { Vec2 }
 import ./cabin { Cabin }
 import ./cups { Cup }
 import ./design { Design }
+import ./drink { Drink }
 import ./grid { Side }
 import ./hand { Hand, Tool }
 import ./logbook { Logbook }
@@ -78,6 +79,10 @@ pub fn World.seconds_since_bump(self) -> F32 {
 }
 
 pub fn World.obey(edit self, order: Order) {
+  // No order adds to the amount drunk, and only the order to sip starts a sip.
+  claim @room.liquid.drunk <= old @room.liquid.drunk
+  claim order == :sip or @sip_age is none or @sip_age == old @sip_age
+
   // A trial that someone has meddled with wouldn't be fair, so it's called off.
   if order is not :point(..) | :release { (@is_touring, @running) = (false, none) }
 
@@ -141,6 +146,18 @@ pub fn World.tick(edit self) {
       or Logbook.record called
       or (@short_serving is some(taken) and taken < 200 and identical(@log, old @log))
   }
+
+  // The amount drunk rises only while the astronaut is drinking, and only by `Cabin.sip`.
+  claim if @room.liquid.drunk > old @room.liquid.drunk {
+    old @sip_age is some(age) and drinking_from <= age < drinking_to
+  }
+
+  claim @room.liquid.drunk <= old @room.liquid.drunk or Cabin.sip called
+
+  claim never uses Drink.sip except [Cabin.sip]
+
+  // She doesn't start a sip by herself, except in a trial.
+  claim if old @sip_age is none and old @running is none { @sip_age is none }
 
   @ticks += 1
   @pointer.tick(edit @room, edit @shop)

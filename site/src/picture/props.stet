@@ -52,6 +52,11 @@ table tool_color(tool: Tool) -> Rgb {
 
 // The lip, the spout of the person's own cup, and the reach of their tool.
 pub fn rings(state: World, lip_opacity: F32) -> List<Ring> {
+  // The pink ring is drawn around just the cells that a sip starts from.
+  claim result.first() is some(ring)
+    and identical(ring.center, state.room.lip)
+    and ring.radius == cabin.lip_radius
+
   var found: List<Ring> = [
     Ring {
       center: state.room.lip,
