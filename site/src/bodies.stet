@@ -14,6 +14,19 @@ pub spec fn leads_back(chain: [Cell], sources: [Cell], amounts: [Amount]) -> Boo
   }
 }
 
+// No wet source is missing from `chain`, and nor is any wet neighbor of a cell in it. So it has
+// every cell that a wet path leads to.
+pub spec fn is_whole(chain: [Cell], sources: [Cell], amounts: [Amount]) -> Bool {
+  sources.all(cell => amounts[cell] < least_wet or chain.has(cell))
+    and every cell in chain { has_wet_neighbors_of(cell, chain, amounts) }
+}
+
+pub spec fn has_wet_neighbors_of(cell: Cell, chain: [Cell], amounts: [Amount]) -> Bool {
+  every other: Cell {
+    if grid.are_neighbors(cell, other) and amounts[other] >= least_wet { chain.has(other) }
+  }
+}
+
 // Connected cells, nearest first. `steps[k]` is how many steps `cells[k]` is from a source.
 pub data Body { cells: List<Cell>, steps: List<Size> } where steps.size == cells.size
 
@@ -22,7 +35,7 @@ pub fn connected_to(sources: [Cell], amounts: [Amount]) -> Body {
   require amounts.size == grid.cell_count
 
   claim leads_back(result.cells, sources, amounts)
-  claim every cell in sources { amounts[cell] < least_wet or result.cells.has(cell) }
+  claim is_whole(result.cells, sources, amounts)
   claim result.steps.first() is none | some(0)
 
   var found = List<Cell>(), is_found = List.filled(grid.cell_count, false)
@@ -34,7 +47,24 @@ pub fn connected_to(sources: [Cell], amounts: [Amount]) -> Body {
 
   var steps: List<Size> = List.filled(found.size, 0), next = 0
   while next < found.size {
-    for side in Side.all {
+    invariant every cell: Cell {
+      if is_found[cell] { found.has(cell) }
+    }
+
+    invariant every at in 0..next { has_wet_neighbors_of(found[at], found, amounts) }
+
+    for tried, side in Side.all {
+      invariant every cell: Cell {
+        if is_found[cell] { found.has(cell) }
+      }
+
+      invariant every at in 0..next { has_wet_neighbors_of(found[at], found, amounts) }
+      invariant every earlier in 0..tried {
+        if grid.neighbor(found[next], Side.all[earlier]) is some(cell) {
+          amounts[cell] < least_wet or found.has(cell)
+        }
+      }
+
       cell = grid.neighbor(found[next], side) else continue
       if amounts[cell] < least_wet or is_found[cell] { continue }
       is_found[cell] = true

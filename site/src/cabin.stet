@@ -45,10 +45,17 @@ pub fn Cabin.tick(edit self) {
 // The direction in which loose things fall, which is zero without thrust.
 pub fn Cabin.fall(self) -> Vec2 { @thrust.map(side => side.direction()) else Vec2.zero() }
 
-pub fn Cabin.fates(self) -> List<Fate> { tally.fates(@liquid.amounts, @walls, @lip_cells()) }
+pub fn Cabin.fates(self) -> List<Fate> {
+  claim result == tally.fates(@liquid.amounts, @walls, grid.cells_around(@lip, lip_radius))
+
+  tally.fates(@liquid.amounts, @walls, @lip_cells())
+}
 
 pub fn Cabin.tally(self) -> Tally {
   claim result.adds_up() and result.served == @liquid.served and result.drunk == @liquid.drunk
+  claim result.at_lip == tally.amount_with(:at_lip, @liquid.amounts, @fates())
+  claim result.stranded == tally.amount_with(:stranded, @liquid.amounts, @fates())
+  claim result.floating == tally.amount_with(:floating, @liquid.amounts, @fates())
 
   Tally.of(@liquid, @fates())
 }

@@ -29,6 +29,14 @@ test "a faint trace doesn't connect the drink to the lip" {
   expect amount_at(drink, 12, 10) == full
 }
 
+test "a cell is wet from exactly an eighth full" {
+  (amount, is_wet) = each((full / 8 - 1, false), (full / 8, true))
+  var drink = Drink()
+  drink.serve(lip[0], amount)
+  drink.sip(lip)
+  expect (drink.drunk > 0) == is_wet
+}
+
 test "a sip takes from the near end of a long body" {
   var drink = with_full_cells(List.filled_by(100, k => (10 + k, 10)))
   drink.sip(lip)

@@ -34,6 +34,10 @@ pub spec fn are_neighbors(a: Cell, b: Cell) -> Bool {
 // It's none past the cabin's edge.
 pub fn neighbor(cell: Cell, side: Side) -> Cell? {
   claim if result is some(other) { are_neighbors(cell, other) }
+  claim every other: Cell {
+    (result == other)
+      == (column(other) - column(cell) == side.x and row(other) - row(cell) == side.y)
+  }
 
   (x, y) = (column(cell) + side.x, row(cell) + side.y)
   if 0 <= x < width and 0 <= y < height { cell_at(x, y) } else { none }
