@@ -5,6 +5,7 @@ import ./design { Design }
 import ./drink { Amount, Drink, full }
 import ./flow { Flow, Thrust }
 import ./grid { Cell, Side }
+import ./regions { nothing_leaked }
 import ./seepage { Seepage }
 import ./tally { Fate, Tally, milliliter }
 import ./terrain { Terrain }
@@ -29,6 +30,8 @@ pub type Cabin {
   ground: Terrain,
   seeping: Seepage = Seepage(),
 }
+  // The liquid feels the walls that are there now.
+  claim every cell: Cell { @ground.is_open[cell] == @walls.is_open(cell) }
 
 pub fn Cabin.new(cup: Design) -> Cabin {
   walls = Vessel(cup.strokes)
@@ -37,6 +40,14 @@ pub fn Cabin.new(cup: Design) -> Cabin {
 
 // Moves everything on by a sixtieth of a second.
 pub fn Cabin.tick(edit self) {
+  // No liquid gets into or out of any part of the cabin that's sealed off by walls that have set.
+  claim nothing_leaked(
+    old @liquid.amounts,
+    @liquid.amounts,
+    (old @seeping).lets_in(@ground.is_open),
+  )
+  claim identical(@walls, old @walls)
+
   @seeping.tick(edit @liquid, @ground.is_open)
   push = @thrust.map(side => Thrust { x: side.x * thrust_strength, y: side.y * thrust_strength })
   @motion.tick(edit @liquid, @ground, push else Thrust {})
@@ -63,15 +74,28 @@ pub fn Cabin.tally(self) -> Tally {
 // ## The cup
 
 pub fn Cabin.draw(edit self, strokes: [Stroke]) {
-  for stroke in strokes { @walls.draw(stroke) }
-  before = replace(edit @ground, Terrain.of(@walls))
-  @seeping.soften(before.is_open, @ground.is_open, @liquid.amounts)
+  var walls = copy @walls
+  for stroke in strokes { walls.draw(stroke) }
+  @put_up(walls)
 }
 
 // Swaps the cup for another, and leaves the drink where it is.
 pub fn Cabin.rebuild(edit self, cup: Design) {
-  (@walls, @lip, @spout) = (Vessel(), cup.lip, cup.spout)
-  @draw(cup.strokes)
+  (@lip, @spout) = (cup.lip, cup.spout)
+  @put_up(Vessel(cup.strokes))
+}
+
+fn Cabin.put_up(edit self, take walls: Vessel) {
+  claim identical(@liquid, old @liquid)
+
+  // A dry wall that has set never goes soft again.
+  claim every cell in @seeping.soft {
+    (old @seeping.soft).has(cell) or (old @walls).is_open(cell) or @liquid.amounts[cell] > 0
+  }
+
+  ground = Terrain.of(walls)
+  @seeping.soften(@ground.is_open, ground.is_open, @liquid.amounts)
+  (@walls, @ground) = (walls, ground)
 }
 
 // ## The drink
@@ -81,6 +105,12 @@ pub fn Cabin.squeeze(edit self, limit: Int = Int.max_value()) {
   claim old @liquid.served <= @liquid.served <= max(limit, old @liquid.served)
   claim @liquid.served - @liquid.drunk <= max(most_undrunk, old @liquid.served - old @liquid.drunk)
   claim @liquid.drunk == old @liquid.drunk
+
+  // It pours only at the spout, and never into a wall.
+  claim every cell: Cell {
+    @liquid.amounts[cell] == (old @liquid.amounts)[cell]
+      or (@walls.is_open(cell) and grid.is_within(cell, @spout, spout_radius))
+  }
 
   cells = grid.cells_around(@spout, spout_radius)
   offers = cells.map(cell => @room_to_pour(cell))
@@ -94,7 +124,13 @@ pub fn Cabin.squeeze(edit self, limit: Int = Int.max_value()) {
   for at, cell in cells {
     invariant 0 <= carry < whole
     invariant (@liquid.served - old @liquid.served) * whole + carry == poured * offers[..at].sum()
+    invariant every other: Cell {
+      @liquid.amounts[other] == (old @liquid.amounts)[other]
+        or (@ground.is_open[other] and cells.has(other))
+    }
 
+    prove offers[at] == 0 or @ground.is_open[cell]
+    prove offers[at] != 0 or (offers[at] * poured + carry) / whole == 0
     due = offers[at] * poured + carry
     @liquid.serve(cell, due / whole)
     carry = due % whole

@@ -2,6 +2,7 @@
 // hold whatever they do.
 import ./bodies
 import ./grid { Cell }
+import ./regions { Region, amount_in }
 
 // Liquid is counted in whole units, and this many fill a cell.
 pub const full = 1_048_576
@@ -24,6 +25,7 @@ pub fn Drink.new() -> Drink {
 
 pub fn Drink.serve(edit self, cell: Cell, amount: Amount) {
   claim @served == old @served + amount and @drunk == old @drunk
+  claim @amounts == (old @amounts).with_item_at(cell, (old @amounts)[cell] + amount)
 
   @amounts[cell] += amount
   @served += amount
@@ -33,9 +35,24 @@ pub fn Drink.shift(edit self, from: Cell, to: Cell, amount: Amount) {
   require amount <= @amounts[from]
 
   claim @served == old @served and @drunk == old @drunk
+  claim amount > 0 or @amounts == old @amounts
+  claim every region: Region {
+    if region.has(from) == region.has(to) {
+      amount_in(region, @amounts) == amount_in(region, old @amounts)
+    }
+  }
 
   @amounts[from] -= amount
+  spec between = @amounts
   @amounts[to] += amount
+  prove every region: Region {
+    if region.has(from) == region.has(to) {
+      amount_in(region, @amounts) == amount_in(region, old @amounts)
+    }
+  } by {
+    regions.one_cell_changes(region, old @amounts, between, from)
+    regions.one_cell_changes(region, between, @amounts, to)
+  }
 }
 
 // A sip draws on at most this many cells' worth, and takes one part in `sip_share` from each.

@@ -4,6 +4,7 @@ import ./bodies
 import ./drink { Drink, full }
 import ./grid { Cell }
 import ./pairs { Pairs }
+import ./regions { nothing_leaked }
 import ./tension { Pair }
 import ./terrain { Terrain }
 
@@ -21,6 +22,7 @@ pub type Flow {
   awake: List<Cell> = [],
   is_awake: List<Bool> = List.filled(grid.cell_count, false),
 }
+  claim @rows.stride == 1 and @columns.stride == grid.width
 
 pub fn Flow.new() -> Flow { Flow {} }
 
@@ -29,6 +31,8 @@ const steps_per_tick = 8
 
 // Moves the liquid on by a sixtieth of a second.
 pub fn Flow.tick(edit self, edit liquid: Drink, ground: Terrain, thrust: Thrust) {
+  claim nothing_leaked(old liquid.amounts, liquid.amounts, ground.is_open)
+
   @wake(liquid.amounts, ground)
   free_blobs = bodies.islands(@awake).filter(cells => is_free(cells, liquid.amounts, ground))
   along_rows = free_blobs.map(cells => @course(@rows, cells, liquid.amounts, thrust.x))
@@ -60,8 +64,17 @@ fn Flow.course(self, along: Pairs, blob: [Cell], amounts: [Int], thrust: Int) ->
 }
 
 fn Flow.step(edit self, edit liquid: Drink, ground: Terrain, thrust: Thrust) {
+  proved require @is_awake_only_in_the_open(ground)
+
+  claim nothing_leaked(old liquid.amounts, liquid.amounts, ground.is_open)
+
   @find_pressures(liquid.amounts, ground)
-  for cell in @awake {
+  for at, cell in @awake {
+    invariant every done in @awake[..at] {
+      (@rows.next_speeds.get(done) == 0 or @is_awake.get(done + 1) == true)
+        and (@columns.next_speeds.get(done) == 0 or @is_awake.get(done + grid.width) == true)
+    }
+
     @rows.next_speeds[cell] = @next_speed(@rows, @columns, cell, liquid.amounts, ground, thrust.x)
     @columns.next_speeds[cell] =
       @next_speed(@columns, @rows, cell, liquid.amounts, ground, thrust.y)
@@ -74,7 +87,14 @@ fn Flow.step(edit self, edit liquid: Drink, ground: Terrain, thrust: Thrust) {
   @columns.carry(@awake, edit liquid)
 }
 
+spec fn Flow.is_awake_only_in_the_open(self, ground: Terrain) -> Bool {
+  @awake.all(cell => ground.is_open[cell])
+    and every cell, is_awake in @is_awake { not is_awake or ground.is_open.get(cell) == true }
+}
+
 fn Flow.wake(edit self, amounts: [Int], ground: Terrain) {
+  claim @is_awake_only_in_the_open(ground)
+
   @is_awake.fill(false)
   for cell, amount in amounts {
     if amount <= residue or not ground.is_open[cell] { continue }

@@ -1,6 +1,7 @@
 // The motion of the liquid along one axis.
 import ./drink { Drink }
 import ./grid { Cell }
+import ./regions { Region, amount_in }
 import ./tension { Pair }
 
 // The pairs of cells that lie along rows, or else those along columns. Each is listed under its
@@ -46,6 +47,8 @@ fn share(inflow: Int, mass: Int, other_mass: Int) -> Int {
 }
 
 pub fn Pairs.find_flows(edit self, cells: [Cell], amounts: [Int]) {
+  claim every cell in cells { @flows.get(cell) == 0 or @next_speeds.get(cell) != 0 }
+
   for cell in cells {
     speed = @next_speeds[cell]
     @speeds[cell] = speed
@@ -54,6 +57,17 @@ pub fn Pairs.find_flows(edit self, cells: [Cell], amounts: [Int]) {
 }
 
 pub fn Pairs.carry(self, cells: [Cell], edit liquid: Drink) {
+  // A region keeps its liquid, unless some pair that lies across its edge has a flow.
+  claim every region: Region {
+    if every cell in cells {
+      @flows.get(cell) == 0
+        or (0 <= cell + @stride < grid.cell_count
+          and region.has(cell) == region.has(cell + @stride))
+    } {
+      amount_in(region, liquid.amounts) == amount_in(region, old liquid.amounts)
+    }
+  }
+
   for cell in cells {
     amount = @flows[cell]
     if amount > 0 { liquid.shift(cell, cell + @stride, amount) }

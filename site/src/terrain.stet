@@ -5,9 +5,18 @@ import ./vessel { Vessel }
 
 // For each cell, `taken` is the room that walls take up, `pull` is the attraction of the walls near
 // it, and `nearness` is how much wall is near it, whatever its coat.
-pub data Terrain { is_open: List<Bool>, taken: List<Int>, pull: List<Int>, nearness: List<Int> }
+pub type Terrain {
+  pub readonly is_open: List<Bool>,
+  pub readonly taken: List<Int>,
+  pub readonly pull: List<Int>,
+  pub readonly nearness: List<Int>,
+}
+  claim @is_open.size == grid.cell_count
+    and every cell: Cell { not (@is_open[cell] and vessel.is_hull(cell)) }
 
 pub fn Terrain.of(walls: Vessel) -> Terrain {
+  claim every cell: Cell { result.is_open[cell] == walls.is_open(cell) }
+
   is_open = List.filled_by(grid.cell_count, cell => walls.is_open(cell))
   taken = List.filled_by(grid.cell_count, cell => in_units(walls.solidity(cell)))
   liked =

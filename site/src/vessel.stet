@@ -42,7 +42,7 @@ pub type Vessel {
   pub readonly distances: List<F32>,
   pub readonly coats: List<Coat>,
   is_cut: List<Bool>,
-}
+} where distances.size == coats.size == is_cut.size == grid.cell_count
 
 pub fn Vessel.new(strokes: [Stroke] = []) -> Vessel {
   var vessel = Vessel {
@@ -56,6 +56,11 @@ pub fn Vessel.new(strokes: [Stroke] = []) -> Vessel {
 }
 
 pub fn Vessel.draw(edit self, stroke: Stroke) {
+  // Paint can't open a wall.
+  claim if stroke.brush is :paint(_) {
+    identical(@distances, old @distances) and @is_cut == old @is_cut
+  }
+
   for cell in grid.cells_along(stroke.start, stroke.end, radius(stroke.brush) + far) {
     to_brush = grid.way_to_line(grid.center(cell), stroke.start, stroke.end)
     outside_brush = to_brush.length() - radius(stroke.brush)
