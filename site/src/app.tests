@@ -176,6 +176,19 @@ test "a finished trial is entered in the logbook, and the tour goes on" {
   expect tab.texts(css(".lesson")) == [Cup.mug.lesson]
 }
 
+test "a second trial of one's own cup is listed beside the first" {
+  set_time_limit(5m)
+  tab = test_tabs.open_tab("/")
+  tab.click("My cup")
+  wait(50ms)
+  for _ in 0..2 {
+    tab.click("Run a trial")
+    wait(28500ms)
+  }
+
+  expect tab.texts(css(".log td")) == ["My cup 1", "0", "0", "200", "My cup 2", "0", "0", "200"]
+}
+
 test "a trial can be stopped and run again" {
   set_time_limit(2m)
   tab = test_tabs.open_tab("/")

@@ -33,7 +33,16 @@ pub type Cabin {
   // The liquid feels the walls that are there now.
   claim every cell: Cell { @ground.is_open[cell] == @walls.is_open(cell) }
 
+// It has just this cup in it, with no drink and no thrust.
+pub spec fn Cabin.is_fresh(self, cup: Design) -> Bool {
+  identical((@walls, @lip, @spout), (Vessel(cup.strokes), cup.lip, cup.spout))
+    and @liquid.served == 0
+    and @thrust is none
+}
+
 pub fn Cabin.new(cup: Design) -> Cabin {
+  claim result.is_fresh(cup)
+
   walls = Vessel(cup.strokes)
   Cabin { ground: Terrain.of(walls), walls, lip: cup.lip, spout: cup.spout }
 }

@@ -78,7 +78,34 @@ pub fn World.seconds_since_bump(self) -> F32 {
   @last_bump.map(bump => F32(@ticks - bump.tick) / 60) else 1000
 }
 
+spec fn World.is_at_start_of_trial(self) -> Bool {
+  @running == Trial() and @sip_age is none and @room.is_fresh(@shop.design())
+}
+
+spec fn World.is_just_as(self, before: World) -> Bool {
+  identical(self, World { ..before, pointer: @pointer })
+}
+
 pub fn World.obey(edit self, order: Order) {
+  // No trial survives a change. After any order there's none, or a fresh one, or nothing has
+  // changed.
+  claim @running is none or @is_at_start_of_trial() or @is_just_as(old self)
+
+  // Pointing doesn't disturb a trial, and every other order calls it off or starts it again.
+  claim match order {
+    :point(..) | :release => if old @running is none {
+      @running is none
+    } else {
+      @is_just_as(old self)
+    }
+    :choose(:own) => @running is none
+    :choose(cup) => @is_at_start_of_trial() and @shop.cup == cup
+    :run_trial => @is_at_start_of_trial()
+    else => @running is none
+  }
+
+  claim identical(@log, old @log)
+
   // No order adds to the amount drunk, and only the order to sip starts a sip.
   claim @room.liquid.drunk <= old @room.liquid.drunk
   claim order == :sip or @sip_age is none or @sip_age == old @sip_age
@@ -147,6 +174,15 @@ pub fn World.tick(edit self) {
       or (@short_serving is some(taken) and taken < 200 and identical(@log, old @log))
   }
 
+  // The logbook changes only when a trial finishes, and loses no line but that cup's earlier one.
+  claim identical(@log, old @log) or (old @running is some(last) and last.stage == :resting)
+  claim every report in old @log.reports {
+    @log.reports.has(report) or (old @shop.cup != :own and report.cup == (old @shop.cup).title)
+  }
+
+  // A trial that has been called off stays off.
+  claim if old @running is none { @running is none }
+
   // The amount drunk rises only while the astronaut is drinking, and only by `Cabin.sip`.
   claim if @room.liquid.drunk > old @room.liquid.drunk {
     old @sip_age is some(age) and drinking_from <= age < drinking_to
@@ -162,6 +198,7 @@ pub fn World.tick(edit self) {
   @ticks += 1
   @pointer.tick(edit @room, edit @shop)
   @continue_trial()
+  prove @room.liquid.drunk <= old @room.liquid.drunk
   @continue_sip()
   @room.tick()
 }

@@ -290,6 +290,76 @@ test "meddling calls a trial off, and leaves the drink where it is" {
   expect state.running is none and state.figures().served == served > 0
 }
 
+// Each is a way to meddle with a trial, or to stop it.
+fn meddlings() -> List<List<Order>> {
+  var orders: List<Order> = [:stop_trial, :sip, :bump, :mop, :undo, :redo, :clear, :choose(:own)]
+  orders.push(:thrust(none))
+  for side in Side.all { orders.push(:thrust(side)) }
+  orders.map(order => [order])
+    + Tool.all.map(tool => [:point(tool, vec2(20, 80)), :press, :release])
+}
+
+test "any meddling calls a trial off, at any stage, up to its very last tick" {
+  set_time_limit(2m)
+  var state = World(), ticks = 0
+  for moment in [30, 300, 450, 700, 1000, 28 * 60 - 1] {
+    state.run(moment - ticks)
+    ticks = moment
+    expect state.running is not none
+    for orders in meddlings() {
+      var meddled = copy state
+      for order in orders { meddled.obey(order) }
+      served = meddled.room.liquid.served
+      meddled.run(2)
+      expect meddled.running is none and not meddled.is_touring and not meddled.is_pouring()
+      expect meddled.room.liquid.served == served and meddled.short_serving is none
+      expect meddled.log.reports.is_empty()
+    }
+  }
+
+  state.tick()
+  expect state.log.reports.size == 1
+}
+
+test "a trial that's started in the middle of other things gives the usual figures" {
+  set_time_limit(2m)
+  var state = World()
+  state.run(450)
+  for order in [Order.thrust(Side.up), :sip, :bump, :point(:squeeze, vec2(20, 80)), :press] {
+    state.obey(order)
+    state.run(5)
+  }
+
+  state.obey(each(Order.run_trial, :choose(:teardrop)))
+  for tool in Tool.all {
+    state.obey(:point(tool, vec2(70, 45)))
+    state.run(100)
+    state.obey(:release)
+  }
+
+  expect state.finish_trial() == Report { cup: "Teardrop", drunk: 190, held: 10, floating: 0 }
+}
+
+test "each trial of one's own cup adds a line, and a ready-made cup's replaces only its own" {
+  set_time_limit(2m)
+  var state = small_cone()
+  state.obey(:run_trial)
+  first = state.finish_trial()
+  state.obey(:choose(:waxed))
+  waxed = state.finish_trial()
+
+  // A trial that's called off uses up no number.
+  for order in [Order.clear, :run_trial, :bump, :run_trial] { state.obey(order) }
+  second = state.finish_trial()
+  expect first.cup == "My cup 1" and first.drunk > 0
+  expect second == Report { cup: "My cup 2", drunk: 0, held: 0, floating: 200 }
+  expect state.log.reports == [first, waxed, second]
+
+  state.obey(:choose(:waxed))
+  _ = state.finish_trial()
+  expect state.log.reports == [first, second, waxed]
+}
+
 test "drawing on a ready-made cup can be undone, and so can losing one's own to it" {
   var state = blank_world()
   state.drag(:wall, vec2(10, 80), vec2(30, 80))
