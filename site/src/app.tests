@@ -162,6 +162,28 @@ test "one's own cup is still there after a reload" {
   expect hue_at(tab, 60, 68.4) == :pale
 }
 
+test "a stroke is kept across a reload even if another cup is chosen before it ends" {
+  set_time_limit(5m)
+  tab = open_cabin()
+  tab.click("Wall")
+  tab.click("My cup")
+  point_at(tab, 30, 70)
+  tab.pointer_down()
+  point_at(tab, 90, 70)
+  wait(50ms)
+  tab.press_in("My cup", "arrowleft")
+  wait(50ms)
+  expect tab.texts(css(".lesson")) == [Cup.straw.lesson]
+  tab.pointer_up()
+  wait(50ms)
+
+  tab.reload()
+  tab.set_gpu_drawing(false)
+  tab.click("My cup")
+  develop(tab)
+  expect hue_at(tab, 60, 68.4) == :pale
+}
+
 test "a finished trial is entered in the logbook, and the tour goes on" {
   set_time_limit(5m)
   tab = test_tabs.open_tab("/")

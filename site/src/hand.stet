@@ -52,7 +52,13 @@ pub fn Hand.move(edit self, tool: Tool, place: Vec2?) {
 pub fn Hand.press(edit self, edit room: Cabin, edit shop: Workshop) {
   place = @place else return
   @pen = place
-  if @tool is not :squeeze | :blow { shop.begin_change() }
+  if @tool is not :squeeze | :blow {
+    shop.begin_change()
+
+    // A fresh copy of a ready-made cup doesn't know yet where the person last squeezed.
+    shop.move_spout(room.spout)
+  }
+
   @pull_pen(place, edit room, edit shop)
 }
 

@@ -2,7 +2,7 @@ import math { pi }
 import shading { direction, vec2 }
 import ./logbook { Report }
 import ./tally { Tally }
-import ./vessel { Brush, Coat }
+import ./vessel { Brush, Coat, Vessel }
 
 fn World.run(edit self, ticks: Int) {
   for _ in 0..ticks { @tick() }
@@ -418,5 +418,43 @@ test "a sip doesn't tear the drink away from the lip" {
   for _ in 0..2 * trial.sip_ticks {
     state.tick()
     expect state.figures().at_lip > 100
+  }
+}
+
+test "a copy of a ready-made cup is served where its drink was last squeezed" {
+  var state = World()
+  state.tap(:squeeze, vec2(40, 45))
+  state.tap(:wall, vec2(10, 10))
+  state.obey(:run_trial)
+  expect state.shop.cup == :own and state.room.spout == vec2(40, 45)
+}
+
+type Use = give(Plain) | take_up(Cup) | point(Tool, u8, u8) | tap(Tool, u8, u8)
+type Plain = press | release | undo | redo | clear | run_trial | mop
+
+table order_of(plain: Plain) -> Order {
+  :press     => :press
+  :release   => :release
+  :undo      => :undo
+  :redo      => :redo
+  :clear     => :clear
+  :run_trial => :run_trial
+  :mop       => :mop
+}
+
+test "whatever is done, the cup in the cabin is the one that a trial would try" (uses: [Use; 8]) {
+  var state = World()
+  for use in uses {
+    match use {
+      :give(plain) => state.obey(order_of(plain))
+      :take_up(cup) => state.obey(:choose(cup))
+      :point(tool, x, y) => state.obey(:point(tool, vec2(F32(x) * 0.6 - 4, F32(y) * 0.4 - 4)))
+      :tap(tool, x, y) => state.tap(tool, vec2(F32(x) * 0.6 - 4, F32(y) * 0.4 - 4))
+    }
+
+    state.tick()
+    cup = state.shop.design()
+    expect state.room.walls == Vessel(cup.strokes) and state.room.lip == cup.lip
+    expect state.shop.cup != :own or state.room.spout == cup.spout
   }
 }

@@ -81,9 +81,14 @@ task play {
 
 fn pass_on_orders(edit state: World) {
   for order in replace(edit @orders, []) {
+    // Choosing another cup ends a stroke too.
+    cuts_a_stroke_short =
+      order is :choose(_) and state.pointer.is_pressed() and state.shop.cup == :own
     state.obey(order)
     ends_a_change = order is :release | :undo | :redo | :clear
-    if ends_a_change and state.shop.cup == :own { @own_cup.set(state.shop.own) }
+    if cuts_a_stroke_short or (ends_a_change and state.shop.cup == :own) {
+      @own_cup.set(state.shop.own)
+    }
   }
 }
 
