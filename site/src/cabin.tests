@@ -89,6 +89,26 @@ test "a drink with no way out stays in the wall, stranded, until the eraser make
   expect buried(cabin) < 100
 }
 
+test "a sealed drink that's pressed into a small pocket stays there, and flows when it's let out" {
+  var cup = Design { lip: vec2(100, 45), spout: vec2(60, 45) }
+  cup.trace(:wall, [vec2(48, 33), vec2(72, 33), vec2(72, 57), vec2(48, 57), vec2(48, 33)])
+  var cabin = Cabin(cup)
+  cabin.pour(100)
+  cabin.draw(List.filled_by(10, k => Stroke {
+    brush: :wall,
+    start: vec2(48, F32(35 + 2 * k)),
+    end: vec2(72, F32(35 + 2 * k)),
+  }))
+
+  cabin.run(300, (edit _) => {})
+  expect buried(cabin) < 1000 and cabin.tally().stranded == 100 * milliliter
+  for cell, amount in cabin.liquid.amounts { expect amount < 4 or grid.row(cell) is 54 | 55 }
+
+  cabin.draw([Stroke { brush: :eraser, start: vec2(50, 58), end: vec2(70, 58) }])
+  cabin.run(120, (edit _) => {})
+  expect cabin.liquid.amounts.max() is some(most) and most < 2 * full
+}
+
 test "a drop that a wall covers completely is pressed out of it" {
   var cabin = empty_cabin()
   cabin.pour(1)

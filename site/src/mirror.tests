@@ -1,6 +1,7 @@
 // A cabin and its mirrored or turned copy have the same things done to them, and are compared.
 import shading { Vec2, vec2 }
 import ./cabin { Cabin }
+import ./cups { Cup }
 import ./design { Design }
 import ./grid { Cell, Side }
 import ./tally { milliliter }
@@ -154,4 +155,35 @@ test "a wall through the middle of a blob presses it out alike on both sides" {
   (start, end) = each((spot(42, 0), spot(42, 80)), (spot(0, 0), spot(80, 80)))
   wall = Wall { start, end, coat: :bare, painted_from: start }
   expect_alike(each(all_mirrors()), [], spot(42, 42), [:draw(wall), :wait, :wait, :wait])
+}
+
+fn snapped(place: Vec2) -> Vec2 { (place * 64).map(shading.round) / 64 }
+
+// Much as in a trial, the cup is served, sipped from, bumped and sipped from again.
+fn after_long_use(cup: Design, mirror: Mirror) -> Cabin {
+  var room = Cabin(Design {
+    strokes: cup.strokes.map(stroke => Stroke {
+      ..stroke,
+      start: mirror.place(snapped(stroke.start)),
+      end: mirror.place(snapped(stroke.end)),
+    }),
+    lip: mirror.place(cup.lip),
+    spout: mirror.place(cup.spout),
+  })
+
+  for tick in 0..720 {
+    if tick < 120 { room.squeeze() }
+    if 300 <= tick < 400 or tick >= 600 { room.sip() }
+    if tick == 420 { room.bump(mirror.way(vec2(-35, -46))) }
+    room.tick()
+  }
+
+  room
+}
+
+test "after 12 seconds of use, each ready-made cup still matches its upside-down copy exactly" {
+  set_time_limit(2m)
+  cup = each(Cup.all[..Int(Cup.own)]).design()
+  mirror = Mirror { flips_x: true, flips_y: true }
+  expect mirror.difference(after_long_use(cup, Mirror {}), after_long_use(cup, mirror)) == 0
 }
