@@ -138,8 +138,6 @@ pub fn Cabin.squeeze(edit self, limit: Int = Int.max_value()) {
         or (@ground.is_open[other] and cells.has(other))
     }
 
-    prove offers[at] == 0 or @ground.is_open[cell]
-    prove offers[at] != 0 or (offers[at] * poured + carry) / whole == 0
     due = offers[at] * poured + carry
     @liquid.serve(cell, due / whole)
     carry = due % whole

@@ -50,6 +50,7 @@ pub fn Drink.shift(edit self, from: Cell, to: Cell, amount: Amount) {
       amount_in(region, @amounts) == amount_in(region, old @amounts)
     }
   } by {
+    // The region loses at one cell just what it gains at the other.
     regions.one_cell_changes(region, old @amounts, between, from)
     regions.one_cell_changes(region, between, @amounts, to)
   }

@@ -60,11 +60,6 @@ fn cells_between(first: Cell, last: Cell) -> List<Cell> {
 
   var cells = List<Cell>()
   for y in row(first)..row(last) + 1 {
-    invariant every cell: Cell {
-      cells.has(cell)
-        == (column(first) <= column(cell) <= column(last) and row(first) <= row(cell) < y)
-    }
-
     for x in column(first)..column(last) + 1 {
       invariant every cell: Cell {
         cells.has(cell)
@@ -93,6 +88,7 @@ pub spec fn is_within(cell: Cell, place: Vec2, radius: F32) -> Bool {
   (center(cell) - place).length() <= radius
 }
 
+// The cells whose centers are within `radius` of a place.
 pub fn cells_around(place: Vec2, radius: F32) -> List<Cell> {
   claim every cell in result { is_within(cell, place, radius) }
   claim if is_in_cabin(place) and 0 <= radius <= 20 {
@@ -119,15 +115,14 @@ pub fn cells_around(place: Vec2, radius: F32) -> List<Cell> {
     .filter(cell => (center(cell) - place).length() <= radius)
 }
 
+// These two show that a circle's cells lie inside its box. A center is half a cell from the edge,
+// so there's a quarter to spare for rounding.
 proof fn legs_are_shorter(x: F32, y: F32, radius: F32) {
   require x.abs() <= 200 and y.abs() <= 200 and 0 <= radius <= 20
   require (x * x + y * y).sqrt() <= radius
 
   claim x.abs() <= radius + 0.25 and y.abs() <= radius + 0.25
 
-  prove x * x <= x * x + y * y and y * y <= x * x + y * y
-  prove (x * x).sqrt() <= (x * x + y * y).sqrt() + 0.1
-  prove (y * y).sqrt() <= (x * x + y * y).sqrt() + 0.1
   prove x.abs() <= (x * x).sqrt() + 0.1
   prove y.abs() <= (y * y).sqrt() + 0.1
 }

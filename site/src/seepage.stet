@@ -58,17 +58,11 @@ pub fn Seepage.tick(edit self, edit liquid: Drink, is_open: [Bool]) {
     if layer.is_empty() { break }
     for cell in layer {
       invariant nothing_leaked(old liquid.amounts, liquid.amounts, lets_in)
-      invariant if is_dry {
-        not has_moved and every wet in @soft { liquid.amounts[wet] == 0 }
-      }
 
       ways = ways_out(cell, is_nearer)
       share = min(liquid.amounts[cell], full / 8) / ways.size
       for way in ways {
         invariant nothing_leaked(old liquid.amounts, liquid.amounts, lets_in)
-        invariant if is_dry {
-          not has_moved and every wet in @soft { liquid.amounts[wet] == 0 }
-        }
 
         liquid.shift(cell, way, share)
       }

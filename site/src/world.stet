@@ -189,7 +189,6 @@ pub fn World.tick(edit self) {
   }
 
   claim @room.liquid.drunk <= old @room.liquid.drunk or Cabin.sip called
-
   claim never uses Drink.sip except [Cabin.sip]
 
   // She doesn't start a sip by herself, except in a trial.
