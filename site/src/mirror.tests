@@ -86,11 +86,21 @@ fn Cabin.act(edit self, act: Act, mirror: Mirror) {
   @tick()
 }
 
+// This makes the scene square. Otherwise a fast drop would meet the floor in only one of the
+// copies.
+fn fence(mirror: Mirror) -> List<Stroke> {
+  [vec2(0, 80), vec2(80, 0)].map(end => Stroke {
+    brush: :wall,
+    start: mirror.place(vec2(80, 80)),
+    end: mirror.place(end),
+  })
+}
+
 // A cup of these walls, with a drink freshly squeezed in.
 fn served_in(walls: [Wall], spout: Spot, mirror: Mirror) -> Cabin {
   place = mirror.place(spout.place())
   var room = Cabin(Design {
-    strokes: walls.flat_map(wall => wall.strokes(mirror)),
+    strokes: fence(mirror) + walls.flat_map(wall => wall.strokes(mirror)),
     lip: place,
     spout: place,
   })
@@ -129,6 +139,11 @@ fn spot(x: Quarters, y: Quarters) -> Spot { Spot { x, y } }
 test "a slanted wall is the same to the last unit in every corner of the cabin" {
   wall = Wall { start: spot(4, 0), end: spot(0, 1), coat: :shedding, painted_from: spot(0, 0) }
   expect_alike(each(all_mirrors()), [wall], spot(0, 0), [:wait])
+}
+
+test "a drop that's squirted right across the scene matches its copy too" {
+  wall = Wall { start: spot(41, 35), end: spot(39, 0), coat: :shedding, painted_from: spot(31, 37) }
+  expect_alike(each(all_mirrors()), [wall], spot(39, 32), List.filled(10, Act.wait))
 }
 
 type Sixteenths = Int where 1 <= it <= 16
