@@ -1,16 +1,19 @@
 // My cup is kept in the browser, where any number of tabs may be working on it.
 import json
+import random
 import shading { vec2 }
-import test_tabs { BrowserTab, open_tab }
+import test_tabs { BrowserTab, open_tab, wait }
+import ./cups { Cup }
 import ./design { Design }
 import ./grid
 import ./vessel { Vessel }
-import ./viewer { drag }
+import ./viewer { drag, point_at }
 
 with test_tabs
 
 fn kept_cup(tab: BrowserTab) -> Design {
-  json.try_decode<Design>(tab.stored(:local, "own-cup") else "") else panic("no cup is kept")
+  text = tab.stored(:local, "own-cup") else return Cup.own.design()
+  json.try_decode<Design>(text) else panic("the kept cup can't be read")
 }
 
 fn Design.has_wall_at(self, x: F64, y: F64) -> Bool {
@@ -28,4 +31,61 @@ test "squeezing in an older tab doesn't wipe out a cup that was drawn in another
   older.click("My cup")
   drag(older, (30.0, 30.0), (30.0, 30.0))
   expect kept_cup(newer).has_wall_at(60, 70)
+}
+
+// None of these takes a wall away, and the first three draw one.
+type Deed = draw | draw_and_leave | draw_try_and_leave | squeeze | blow | undo_and_redo | reload
+
+fn press_with(tab: BrowserTab, tool: Str, x: F64, y: F64) {
+  tab.click(tool)
+  point_at(tab, x, y)
+  tab.pointer_down()
+  wait(50ms)
+}
+
+fn perform(tab: BrowserTab, deed: Deed, x: F64) {
+  tab.click("My cup")
+  wait(50ms)
+  match deed {
+    :draw | :draw_and_leave | :draw_try_and_leave => {
+      press_with(tab, "Wall", x, 70)
+      if deed == :draw_try_and_leave { tab.press_in("Run a trial", "enter") }
+      if deed != :draw { tab.press_in("My cup", "arrowleft") }
+      tab.pointer_up()
+    }
+    :squeeze | :blow => {
+      press_with(tab, if deed == :blow { "Blow" } else { "Squeeze" }, x, 20)
+      tab.pointer_up()
+    }
+    :undo_and_redo => for keys in ["control+z", "control+shift+z"] { tab.press(keys) }
+    :reload => tab.reload()
+  }
+
+  wait(50ms)
+}
+
+// A browser is too slow to open for each generated input, so a few seeds shuffle every deed in
+// each tab.
+test "whatever is done in two tabs, in any order, every wall that's drawn is kept" {
+  set_time_limit(5m)
+  tabs = [open_tab("/"), open_tab("/")]
+  var turns = Deed.all.flat_map(deed => [(0, deed), (1, deed)]), rng = random.new(each(1, 2, 3))
+  rng.shuffle(edit turns)
+
+  var drawn = List<F64>()
+  for k, (which, deed) in turns {
+    x = 10.0 + 9.0 * F64(k)
+    tabs[1 - which].hide()
+    tabs[which].show()
+    perform(tabs[which], deed, x)
+    if deed is :draw | :draw_and_leave | :draw_try_and_leave { drawn.push(x) }
+    expect drawn.all(wall => kept_cup(tabs[which]).has_wall_at(wall, 70))
+  }
+}
+
+test "a stroke is kept however it's ended" {
+  set_time_limit(5m)
+  tab = open_tab("/")
+  perform(tab, each(Deed.draw, Deed.draw_and_leave, Deed.draw_try_and_leave), 40)
+  expect kept_cup(tab).has_wall_at(40, 70)
 }
