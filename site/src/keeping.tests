@@ -89,3 +89,29 @@ test "a stroke is kept however it's ended" {
   perform(tab, each(Deed.draw, Deed.draw_and_leave, Deed.draw_try_and_leave), 40)
   expect kept_cup(tab).has_wall_at(40, 70)
 }
+
+test "a tab that slept through another's save catches up when it's shown" {
+  set_time_limit(5m)
+  tab = open_tab("/")
+  tab.hide()
+  var cup = Cup.own.design()
+  cup.trace(:wall, [vec2(30, 20), vec2(90, 20)])
+  tab.store(:local, "own-cup", json.encode(cup), is_heard: false)
+  tab.show()
+  perform(tab, :draw, 40)
+  expect kept_cup(tab).has_wall_at(60, 20) and kept_cup(tab).has_wall_at(40, 70)
+}
+
+test "walls that couldn't be saved stay in the cup, and are saved once there's room" {
+  set_time_limit(5m)
+  tab = open_tab("/")
+  perform(tab, :draw, 20)
+  tab.set_storage_full(true)
+  for x in [40.0, 60.0] { perform(tab, :draw, x) }
+  expect not kept_cup(tab).has_wall_at(40, 70)
+  expect tab.is_visible("Your changes couldn't be saved on this device.")
+
+  tab.set_storage_full(false)
+  perform(tab, :draw, 80)
+  expect [20.0, 40.0, 60.0, 80.0].all(x => kept_cup(tab).has_wall_at(x, 70))
+}

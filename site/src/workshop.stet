@@ -43,6 +43,12 @@ pub fn Workshop.clear(edit self) {
   (@cup, @own) = (:own, Cup.own.design())
 }
 
+// Another tab's work is one more step, so Undo can still reach all that was made in this one.
+pub fn Workshop.adopt(edit self, own: Design) {
+  if (own.strokes, own.lip) != (@own.strokes, @own.lip) { @history.record(@own) }
+  @own = own
+}
+
 pub fn Workshop.can_undo(self) -> Bool { @cup == :own and @history.can_undo() }
 
 pub fn Workshop.can_redo(self) -> Bool { @cup == :own and @history.can_redo() }

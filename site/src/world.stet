@@ -134,6 +134,26 @@ pub fn World.obey(edit self, order: Order) {
   }
 }
 
+// Takes the person's own cup as another tab has left it.
+pub fn World.adopt(edit self, own: Design) {
+  claim identical(@shop.own, own) and identical(@log, old @log)
+
+  // That calls off a trial of their own cup, and doesn't disturb a ready-made one.
+  claim if old @shop.cup == :own {
+    @running is none
+  } else {
+    identical(self, World { ..old self, shop: @shop }) and @shop.cup == old @shop.cup
+  }
+
+  if @shop.cup == :own {
+    @obey(:stop_trial)
+    @obey(:release)
+    @rework((edit shop) => shop.adopt(own))
+  } else {
+    @shop.adopt(own)
+  }
+}
+
 fn World.choose(edit self, cup: Cup) {
   proved require not @pointer.is_pressed()
 

@@ -375,6 +375,24 @@ test "drawing on a ready-made cup can be undone, and so can losing one's own to 
   expect not state.has_wall_at(20, 80) and state.has_wall_at(100, 40)
 }
 
+test "another tab's change calls off a trial of one's own cup, and is one step to undo" {
+  var state = blank_world(), other = blank_world()
+  state.drag(:wall, vec2(10, 80), vec2(30, 80))
+  state.obey(:run_trial)
+  other.drag(:wall, vec2(10, 10), vec2(30, 10))
+  state.adopt(other.shop.own)
+  expect state.running is none and state.has_wall_at(20, 10) and not state.has_wall_at(20, 80)
+
+  // A squeeze is no step, there or here.
+  other.tap(:squeeze, vec2(40, 60))
+  state.adopt(other.shop.own)
+  expect state.room.spout == vec2(40, 60)
+  state.obey(:undo)
+  expect state.has_wall_at(20, 80) and not state.has_wall_at(20, 10)
+  state.obey(:redo)
+  expect state.shop.own == other.shop.own
+}
+
 test "choosing a cup in the middle of a stroke doesn't draw on it" {
   var state = blank_world()
   for order in [
@@ -429,7 +447,7 @@ test "a copy of a ready-made cup is served where its drink was last squeezed" {
   expect state.shop.cup == :own and state.room.spout == vec2(40, 45)
 }
 
-type Use = give(Plain) | take_up(Cup) | point(Tool, u8, u8) | tap(Tool, u8, u8)
+type Use = give(Plain) | take_up(Cup) | point(Tool, u8, u8) | tap(Tool, u8, u8) | adopt(Cup)
 type Plain = press | release | undo | redo | clear | run_trial | mop
 
 table order_of(plain: Plain) -> Order {
@@ -448,6 +466,7 @@ test "whatever is done, the cup in the cabin is the one that a trial would try" 
     match use {
       :give(plain) => state.obey(order_of(plain))
       :take_up(cup) => state.obey(:choose(cup))
+      :adopt(cup) => state.adopt(cup.design())
       :point(tool, x, y) => state.obey(:point(tool, vec2(F32(x) * 0.6 - 4, F32(y) * 0.4 - 4)))
       :tap(tool, x, y) => state.tap(tool, vec2(F32(x) * 0.6 - 4, F32(y) * 0.4 - 4))
     }

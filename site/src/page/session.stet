@@ -33,7 +33,9 @@ pub var tool = Tool.squeeze
 pub var has_gpu: Bool? = none
 var screen: HTMLCanvasElement? = none
 var orders: List<Order> = []
-live own_cup = storage.slot("own-cup", Cup.own.design())
+var is_changed_elsewhere = false
+live own_cup =
+  storage.slot("own-cup", Cup.own.design(), on.outside_change: @is_changed_elsewhere = true)
 
 pub fn send(order: Order) { @orders.push(order) }
 
@@ -80,15 +82,15 @@ task play {
 }
 
 fn pass_on_orders(edit state: World) {
+  // A tab that the browser had frozen may not have heard another's save.
+  if @orders.any(order => order is not :point(..)) { @own_cup.read_again() }
+  if replace(edit @is_changed_elsewhere, false) { state.adopt(@own_cup.value) }
   for order in replace(edit @orders, []) {
-    // Choosing another cup ends a stroke too.
-    cuts_a_stroke_short =
-      order is :choose(_) and state.pointer.is_pressed() and state.shop.cup == :own
     state.obey(order)
-    ends_a_change = order is :release | :undo | :redo | :clear
-    if cuts_a_stroke_short or (ends_a_change and state.shop.cup == :own) {
-      @own_cup.set(state.shop.own)
-    }
+
+    // A stroke is saved when it ends, whichever order ends it.
+    if order is :point(..) or state.pointer.is_pressed() { continue }
+    if state.shop.own != @own_cup.value { @own_cup.set(state.shop.own) }
   }
 }
 
