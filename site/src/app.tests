@@ -282,3 +282,20 @@ test "the pouch goes on pouring into a narrow straw, until a bump calls the tria
   expect hue_at(tab, 29.4, 29.9) == :dark and figures(tab).served < 200
   expect tab.texts(css(".tests [role=status]")) == ["A trial is 200 mL, nine sips and a bump."]
 }
+
+test "a sliver that the eraser leaves is plain to see, if it holds the drink back" {
+  set_time_limit(5m)
+  tab = open_cabin()
+  tab.click("My cup")
+  tab.click("Wall")
+  drag(tab, (20.0, 60.2), (90.0, 60.2))
+  tab.click("Erase")
+  drag(tab, (20.0, 62.7), (90.0, 62.7))
+  tab.click("Squeeze")
+  drag(tab, (70.0, 50.0), (70.0, 50.0), time: 300ms)
+  tab.click("Make the drink fall down")
+  wait(1500ms)
+  develop(tab)
+  expect hue_at(tab, 70, 55) == :blue and hue_at(tab, 70, 63) == :dark
+  expect hue_at(tab, 40, 58.5) == :pale and hue_at(tab, 40, 60.5) == :dark
+}

@@ -138,6 +138,15 @@ test "a drink floats where a wall has been rubbed out, just as if there had neve
   expect cabin.liquid.amounts == untouched.liquid.amounts
 }
 
+test "a drink floats against the padding, even where a wall was drawn behind that" {
+  var cabin = empty_cabin()
+  cabin.draw([Stroke { brush: :wall, start: vec2(0, 89), end: vec2(144, 89) }])
+  cabin.thrust = :down
+  cabin.pour(50)
+  cabin.run(240, (edit _) => {})
+  expect cabin.tally().in_milliliters() == Tally { served: 50, floating: 50 }
+}
+
 test "the pouch stops when the cabin has had enough" {
   var cabin = empty_cabin()
   cabin.run(900, (edit it) => it.squeeze())
