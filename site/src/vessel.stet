@@ -123,6 +123,9 @@ pub fn Vessel.solidity(self, cell: Cell) -> F32 {
 // its cut edge is closed too.
 pub fn Vessel.is_open(self, cell: Cell) -> Bool { @solidity(cell) < 0.9 and not @is_cut[cell] }
 
+// Each cell's distance from the walls, as the picture is to show them.
+pub fn Vessel.outline(self) -> List<F32> { @distances }
+
 // Whether liquid in this cell is touching the vessel.
 pub fn Vessel.is_beside(self, cell: Cell) -> Bool { @distances[cell] < 1.5 }
 

@@ -21,7 +21,7 @@ table coat_number(coat: Coat) -> F32 {
 
 pub fn Fields.of(edit frame: Frame, room: Cabin, cell_tints: [F32]) -> Fields {
   amounts = gpu.Buffer.of(room.liquid.amounts.map(amount => F32(amount) / drink.full))
-  distances = gpu.Buffer.of(room.walls.distances)
+  distances = gpu.Buffer.of(room.walls.outline())
   tints = gpu.Buffer.of(cell_tints)
   coats = gpu.Buffer.of(room.walls.coats.map(coat_number))
   cells = frame.render_to_texture(grid.width, grid.height, shading.transparent, (edit pass) => {
