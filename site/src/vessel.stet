@@ -61,7 +61,8 @@ pub fn Vessel.draw(edit self, stroke: Stroke) {
     identical(@distances, old @distances) and @is_cut == old @is_cut
   }
 
-  for cell in grid.cells_along(stroke.start, stroke.end, radius(stroke.brush) + far) {
+  cells = grid.cells_along(stroke.start, stroke.end, radius(stroke.brush) + far)
+  for cell in cells {
     to_brush = grid.way_to_line(grid.center(cell), stroke.start, stroke.end)
     outside_brush = to_brush.length() - radius(stroke.brush)
     match stroke.brush {
@@ -77,17 +78,20 @@ pub fn Vessel.draw(edit self, stroke: Stroke) {
     }
   }
 
-  if stroke.brush == :eraser { @remeasure(stroke) }
+  is_partly_hidden =
+    stroke.brush == :wall and cells.any(cell => is_hull(cell) and @distances[cell] <= 0)
+  if stroke.brush == :eraser or is_partly_hidden { @remeasure(stroke) }
 }
 
-// The air around a wall that's been erased still has its distance from that wall, so the drink
-// would cling to nothing, and count as held. It's measured again from the walls that are left.
-fn Vessel.remeasure(edit self, erased: Stroke) {
-  reach = radius(:eraser) + far
-  surface = grid.cells_along(erased.start, erased.end, reach + far)
-    .filter(cell => -1.5 < @distances[cell] <= 0)
-  for cell in grid.cells_along(erased.start, erased.end, reach) {
-    if not (0 < @distances[cell] < far) { continue }
+// The air around a wall that's been erased, or is behind the padding, still has its distance from
+// that wall, so the drink would cling to nothing, and count as held. It's measured again from the
+// walls that are in the cabin.
+fn Vessel.remeasure(edit self, stroke: Stroke) {
+  reach = radius(stroke.brush) + far
+  surface = grid.cells_along(stroke.start, stroke.end, reach + far)
+    .filter(cell => -1.5 < @distances[cell] <= 0 and not is_hull(cell))
+  for cell in grid.cells_along(stroke.start, stroke.end, reach) {
+    if is_hull(cell) or not (0 < @distances[cell] < far) { continue }
     var nearest = far
     for wall in surface {
       nearest = min(nearest, (grid.center(wall) - grid.center(cell)).length() + @distances[wall])
@@ -123,8 +127,23 @@ pub fn Vessel.solidity(self, cell: Cell) -> F32 {
 // its cut edge is closed too.
 pub fn Vessel.is_open(self, cell: Cell) -> Bool { @solidity(cell) < 0.9 and not @is_cut[cell] }
 
-// Each cell's distance from the walls, as the picture is to show them.
-pub fn Vessel.outline(self) -> List<F32> { @distances }
+// Any closed cell of an uncut wall is at least this far inside it.
+const closed_depth: F32 = 0.6
+
+// Each cell's distance from the walls, as the picture is to show them. It would blur a sliver away,
+// so a cut cell is drawn as deep in wall as any other that stops the drink.
+pub fn Vessel.outline(self) -> List<F32> {
+  var outline = copy @distances
+  for cut, is_cut in @is_cut {
+    if not is_cut { continue }
+    for cell in grid.cells_around(grid.center(cut), 2.3) {
+      from_cut = (grid.center(cell) - grid.center(cut)).length()
+      outline[cell] = min(outline[cell], from_cut - closed_depth)
+    }
+  }
+
+  outline
+}
 
 // Whether liquid in this cell is touching the vessel.
 pub fn Vessel.is_beside(self, cell: Cell) -> Bool { @distances[cell] < 1.5 }
