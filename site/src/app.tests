@@ -299,3 +299,13 @@ test "a sliver that the eraser leaves is plain to see, if it holds the drink bac
   expect hue_at(tab, 70, 55) == :blue and hue_at(tab, 70, 63) == :dark
   expect hue_at(tab, 40, 58.5) == :pale and hue_at(tab, 40, 60.5) == :dark
 }
+
+test "the pointer's ring shows the tool that a key has just picked" {
+  set_time_limit(5m)
+  tab = open_cabin()
+  tab.click("My cup")
+  point_at(tab, 40, 20)
+  tab.press("4")
+  develop(tab)
+  expect hue_at(tab, 46, 20) == :green and hue_at(tab, 43, 20) == :dark
+}
