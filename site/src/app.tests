@@ -309,3 +309,27 @@ test "the pointer's ring shows the tool that a key has just picked" {
   develop(tab)
   expect hue_at(tab, 46, 20) == :green and hue_at(tab, 43, 20) == :dark
 }
+
+// Some rings are dashed, so this looks at several places on it.
+fn has_ring(tab: BrowserTab, x: F64, y: F64, radius: F64) -> Bool {
+  List
+      .filled_by(8, k => F64(k) * pi / 4.0)
+      .count(angle => hue_at(tab, x + radius * angle.cos(), y + radius * angle.sin()) != :dark)
+    >= 3
+}
+
+test "a still pointer's ring has the reach of any tool, picked between strokes or during one" {
+  set_time_limit(5m)
+  is_during_stroke = each(false, true)
+  tab = open_cabin()
+  tab.click("My cup")
+  point_at(tab, 40, 20)
+  for tool in Tool.all {
+    tab.press("2")
+    if is_during_stroke { tab.pointer_down() }
+    tab.press("{Int(tool) + 1}")
+    if is_during_stroke { tab.pointer_up() }
+    develop(tab)
+    expect has_ring(tab, 40, 20, F64(tool.reach()))
+  }
+}
