@@ -92,6 +92,9 @@ fn pass_on_orders(edit state: World) {
     if order is :point(..) or state.pointer.is_pressed() { continue }
     if state.shop.own != @own_cup.value { @own_cup.set(state.shop.own) }
   }
+
+  // The tool can change while the pointer is still.
+  state.obey(:point(@tool, state.pointer.place))
 }
 
 fn status_of(state: World) -> Status {
