@@ -333,3 +333,45 @@ test "a still pointer's ring has the reach of any tool, picked between strokes o
     expect has_ring(tab, 40, 20, F64(tool.reach()))
   }
 }
+
+test "Sip, Bump and Mop each do their own job, by button or by key" {
+  set_time_limit(5m)
+  by_key = each(false, true)
+  tab = test_tabs.open_tab("/")
+  tab.click("My cup")
+  drag(tab, (101.0, 45.0), (101.0, 45.0), time: 600ms)
+  served = figures(tab).served
+
+  if by_key { tab.press("s") } else { tab.click("Sip") }
+  wait(400ms)
+  expect figures(tab).drunk > 0 and figures(tab).served == served
+
+  if by_key { tab.press("m") } else { tab.click("Mop") }
+  wait(50ms)
+  expect figures(tab).served == 0
+
+  wait(1500ms)
+  drag(tab, (101.0, 45.0), (101.0, 45.0), time: 600ms)
+  if by_key { tab.press("b") } else { tab.click("Bump") }
+  wait(500ms)
+  expect figures(tab) == Shown { served, drunk: 0, at_lip: 0, stranded: 0, floating: served }
+}
+
+test "each tool, thrust and cup is picked by its own button" {
+  set_time_limit(5m)
+  tab = test_tabs.open_tab("/")
+  for name in Tool.all.map(tool => "{tool.title}")
+      + ["left", "up", "down", "right"].map(side => "Make the drink fall {side}")
+      + ["Off"] {
+    tab.click(name)
+    wait(50ms)
+    expect tab.attribute(name, "aria-pressed") == "true"
+    expect tab.count(css("[aria-pressed=true]")) == 2
+  }
+
+  for cup in Cup.all.reversed() {
+    tab.click(cup.title)
+    wait(50ms)
+    expect tab.texts(css(".lesson")) == [cup.lesson]
+  }
+}

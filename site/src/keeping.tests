@@ -115,3 +115,21 @@ test "walls that couldn't be saved stay in the cup, and are saved once there's r
   perform(tab, :draw, 80)
   expect [20.0, 40.0, 60.0, 80.0].all(x => kept_cup(tab).has_wall_at(x, 70))
 }
+
+test "Undo, Redo and a new cup are each kept, by button or by key" {
+  set_time_limit(5m)
+  by_key = each(false, true)
+  tab = open_tab("/")
+  perform(tab, :draw, 40)
+  tab.click("Start a new cup")
+  wait(50ms)
+  expect kept_cup(tab) == Cup.own.design()
+
+  if by_key { tab.press("control+z") } else { tab.click("Undo") }
+  wait(50ms)
+  expect kept_cup(tab).has_wall_at(40, 70)
+
+  if by_key { tab.press("control+shift+z") } else { tab.click("Redo") }
+  wait(50ms)
+  expect kept_cup(tab) == Cup.own.design()
+}
