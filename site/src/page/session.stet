@@ -34,6 +34,7 @@ pub var has_gpu: Bool? = none
 var screen: HTMLCanvasElement? = none
 var orders: List<Order> = []
 var is_changed_elsewhere = false
+
 live own_cup =
   storage.slot("own-cup", Cup.own.design(), on.outside_change: @is_changed_elsewhere = true)
 
