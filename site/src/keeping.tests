@@ -33,6 +33,21 @@ test "squeezing in an older tab doesn't wipe out a cup that was drawn in another
   expect kept_cup(newer).has_wall_at(60, 70)
 }
 
+test "a stray touch of a ready-made cup doesn't wipe out a cup that was drawn earlier" {
+  set_time_limit(5m)
+  tab = open_tab("/")
+  tab.click("My cup")
+  tab.click("Wall")
+  drag(tab, (30.0, 70.0), (90.0, 70.0))
+  drawn = kept_cup(tab)
+  tab.reload()
+
+  tab.click("Loving")
+  drag(tab, (120.0, 10.0), (120.0, 10.0))
+  tab.reload()
+  expect kept_cup(tab).has_wall_at(60, 70) and kept_cup(tab) == drawn
+}
+
 // None of these takes a wall away, and the first three draw one.
 type Deed = draw | draw_and_leave | draw_try_and_leave | squeeze | blow | undo_and_redo | reload
 
