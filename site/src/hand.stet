@@ -23,6 +23,8 @@ table brush_of(tool: Tool) -> Brush? {
   else      => none
 }
 
+pub fn Tool.changes_the_cup(self) -> Bool { self is not :squeeze | :blow }
+
 // How far from the pointer the tool has an effect.
 pub fn Tool.reach(self) -> F32 {
   if brush_of(self) is some(brush) { return vessel.radius(brush) }
@@ -52,7 +54,7 @@ pub fn Hand.move(edit self, tool: Tool, place: Vec2?) {
 pub fn Hand.press(edit self, edit room: Cabin, edit shop: Workshop) {
   place = @place else return
   @pen = place
-  if @tool is not :squeeze | :blow {
+  if @tool.changes_the_cup() {
     shop.begin_change()
 
     // A fresh copy of a ready-made cup doesn't know yet where the person last squeezed.

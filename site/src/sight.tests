@@ -74,6 +74,23 @@ test "whatever is drawn and erased, the drink touches the cup only near a wall t
   }
 }
 
+test "whatever is drawn and erased, a cup counts as having a wall if one is seen" (
+  scribbles: [Scribble; 3],
+) {
+  walls = Vessel(scribbles.flat_map(it => it.strokes()))
+  outline = walls.outline()
+  expect walls.has_wall() or not cells_in_view().any(cell => shows_wall(outline, grid.center(cell)))
+}
+
+test "paint is no wall, and nor is one that's been rubbed out, or is behind the padding" {
+  wall = Stroke { brush: :wall, start: vec2(30, 70), end: vec2(90, 70) }
+  expect Vessel([wall]).has_wall() and Vessel(shaved(wall.start, wall.end, 0.5)).has_wall()
+  expect not Vessel().has_wall()
+  expect not Vessel([Stroke { ..wall, brush: :paint(:loving) }]).has_wall()
+  expect not Vessel([wall, Stroke { ..wall, brush: :eraser }]).has_wall()
+  expect not Vessel([Stroke { ..wall, start: vec2(30, 89), end: vec2(90, 89) }]).has_wall()
+}
+
 test "a shaved wall looks unbroken if it holds, and shows a gap if it leaks" (
   thickness: Percent,
   slope: Percent,

@@ -127,6 +127,15 @@ pub fn Vessel.solidity(self, cell: Cell) -> F32 {
 // its cut edge is closed too.
 pub fn Vessel.is_open(self, cell: Cell) -> Bool { @solidity(cell) < 0.9 and not @is_cut[cell] }
 
+// Paint alone is no wall, and nor is one that's been rubbed out, or is hidden behind the padding.
+pub fn Vessel.has_wall(self) -> Bool {
+  for cell, distance in @distances {
+    if distance <= 0 and not is_hull(cell) { return true }
+  }
+
+  false
+}
+
 // Any closed cell of an uncut wall is at least this far inside it.
 const closed_depth: F32 = 0.6
 

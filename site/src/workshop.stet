@@ -3,7 +3,7 @@ import shading { Vec2 }
 import extra/undo
 import ./cups { Cup }
 import ./design { Design }
-import ./vessel { Stroke }
+import ./vessel { Stroke, Vessel }
 
 pub type Workshop {
   pub cup: Cup,
@@ -15,6 +15,14 @@ pub fn Workshop.new(cup: Cup, own: Design) -> Workshop { Workshop { cup, own } }
 
 pub fn Workshop.design(self) -> Design {
   if @cup == :own { @own } else { @cup.design() }
+}
+
+// Whether the person has drawn a cup, and can't see it.
+pub fn Workshop.hides_a_drawn_cup(self) -> Bool { @cup != :own and Vessel(@own.strokes).has_wall() }
+
+// The person's own cup is just as it was, and so are its steps for Undo and Redo.
+pub spec fn Workshop.keeps_cup_of(self, before: Workshop) -> Bool {
+  identical((@own, @history), (before.own, before.history))
 }
 
 // Starts a change that Undo takes back in one step. A change to a ready-made cup is made to a copy,

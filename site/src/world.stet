@@ -58,6 +58,8 @@ pub type World {
       and @room.liquid.served <= trial.serving
       and (now.stage == :serving or @room.liquid.served == trial.serving)
   }
+  // A stroke is only ever under way on the person's own cup.
+  claim @shop.cup == :own or not (@pointer.is_pressed() and @pointer.tool.changes_the_cup())
 
 pub fn World.new(own: Design = Cup.own.design()) -> World {
   shop = Workshop(:teardrop, own)
@@ -105,6 +107,9 @@ pub fn World.obey(edit self, order: Order) {
   }
 
   claim identical(@log, old @log)
+
+  // A cup that the person has drawn is never changed while it's out of sight.
+  claim if (old @shop).hides_a_drawn_cup() { @shop.keeps_cup_of(old @shop) }
 
   // No order adds to the amount drunk, and only the order to sip starts a sip.
   claim @room.liquid.drunk <= old @room.liquid.drunk
@@ -199,6 +204,9 @@ pub fn World.tick(edit self) {
   claim every report in old @log.reports {
     @log.reports.has(report) or (old @shop.cup != :own and report.cup == (old @shop.cup).title)
   }
+
+  // The person's own cup doesn't change by itself while it's out of sight.
+  claim if old @shop.cup != :own { @shop.keeps_cup_of(old @shop) }
 
   // A trial that has been called off stays off.
   claim if old @running is none { @running is none }
