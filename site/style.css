@@ -40,6 +40,7 @@ canvas { position: absolute; width: 100%; height: 100%; touch-action: none; curs
 .tool-shedding svg { color: #ffa53d; }
 .tool-lip svg { color: #ff7a90; }
 .history { display: flex; margin-inline-start: 1rem; }
+dialog { border-color: var(--line); background: var(--panel); }
 
 /* The panel */
 aside button:not(.primary), .segmented { --secondary: #1f2c47; --muted: #1f2c47; }

@@ -61,6 +61,7 @@ view Page() {
       <panel.Tests/>
       <panel.Log/>
     </aside>
+    if session.status.question is some(replacement) { <stage.Question replacement={replacement}/> }
     <tooltips.Tooltips/>
   </main>
 }

@@ -2,10 +2,11 @@
 import json
 import random
 import shading { vec2 }
-import test_tabs { BrowserTab, open_tab, wait }
+import test_tabs { BrowserTab, css, open_blank_tab, open_tab, wait }
 import ./cups { Cup }
 import ./design { Design }
 import ./grid
+import ./hand { Tool }
 import ./vessel { Vessel }
 import ./viewer { drag, point_at }
 
@@ -42,8 +43,7 @@ test "a stray touch of a ready-made cup doesn't wipe out a cup that was drawn ea
   drawn = kept_cup(tab)
   tab.reload()
 
-  tab.click("Loving")
-  drag(tab, (120.0, 10.0), (120.0, 10.0))
+  touch_with(tab, :loving)
   tab.reload()
   expect kept_cup(tab).has_wall_at(60, 70) and kept_cup(tab) == drawn
 }
@@ -147,4 +147,194 @@ test "Undo, Redo and a new cup are each kept, by button or by key" {
   if by_key { tab.press("control+shift+z") } else { tab.click("Redo") }
   wait(50ms)
   expect kept_cup(tab) == Cup.own.design()
+}
+
+// ## Asking before My cup is replaced
+
+const about_the_teardrop = "Replace My cup with a copy of the Teardrop?"
+const about_an_empty_cup = "Replace My cup with an empty cup?"
+
+fn questions(tab: BrowserTab) -> List<Text> { tab.texts(css("dialog h2")) }
+
+fn is_showing(tab: BrowserTab, cup: Cup) -> Bool { tab.texts(css(".lesson")) == [cup.lesson] }
+
+fn answer(tab: BrowserTab, button: Str) {
+  tab.click(button)
+  wait(50ms)
+  expect questions(tab).is_empty()
+}
+
+fn touch_with(tab: BrowserTab, tool: Tool) {
+  press_with(tab, tool.title, 120, 10)
+  tab.pointer_up()
+  wait(50ms)
+}
+
+// Returns My cup, as it's then kept.
+fn draw_in_my_cup(tab: BrowserTab, y: F64 = 70) -> Design {
+  tab.click("My cup")
+  tab.click("Wall")
+  drag(tab, (30.0, y), (90.0, y))
+  expect kept_cup(tab).has_wall_at(60, y)
+  kept_cup(tab)
+}
+
+test "each tool that changes a cup asks first, as does a new cup, and My cup can be kept" {
+  set_time_limit(5m)
+  way_to_keep = each("click", "escape", "enter", "reload")
+  tab = open_tab("/")
+  drawn = draw_in_my_cup(tab)
+  tab.reload()
+  for chosen in [some(Tool.wall), :loving, :shedding, :eraser, :lip, none] {
+    wait(50ms)
+    expect tab.is_visible("Stop the trial")
+    if chosen is some(tool) { touch_with(tab, tool) } else { tab.click("Start a new cup") }
+    wait(50ms)
+    expect questions(tab) == [if chosen is none { about_an_empty_cup } else { about_the_teardrop }]
+    expect tab.is_focused("Keep my cup") and kept_cup(tab) == drawn
+
+    match way_to_keep {
+      "click" => tab.click("Keep my cup")
+      "reload" => tab.reload()
+      else => tab.press(way_to_keep)
+    }
+
+    wait(50ms)
+    expect questions(tab).is_empty() and is_showing(tab, :teardrop) and kept_cup(tab) == drawn
+    if way_to_keep != "reload" { tab.click("Run a trial") }
+  }
+
+  tab.reload()
+  expect kept_cup(tab) == drawn
+}
+
+test "replacing My cup shows and saves the copy, without the touch, and is one step to undo" {
+  set_time_limit(5m)
+  tab = open_tab("/")
+  drawn = draw_in_my_cup(tab)
+  tab.reload()
+  touch_with(tab, :wall)
+  answer(tab, "Replace it")
+  expect is_showing(tab, :own) and kept_cup(tab) == Cup.teardrop.design()
+
+  undoes = each(true, false)
+  if undoes { tab.click("Undo") } else { tab.reload() }
+  wait(50ms)
+  expect kept_cup(tab) == if undoes { drawn } else { Cup.teardrop.design() }
+}
+
+test "the question names the cup on show, and can be answered by keyboard" {
+  set_time_limit(5m)
+  tab = open_tab("/")
+  drawn = draw_in_my_cup(tab)
+  tab.click("Earth mug")
+  touch_with(tab, :lip)
+  expect questions(tab) == ["Replace My cup with a copy of the Earth mug?"]
+
+  // The page's shortcuts are no answer.
+  for key in ["m", "control+z", "escape"] {
+    expect questions(tab).size == 1
+    tab.press(key)
+    wait(50ms)
+  }
+
+  tab.press_in("Start a new cup", "enter")
+  wait(50ms)
+  for key in ["tab", "enter"] { tab.press(key) }
+  wait(50ms)
+  expect is_showing(tab, :own) and kept_cup(tab) == Cup.own.design()
+
+  tab.press("control+z")
+  wait(50ms)
+  expect kept_cup(tab) == drawn
+}
+
+test "nothing is asked on a first visit, or of a cup that's on show" {
+  set_time_limit(5m)
+  tab = open_tab("/")
+  tab.click("Wall")
+  for y in [80.0, 10.0] {
+    drag(tab, (20.0, y), (40.0, y))
+    expect questions(tab).is_empty() and is_showing(tab, :own)
+    expect kept_cup(tab).has_wall_at(30, y) and kept_cup(tab).has_wall_at(100, 40)
+  }
+}
+
+test "a wall that was drawn in another tab is asked about, and is kept in both" {
+  set_time_limit(5m)
+  (first, second) = (open_tab("/"), open_tab("/"))
+  drawn = draw_in_my_cup(second)
+  touch_with(first, :eraser)
+  expect questions(first) == [about_the_teardrop]
+  answer(first, "Keep my cup")
+  expect kept_cup(first) == drawn
+
+  // What a tab saves next shows what it had.
+  expect draw_in_my_cup(each(first, second), 20).has_wall_at(60, 70)
+}
+
+test "Undo brings back the replaced cup as another tab left it while the question was open" {
+  set_time_limit(5m)
+  tab = open_tab("/")
+  var cup = draw_in_my_cup(tab)
+  tab.click("Teardrop")
+  touch_with(tab, :wall)
+
+  cup.trace(:wall, [vec2(30, 20), vec2(90, 20)])
+  tab.store(:local, "own-cup", json.encode(cup), is_heard: each(true, false))
+  wait(50ms)
+  answer(tab, "Replace it")
+  expect kept_cup(tab) == Cup.teardrop.design()
+  tab.click("Undo")
+  wait(50ms)
+  expect kept_cup(tab) == cup
+}
+
+fn open_phone(width: Int, height: Int) -> BrowserTab {
+  tab = open_blank_tab()
+  tab.add_touch_screen()
+  tab.resize(width, height)
+  tab.visit("/")
+  tab
+}
+
+test "the longest question fits a small phone, held either way" {
+  set_time_limit(5m)
+  (width, height) = each((320, 568), (568, 320))
+  tab = open_phone(width, height)
+  _ = draw_in_my_cup(tab)
+  tab.click("Painted straw")
+  touch_with(tab, :wall)
+  for box in [css("dialog"), "Keep my cup", "Replace it"].map(part => tab.bounding_box(part)) {
+    expect box.x >= 0 and box.x + box.width <= F64(width)
+    expect box.y >= 0 and box.y + box.height <= F64(height)
+  }
+
+  expect not tab.overflows_horizontally(css("dialog"))
+}
+
+test "the finger that raised the question can't answer it, and the next touch draws" {
+  set_time_limit(5m)
+  tab = open_phone(600, 600)
+  drawn = draw_in_my_cup(tab)
+  tab.click("Teardrop")
+  touch_with(tab, :wall)
+  (button, canvas) = (tab.bounding_box("Replace it"), tab.bounding_box(css("canvas")))
+  answer(tab, "Keep my cup")
+
+  // It comes down just where "Replace it" is about to be.
+  (x, y) = (button.x + button.width / 2 - canvas.x, button.y + button.height / 2 - canvas.y)
+  tab.finger_down(css("canvas"), x, y)
+  wait(50ms)
+  tab.finger_up()
+  wait(50ms)
+  expect questions(tab).size == 1 and tab.is_focused("Keep my cup") and kept_cup(tab) == drawn
+
+  tab.tap("Replace it")
+  wait(50ms)
+  expect kept_cup(tab) == Cup.teardrop.design()
+  tab.finger_down(css("canvas"), x, y)
+  tab.finger_up()
+  wait(50ms)
+  expect kept_cup(tab).strokes.size > Cup.teardrop.design().strokes.size
 }

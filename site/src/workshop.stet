@@ -28,12 +28,7 @@ pub spec fn Workshop.keeps_cup_of(self, before: Workshop) -> Bool {
 // Starts a change that Undo takes back in one step. A change to a ready-made cup is made to a copy,
 // which takes the place of the person's own until a second Undo brings that back.
 pub fn Workshop.begin_change(edit self) {
-  if @cup != :own {
-    @history.record(@own)
-    @own = @cup.design()
-    @cup = :own
-  }
-
+  if @cup != :own { @replace_own(@cup.design()) }
   @history.record(@own)
 }
 
@@ -46,9 +41,10 @@ pub fn Workshop.move_spout(edit self, place: Vec2) {
   if @cup == :own { @own.spout = place }
 }
 
-pub fn Workshop.clear(edit self) {
+// Shows this as the person's own cup. One Undo brings back the cup that it replaces.
+pub fn Workshop.replace_own(edit self, take own: Design) {
   @history.record(@own)
-  (@cup, @own) = (:own, Cup.own.design())
+  (@cup, @own) = (:own, own)
 }
 
 // Another tab's work is one more step, so Undo can still reach all that was made in this one.

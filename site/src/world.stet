@@ -28,21 +28,28 @@ pub type Order =
   | undo
   | redo
   | clear
+  | keep_cup
+  | replace_cup
   | point(Tool, Vec2?)
   | press
   | release
+
+// What would take the place of the person's own cup.
+pub type Replacement = copy_of(Cup) | empty_cup
 
 pub data Bump { velocity: Vec2, tick: Int }
 
 // Until the person does something, the world tours the ready-made cups, with a trial of each.
 // `sip_age` is how many ticks ago the sip that's under way began. `short_serving` is how many
 // milliliters the cup took, if the last trial was called off because that was too little.
+// `question` is what the person is being asked about, until they answer or do something else.
 pub type World {
   pub readonly room: Cabin,
   pub readonly shop: Workshop,
   pub readonly pointer: Hand = Hand(),
   pub readonly running: Trial? = Trial(),
   pub readonly short_serving: Int? = none,
+  pub readonly question: Replacement? = none,
   pub readonly log: Logbook = Logbook(),
   pub readonly is_touring: Bool = true,
   pub readonly last_bump: Bump? = none,
@@ -108,18 +115,22 @@ pub fn World.obey(edit self, order: Order) {
 
   claim identical(@log, old @log)
 
-  // A cup that the person has drawn is never changed while it's out of sight.
-  claim if (old @shop).hides_a_drawn_cup() { @shop.keeps_cup_of(old @shop) }
+  // A cup that the person has drawn is never changed while it's out of sight, unless they've been
+  // asked and say so.
+  claim if (old @shop).hides_a_drawn_cup() {
+    @shop.keeps_cup_of(old @shop) or (order == :replace_cup and old @question is not none)
+  }
 
   // No order adds to the amount drunk, and only the order to sip starts a sip.
   claim @room.liquid.drunk <= old @room.liquid.drunk
   claim order == :sip or @sip_age is none or @sip_age == old @sip_age
 
   // A trial that someone has meddled with wouldn't be fair, so it's called off.
-  if order is not :point(..) | :release { (@is_touring, @running) = (false, none) }
+  asked = @question
+  if order is not :point(..) | :release { (@is_touring, @running, @question) = (false, none, none) }
 
   // A stroke has to end before its cup is swapped for another.
-  if order is :choose(_) | :run_trial | :undo | :redo | :clear | :press | :release {
+  if order is :choose(_) | :run_trial | :undo | :redo | :clear | :replace_cup | :press | :release {
     @pointer.release(edit @room, edit @shop)
   }
 
@@ -132,10 +143,14 @@ pub fn World.obey(edit self, order: Order) {
     :thrust(side) => @room.thrust = side
     :undo => @rework((edit shop) => shop.undo())
     :redo => @rework((edit shop) => shop.redo())
-    :clear => @rework((edit shop) => shop.clear())
+    :clear if @shop.hides_a_drawn_cup() => @question = :empty_cup
+    :clear => @replace_cup(:empty_cup)
+    :replace_cup => if asked is some(replacement) { @replace_cup(replacement) }
     :point(tool, place) => @pointer.move(tool, place)
+    :press if @pointer.tool.changes_the_cup() and @shop.hides_a_drawn_cup() =>
+      @question = :copy_of(@shop.cup)
     :press => @pointer.press(edit @room, edit @shop)
-    :stop_trial | :release => {}
+    :stop_trial | :keep_cup | :release => {}
   }
 }
 
@@ -172,6 +187,15 @@ fn World.start_trial(edit self) {
 
   (@room, @running, @sip_age) = (Cabin(@shop.design()), Trial(), none)
   @short_serving = none
+}
+
+fn World.replace_cup(edit self, replacement: Replacement) {
+  own = match replacement {
+    :copy_of(cup) => Design { ..cup.design(), spout: @room.spout }
+    :empty_cup => Cup.own.design()
+  }
+
+  @rework((edit shop) => shop.replace_own(own))
 }
 
 fn World.rework(edit self, change: fn(edit Workshop)) {

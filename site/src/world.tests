@@ -349,7 +349,7 @@ test "each trial of one's own cup adds a line, and a ready-made cup's replaces o
   waxed = state.finish_trial()
 
   // A trial that's called off uses up no number.
-  for order in [Order.clear, :run_trial, :bump, :run_trial] { state.obey(order) }
+  for order in [Order.clear, :replace_cup, :run_trial, :bump, :run_trial] { state.obey(order) }
   second = state.finish_trial()
   expect first.cup == "My cup 1" and first.drunk > 0
   expect second == Report { cup: "My cup 2", drunk: 0, held: 0, floating: 200 }
@@ -364,6 +364,8 @@ test "drawing on a ready-made cup can be undone, and so can losing one's own to 
   var state = blank_world()
   state.drag(:wall, vec2(10, 80), vec2(30, 80))
   state.obey(:choose(:teardrop))
+  state.tap(:wall, vec2(10, 10))
+  state.obey(:replace_cup)
   state.drag(:wall, vec2(10, 10), vec2(30, 10))
   expect state.shop.cup == :own and state.has_wall_at(20, 10) and state.has_wall_at(100, 40)
 
@@ -373,6 +375,64 @@ test "drawing on a ready-made cup can be undone, and so can losing one's own to 
   expect state.has_wall_at(20, 80) and not state.has_wall_at(100, 40)
   state.obey(:redo)
   expect not state.has_wall_at(20, 80) and state.has_wall_at(100, 40)
+}
+
+// One's own cup has a wall, a step to undo and a step to redo, and the Teardrop is being tried.
+fn with_hidden_cup() -> World {
+  var state = blank_world()
+  for y in [70.0, 20.0] { state.drag(:wall, vec2(30, F32(y)), vec2(90, F32(y))) }
+  for order in [Order.undo, :choose(:teardrop)] { state.obey(order) }
+  state.run(10)
+  state
+}
+
+test "a stroke that raises the question draws nothing, and keeping the cup keeps its steps" {
+  var state = with_hidden_cup()
+  before = copy state
+  state.drag(each(Tool.wall, :loving, :shedding, :eraser, :lip), vec2(100, 40), vec2(120, 10))
+  expect state.question == Replacement.copy_of(:teardrop) and state.running is none
+  expect state.room.walls == before.room.walls and state.room.lip == before.room.lip
+
+  state.obey(:keep_cup)
+  expect state.question is none and state.running is none and state.shop == before.shop
+}
+
+test "squeezing and blowing ask nothing" {
+  var state = with_hidden_cup()
+  state.tap(each(Tool.squeeze, :blow), vec2(120, 10))
+  expect state.question is none and state.shop == with_hidden_cup().shop
+}
+
+test "a cup whose walls have been rubbed out is replaced without asking, in a step of its own" {
+  var state = blank_world()
+  for tool in [Tool.wall, :loving, :eraser] { state.drag(tool, vec2(30, 70), vec2(90, 70)) }
+  rubbed_out = copy state.shop.own
+  state.obey(:choose(:teardrop))
+  state.tap(:wall, vec2(120, 10))
+  expect state.question is none and state.has_wall_at(120, 10) and state.has_wall_at(100, 40)
+
+  state.obey(:undo)
+  expect state.shop.own == Cup.teardrop.design()
+  state.obey(:undo)
+  expect state.shop.own == rubbed_out
+}
+
+test "a yes counts only while its question is open" {
+  var state = with_hidden_cup()
+  state.obey(:clear)
+  state.obey(each(Order.keep_cup, :choose(:mug), :run_trial))
+  state.obey(:replace_cup)
+  expect state.shop.cup != :own and state.shop.own == with_hidden_cup().shop.own
+}
+
+test "a copy that replaces one's own cup keeps the drink, and is served where that was squeezed" {
+  var state = with_hidden_cup()
+  state.tap(:squeeze, vec2(40, 45))
+  state.tap(:wall, vec2(120, 10))
+  drink = copy state.room.liquid
+  state.obey(:replace_cup)
+  expect state.shop.own == Design { ..Cup.teardrop.design(), spout: vec2(40, 45) }
+  expect state.room.liquid == drink and state.room.spout == vec2(40, 45)
 }
 
 test "another tab's change calls off a trial of one's own cup, and is one step to undo" {
@@ -448,7 +508,7 @@ test "a copy of a ready-made cup is served where its drink was last squeezed" {
 }
 
 type Use = give(Plain) | take_up(Cup) | point(Tool, u8, u8) | tap(Tool, u8, u8) | adopt(Cup)
-type Plain = press | release | undo | redo | clear | run_trial | mop
+type Plain = press | release | undo | redo | clear | keep | replace | run_trial | mop
 
 table order_of(plain: Plain) -> Order {
   :press     => :press
@@ -456,6 +516,8 @@ table order_of(plain: Plain) -> Order {
   :undo      => :undo
   :redo      => :redo
   :clear     => :clear
+  :keep      => :keep_cup
+  :replace   => :replace_cup
   :run_trial => :run_trial
   :mop       => :mop
 }

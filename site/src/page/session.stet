@@ -11,7 +11,7 @@ import ../picture/scene
 import ../scenery/scenery { Scenery }
 import ../tally { Tally }
 import ../trial { Stage }
-import ../world { Order, World }
+import ../world { Order, Replacement, World }
 
 const tick_seconds = 1.0 / 60.0
 
@@ -22,6 +22,7 @@ pub data Status {
   stage: Stage? = none,
   percent_done: Int = 0,
   short_serving: Int? = none,
+  question: Replacement? = none,
   thrust: Side? = none,
   can_undo: Bool = false,
   can_redo: Bool = false,
@@ -105,6 +106,7 @@ fn status_of(state: World) -> Status {
     stage: state.running?.stage,
     percent_done: state.running.map(now => now.percent_done()) else 0,
     short_serving: state.short_serving,
+    question: state.question,
     thrust: state.room.thrust,
     can_undo: state.shop.can_undo(),
     can_redo: state.shop.can_redo(),

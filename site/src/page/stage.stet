@@ -2,8 +2,10 @@
 import browser
 import icons { Icon }
 import shading { vec2 }
+import widgets/dialog
 import ../hand { Tool }
 import ../picture/scene
+import ../world { Replacement }
 import ./session
 
 // A second finger is ignored while the first is down.
@@ -40,6 +42,8 @@ pub view Picture() {
       on.pointerup={release(event)}
       on.pointercancel={release(event)}
       on.pointerleave={session.send(:point(session.tool, none))}
+      // Lifting a finger would otherwise click whichever answer has just appeared under it.
+      on.touchend.prevent={}
     ></canvas>
     if session.has_gpu == false { <p class="alert danger">"This page needs WebGPU."</p> }
   </div>
@@ -99,4 +103,21 @@ pub view Toolbar() {
       </button>
     </span>
   </div>
+}
+
+// Asks before a cup that the person has drawn, and can't see, is replaced.
+pub view Question(replacement: Replacement) {
+  <dialog.AlertDialog class="confirm" aria-labelledby="question" on.close={session.send(:keep_cup)}>
+    <h2 id="question">
+      match replacement {
+        :copy_of(cup) => "Replace My cup with a copy of the {cup.title}?"
+        :empty_cup => "Replace My cup with an empty cup?"
+      }
+    </h2>
+    <p>"Undo can bring your cup back, but not after a reload."</p>
+    <div class="confirm-buttons">
+      <button class="primary" autofocus on.click={session.send(:keep_cup)}>"Keep my cup"</button>
+      <button class="danger" on.click={session.send(:replace_cup)}>"Replace it"</button>
+    </div>
+  </dialog.AlertDialog>
 }
