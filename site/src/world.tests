@@ -223,6 +223,41 @@ test "a bump calls off a serving that's running long" {
   expect state.log.reports.is_empty() and state.short_serving is none
 }
 
+// A sealed, bare box, whose right wall runs through (80, 45).
+fn in_box(lip: Vec2, spout: Vec2) -> World {
+  var state = blank_world()
+  state.trace(:wall, [vec2(40, 25), vec2(80, 25), vec2(80, 65), vec2(40, 65), vec2(40, 25)])
+  state.tap(:lip, lip)
+  state.tap(:squeeze, spout)
+  state
+}
+
+// The units that have been drunk from outside the box, or are there now.
+fn World.outside_box(self) -> Int {
+  var sum = @room.liquid.drunk
+  for cell, amount in @room.liquid.amounts {
+    if not (40 <= grid.column(cell) < 80 and 25 <= grid.row(cell) < 65) { sum += amount }
+  }
+
+  sum
+}
+
+test "a drink that's squeezed on a wall's inner half all goes inside, and none is drunk" {
+  set_time_limit(2m)
+  var state = in_box(lip: vec2(120, 45), spout: vec2(79, 45))
+  expect state.room.liquid.served > 0
+  state.obey(:run_trial)
+  expect state.finish_trial().drunk == 0 and state.outside_box() == 0
+}
+
+test "a drink that's squeezed on a wall's outer half all goes outside" {
+  set_time_limit(2m)
+  var state = in_box(lip: vec2(120, 45), spout: vec2(81, 45))
+  state.obey(:run_trial)
+  _ = state.finish_trial()
+  expect state.outside_box() == trial.serving
+}
+
 type Span = Int where 0 <= it <= 16
 
 // These run from a solid lump, through straws and sealed boxes, to roomy cones. `back` and `front`
