@@ -5,7 +5,7 @@ import ./design { Design }
 import ./drink { Amount, Drink, full }
 import ./flow { Flow, Thrust }
 import ./grid { Cell, Side }
-import ./regions { nothing_leaked }
+import ./regions { Region, nothing_leaked }
 import ./seepage { Seepage }
 import ./tally { Fate, Tally, milliliter }
 import ./terrain { Terrain }
@@ -109,6 +109,12 @@ fn Cabin.put_up(edit self, take walls: Vessel) {
 
 // ## The drink
 
+// For each cell, whether it's open and under the spout's ring.
+spec fn Cabin.open_under_spout(self) -> [Bool] {
+  range_list(0, grid.cell_count)
+    .map(cell => @walls.is_open(cell) and grid.is_within(cell, @spout, spout_radius))
+}
+
 // One tick's worth from the pouch, up to `limit` served in all. It stops if there's no room.
 pub fn Cabin.squeeze(edit self, limit: Int = Int.max_value()) {
   claim old @liquid.served <= @liquid.served <= max(limit, old @liquid.served)
@@ -119,6 +125,13 @@ pub fn Cabin.squeeze(edit self, limit: Int = Int.max_value()) {
   claim every cell: Cell {
     @liquid.amounts[cell] == (old @liquid.amounts)[cell]
       or (@walls.is_open(cell) and grid.is_within(cell, @spout, spout_radius))
+  }
+
+  // However walls divide the ring, it pours on only one side of them.
+  claim every side: Region {
+    if regions.is_sealed(side, (old self).open_under_spout()) {
+      regions.changes_only_one_side(side, old @liquid.amounts, @liquid.amounts)
+    }
   }
 
   cells = grid.cells_around(@spout, spout_radius)

@@ -42,3 +42,9 @@ pub spec fn nothing_leaked(before: [Amount], after: [Amount], lets_in: [Bool]) -
     if is_sealed(region, lets_in) { amount_in(region, after) == amount_in(region, before) }
   }
 }
+
+// The cells that have changed are all inside the region, or all outside it.
+pub spec fn changes_only_one_side(region: Region, before: [Amount], after: [Amount]) -> Bool {
+  (every cell: Cell { after.get(cell) == before.get(cell) or region.has(cell) })
+    or (every cell: Cell { after.get(cell) == before.get(cell) or not region.has(cell) })
+}

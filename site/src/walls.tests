@@ -4,7 +4,7 @@ import shading { Vec2, direction, vec2 }
 import ./cabin { Cabin }
 import ./cups { Cup }
 import ./design { Design }
-import ./grid { Side }
+import ./grid { Cell, Side }
 import ./hand { Tool }
 import ./tally { milliliter }
 import ./vessel { Brush, Coat, Stroke, Vessel }
@@ -121,6 +121,36 @@ test "a closed cup that's drawn and painted by hand keeps its drink, whatever is
   shake(edit state, :squeeze)
   for how in shakes { shake(edit state, how) }
   expect_none_outside(state.room, outline)
+}
+
+// A place within four cells of the middle, in eighths of a cell.
+type Eighths = Int where -32 <= it <= 32
+data Near { x: Eighths, y: Eighths }
+
+fn Near.place(self) -> Vec2 { middle + vec2(F32(@x), F32(@y)) / 8 }
+
+// A wall that runs through a place, and on for 20 cells each way.
+fn wall_through(near: Near, turn: u8) -> Stroke {
+  along = direction(F32(turn) * pi / 128) * 20
+  Stroke { brush: :wall, start: near.place() - along, end: near.place() + along }
+}
+
+// The cells that one squirt reaches, in an empty cabin.
+fn squirted(strokes: [Stroke], spout: Vec2) -> List<Cell> {
+  var room = Cabin(Design { strokes, lip: middle, spout })
+  room.squeeze()
+  grid.cells_around(spout, 10).filter(cell => room.liquid.amounts[cell] > 0)
+}
+
+test "wherever walls cross the spout's ring, no two cells that it pours into have one between them" (
+  lines: [(Near, u8); 2],
+  spout: Near,
+) {
+  walls = lines.map(((near, turn)) => wall_through(near, turn))
+  wet = squirted(walls, spout.place()).map(grid.center)
+  for wall in walls {
+    expect not wet.any(from => wet.any(to => crosses(from, to, wall)))
+  }
 }
 
 // A box, of which the eraser has left only this much of the floor's thickness.

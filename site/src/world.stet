@@ -125,6 +125,9 @@ pub fn World.obey(edit self, order: Order) {
   claim @room.liquid.drunk <= old @room.liquid.drunk
   claim order == :sip or @sip_age is none or @sip_age == old @sip_age
 
+  // Drink comes only from the pouch.
+  claim never uses Drink.serve except [Cabin.squeeze]
+
   // A trial that someone has meddled with wouldn't be fair, so it's called off.
   asked = @question
   if order is not :point(..) | :release { (@is_touring, @running, @question) = (false, none, none) }
@@ -242,6 +245,9 @@ pub fn World.tick(edit self) {
 
   claim @room.liquid.drunk <= old @room.liquid.drunk or Cabin.sip called
   claim never uses Drink.sip except [Cabin.sip]
+
+  // Drink comes only from the pouch.
+  claim never uses Drink.serve except [Cabin.squeeze]
 
   // She doesn't start a sip by herself, except in a trial.
   claim if old @sip_age is none and old @running is none { @sip_age is none }
