@@ -1,5 +1,8 @@
+import json
 import math { pi }
+import shading { vec2 }
 import test_tabs { BrowserTab, css, wait }
+import ./design { Design }
 import ./viewer { Shown, color_at, develop, drag, figures, hue_at, open_cabin, point_at }
 
 with test_tabs
@@ -255,6 +258,21 @@ test "a cup that takes too little is told so, until the next trial" {
   tab.click("Run a trial")
   wait(50ms)
   expect tab.texts(css(".tests [role=status]")) == ["Squeezing in 200 mL"]
+}
+
+test "a trial that's served on the very middle of a wall says that the cup took 0 mL" {
+  set_time_limit(5m)
+  var cup = Design { lip: vec2(120, 45), spout: vec2(80, 45) }
+  cup.trace(:wall, [vec2(40, 25), vec2(80, 25), vec2(80, 65), vec2(40, 65), vec2(40, 25)])
+  tab = test_tabs.open_tab("/")
+  tab.store(:local, "own-cup", json.encode(cup))
+  tab.click("My cup")
+  wait(50ms)
+  tab.click("Run a trial")
+  wait(15200ms)
+  reason = "The cup took only 0 mL of the 200. Make it roomier, or squeeze somewhere else."
+  expect tab.texts(css(".tests [role=status]")) == [reason]
+  expect figures(tab).served == 0 and tab.count(css(".log tbody tr")) == 0
 }
 
 test "the pouch goes on pouring into a narrow straw, until a bump calls the trial off" {

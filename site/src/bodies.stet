@@ -89,7 +89,30 @@ pub fn islands(cells: [Cell]) -> List<List<Cell>> {
   groups
 }
 
+// Every cell of `chain` is `first` or a neighbor of an earlier cell.
+pub spec fn is_joined(chain: [Cell], first: Cell) -> Bool {
+  every at, cell in chain {
+    cell == first or any earlier in 0..at { grid.are_neighbors(chain[earlier], cell) }
+  }
+}
+
+// Those of these cells that are joined to `first` by their sides.
+pub fn island_of(first: Cell, cells: [Cell]) -> List<Cell> {
+  claim is_joined(result, first) and every cell in result { cell == first or cells.has(cell) }
+
+  var is_left = List.filled(grid.cell_count, false)
+  for cell in cells {
+    invariant every other: Cell { not is_left[other] or cells.has(other) }
+
+    is_left[cell] = true
+  }
+
+  take_island(first, edit is_left)
+}
+
 fn take_island(first: Cell, edit is_left: [Bool]) -> List<Cell> {
+  claim is_joined(result, first) and every cell in result { cell == first or (old is_left)[cell] }
+
   var island: List<Cell> = [first], next = 0
   is_left[first] = false
   while next < island.size {

@@ -115,6 +115,13 @@ spec fn Cabin.open_under_spout(self) -> [Bool] {
     .map(cell => @walls.is_open(cell) and grid.is_within(cell, @spout, spout_radius))
 }
 
+spec fn Cabin.is_nearest_to_spout(self, cell: Cell) -> Bool {
+  is_open = @open_under_spout()
+  is_open[cell] and every other: Cell {
+    not is_open[other] or @distance_to_spout(cell) <= @distance_to_spout(other)
+  }
+}
+
 // One tick's worth from the pouch, up to `limit` served in all. It stops if there's no room.
 pub fn Cabin.squeeze(edit self, limit: Int = Int.max_value()) {
   claim old @liquid.served <= @liquid.served <= max(limit, old @liquid.served)
@@ -134,7 +141,12 @@ pub fn Cabin.squeeze(edit self, limit: Int = Int.max_value()) {
     }
   }
 
-  cells = grid.cells_around(@spout, spout_radius)
+  // That side is the one that `outlet` chooses.
+  claim every cell: Cell {
+    @liquid.amounts[cell] == (old @liquid.amounts)[cell] or (old self).outlet().has(cell)
+  }
+
+  cells = @outlet()
   offers = cells.map(cell => @room_to_pour(cell))
   whole = offers.sum()
   left = min(limit - @liquid.served, most_undrunk - (@liquid.served - @liquid.drunk))
@@ -157,10 +169,58 @@ pub fn Cabin.squeeze(edit self, limit: Int = Int.max_value()) {
   }
 }
 
-// The most that the pouch can put in a cell in one tick.
+// The open cells under the spout's ring, in rows. Where walls divide them, it's just the part that
+// comes nearest to the spout. If two parts tie, it's neither, since choosing would favor a
+// direction.
+fn Cabin.outlet(self) -> List<Cell> {
+  claim every cell in result {
+    @walls.is_open(cell) and grid.is_within(cell, @spout, spout_radius)
+  }
+
+  claim every side: Region {
+    if regions.is_sealed(side, @open_under_spout()) {
+      every cell in result { side.has(cell) == side.has(result[0]) }
+    }
+  }
+
+  // It's on the same side as every nearest cell, so it's empty if a wall comes between two of them.
+  claim every side: Region {
+    every closest: Cell {
+      if grid.is_in_cabin(@spout)
+          and regions.is_sealed(side, @open_under_spout())
+          and @is_nearest_to_spout(closest) {
+        every cell in result { side.has(cell) == side.has(closest) }
+      }
+    }
+  }
+
+  open = grid.cells_around(@spout, spout_radius).filter(cell => @ground.is_open[cell])
+  nearest = open.min_by(cell => @distance_to_spout(cell)) else return []
+  part = bodies.island_of(nearest, open)
+  prove every side: Region {
+    if regions.is_sealed(side, @open_under_spout()) {
+      every cell in part { side.has(cell) == side.has(nearest) }
+    }
+  } by {
+    regions.stays_on_one_side(side, @open_under_spout(), part, nearest)
+  }
+
+  least = @distance_to_spout(nearest)
+  if open.any(cell => @distance_to_spout(cell) <= least and not part.has(cell)) { return [] }
+  prove every closest: Cell {
+    if grid.is_in_cabin(@spout) and @is_nearest_to_spout(closest) {
+      open.has(closest) and @distance_to_spout(closest) <= least and part.has(closest)
+    }
+  }
+
+  open.filter(cell => part.has(cell))
+}
+
+fn Cabin.distance_to_spout(self, cell: Cell) -> F32 { (grid.center(cell) - @spout).length() }
+
+// The most that the pouch can put in an open cell in one tick.
 fn Cabin.room_to_pour(self, cell: Cell) -> Amount {
-  room = full * 11 / 10 - @ground.taken[cell] - @liquid.amounts[cell]
-  if @ground.is_open[cell] { room.clamp(0, full / 5) } else { 0 }
+  (full * 11 / 10 - @ground.taken[cell] - @liquid.amounts[cell]).clamp(0, full / 5)
 }
 
 // One tick's worth of a sip.

@@ -147,6 +147,23 @@ test "a drink floats against the padding, even where a wall was drawn behind tha
   expect cabin.tally().in_milliliters() == Tally { served: 50, floating: 50 }
 }
 
+test "at a wall's tip the ring isn't divided, so half of the drink goes to each side" {
+  var cup = Design { lip: vec2(120, 45), spout: vec2(80, 45) }
+  cup.trace(:wall, [vec2(40, 45), vec2(80, 45)])
+  var cabin = Cabin(cup)
+  cabin.run(300, (edit it) => it.squeeze(200 * milliliter))
+  above = cabin.liquid.amounts[..grid.cell_at(0, 45)].sum()
+  expect cabin.liquid.served == 200 * milliliter and (above - 100 * milliliter).abs() < milliliter
+}
+
+test "when the nearer side of a wall is full, the pouch doesn't turn to the other" {
+  var cabin = full_tube()
+  cabin.spout = vec2(60, 43.5)
+  cabin.run(300, (edit it) => it.squeeze())
+  expect 5 * milliliter < cabin.liquid.served < 30 * milliliter
+  for cell, amount in cabin.liquid.amounts { expect amount == 0 or is_in_tube(cell) }
+}
+
 test "the pouch stops when the cabin has had enough" {
   var cabin = empty_cabin()
   cabin.run(900, (edit it) => it.squeeze())

@@ -143,7 +143,8 @@ test "a slanted wall is the same to the last unit in every corner of the cabin" 
 
 test "a drop that's squirted right across the scene matches its copy too" {
   wall = Wall { start: spot(41, 35), end: spot(39, 0), coat: :shedding, painted_from: spot(31, 37) }
-  expect_alike(each(all_mirrors()), [wall], spot(39, 32), List.filled(10, Act.wait))
+  spout = each(spot(39, 32), spot(37, 40))
+  expect_alike(each(all_mirrors()), [wall], spout, List.filled(10, Act.wait))
 }
 
 type Sixteenths = Int where 1 <= it <= 16
@@ -170,6 +171,14 @@ test "a wall through the middle of a blob presses it out alike on both sides" {
   (start, end) = each((spot(42, 0), spot(42, 80)), (spot(0, 0), spot(80, 80)))
   wall = Wall { start, end, coat: :bare, painted_from: start }
   expect_alike(each(all_mirrors()), [], spot(42, 42), [:draw(wall), :wait, :wait, :wait])
+}
+
+test "the side of a wall that the pouch pours on is the same in every mirror, as is a tie" {
+  (start, end) = each((spot(40, 0), spot(40, 80)), (spot(0, 0), spot(80, 80)))
+  wall = Wall { start, end, coat: :bare, painted_from: start }
+  across = each(39, 40, 41, 44)
+  expect (served_in([wall], spot(across, 40), Mirror {}).liquid.served == 0) == (across == 40)
+  expect_alike(each(all_mirrors()), [wall], spot(across, 40), [:wait])
 }
 
 fn snapped(place: Vec2) -> Vec2 { (place * 64).map(shading.round) / 64 }

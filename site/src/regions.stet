@@ -1,4 +1,5 @@
 // What it means for a wall to hold. This is only for claims.
+import ./bodies
 import ./drink { Amount }
 import ./grid { Cell }
 
@@ -47,4 +48,17 @@ pub spec fn nothing_leaked(before: [Amount], after: [Amount], lets_in: [Bool]) -
 pub spec fn changes_only_one_side(region: Region, before: [Amount], after: [Amount]) -> Bool {
   (every cell: Cell { after.get(cell) == before.get(cell) or region.has(cell) })
     or (every cell: Cell { after.get(cell) == before.get(cell) or not region.has(cell) })
+}
+
+// A chain of neighbors can't cross the edge of a sealed region.
+pub proof fn stays_on_one_side(region: Region, lets_in: [Bool], chain: [Cell], first: Cell) {
+  require bodies.is_joined(chain, first) and every cell in chain { lets_in.get(cell) == true }
+
+  claim if is_sealed(region, lets_in) {
+    every cell in chain { region.has(cell) == region.has(first) }
+  }
+
+  if chain.size > 0 {
+    stays_on_one_side(region, lets_in, chain[..chain.size - 1], first)
+  }
 }

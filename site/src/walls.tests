@@ -153,6 +153,56 @@ test "wherever walls cross the spout's ring, no two cells that it pours into hav
   }
 }
 
+// A plain model of where the pouch pours. Each open cell takes the lowest number that's beside it,
+// over and over, until each part of the ring has one number.
+fn outlet_model(walls: Vessel, spout: Vec2) -> List<Cell> {
+  open = List
+    .filled_by(grid.cell_count, cell => cell)
+    .filter(cell => (grid.center(cell) - spout).length_squared() <= 9 and walls.is_open(cell))
+  var parts = List.filled_by(open.size, at => at)
+  for _ in open {
+    for at, cell in open {
+      for other, beside in open {
+        if (grid.center(cell) - grid.center(beside)).length_squared() == 1 {
+          parts[at] = min(parts[at], parts[other])
+        }
+      }
+    }
+  }
+
+  distances = open.map(cell => (grid.center(cell) - spout).length_squared())
+  var nearest = Set<Int>(), wet = List<Cell>()
+  for at, distance in distances {
+    if distances.all(other => distance <= other) { nearest.add(parts[at]) }
+  }
+
+  for at, cell in open {
+    if nearest.size == 1 and nearest.has(parts[at]) { wet.push(cell) }
+  }
+
+  wet
+}
+
+test "among any walls, tips and cuts, the pouch pours into the whole of the nearest part" (
+  marks: [(Brush, Near, Near); 3],
+  spout: Near,
+) {
+  strokes =
+    marks.map(((brush, start, end)) => Stroke { brush, start: start.place(), end: end.place() })
+  expect squirted(strokes, spout.place()) == outlet_model(Vessel(strokes), spout.place())
+}
+
+// Generated places seldom tie, and these often do.
+test "all over two walls that meet, it pours into the nearest part, or nowhere if two tie" {
+  walls = [0, each(0, 32, 64)].map(turn => wall_through(Near { x: 0, y: 0 }, u8(turn)))
+  for x in -16..=16 by 4 {
+    for y in -16..=16 by 4 {
+      spout = Near { x, y }.place()
+      expect squirted(walls, spout) == outlet_model(Vessel(walls), spout)
+    }
+  }
+}
+
 // A box, of which the eraser has left only this much of the floor's thickness.
 fn shaved_box(thickness: F32, slope: F32) -> List<Stroke> {
   along = direction(slope)

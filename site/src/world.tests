@@ -242,9 +242,12 @@ fn World.outside_box(self) -> Int {
   sum
 }
 
+// A place that's this far from the box's middle, toward any of its four walls.
+fn toward_a_wall(cells: F32) -> Vec2 { vec2(60, 45) + each(Side.all).direction() * cells }
+
 test "a drink that's squeezed on a wall's inner half all goes inside, and none is drunk" {
   set_time_limit(2m)
-  var state = in_box(lip: vec2(120, 45), spout: vec2(79, 45))
+  var state = in_box(lip: vec2(120, 45), spout: toward_a_wall(19))
   expect state.room.liquid.served > 0
   state.obey(:run_trial)
   expect state.finish_trial().drunk == 0 and state.outside_box() == 0
@@ -252,10 +255,30 @@ test "a drink that's squeezed on a wall's inner half all goes inside, and none i
 
 test "a drink that's squeezed on a wall's outer half all goes outside" {
   set_time_limit(2m)
-  var state = in_box(lip: vec2(120, 45), spout: vec2(81, 45))
+  var state = in_box(lip: vec2(120, 45), spout: toward_a_wall(21))
   state.obey(:run_trial)
   _ = state.finish_trial()
   expect state.outside_box() == trial.serving
+}
+
+test "the pouch pours nothing on the very middle of a wall, and a trial there is called off" {
+  set_time_limit(2m)
+  var state = in_box(lip: vec2(120, 45), spout: toward_a_wall(20))
+  state.drag(:squeeze, state.room.spout, state.room.spout, ticks: 30)
+  expect state.room.liquid.served == 0
+
+  state.obey(:run_trial)
+  state.run(15 * 60 - 1)
+  expect state.running is not none
+  state.tick()
+  expect state.running is none and state.short_serving == 0 and state.log.reports.is_empty()
+}
+
+test "a lip on a wall reaches both sides, like a straw through it" {
+  set_time_limit(2m)
+  var state = in_box(lip: vec2(80, 45), spout: vec2(70, 45))
+  state.obey(:run_trial)
+  expect state.finish_trial() == Report { cup: "My cup 1", drunk: 59, held: 140, floating: 1 }
 }
 
 type Span = Int where 0 <= it <= 16
