@@ -118,7 +118,8 @@ spec fn Cabin.open_under_spout(self) -> [Bool] {
 spec fn Cabin.is_nearest_to_spout(self, cell: Cell) -> Bool {
   is_open = @open_under_spout()
   is_open[cell] and every other: Cell {
-    not is_open[other] or @distance_to_spout(cell) <= @distance_to_spout(other)
+    not is_open[other]
+      or (grid.center(cell) - @spout).length() <= (grid.center(other) - @spout).length()
   }
 }
 
