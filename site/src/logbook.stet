@@ -1,51 +1,62 @@
 // The results of trials.
 import fields
 import ./cups { Cup }
+import ./design { Design }
 import ./tally { Tally }
 
 // How a cup did, in milliliters. `held` is all that was left on it, in reach of the lip or not.
 pub data Report { cup: Text, drunk: Int, held: Int, floating: Int }
 pub Report is fields.Fields
 
-pub type Logbook { pub readonly reports: List<Report> = [], own_trials: Int = 0 }
-  // The lines can be compared, since each accounts for the same 200 mL.
-  claim every report in @reports { report.drunk + report.held + report.floating == 200 }
+// What a line is about. Each trial of the person's own cup is a subject of its own.
+pub type Subject = ready_made(title: Text) | own(number: Int)
 
-  // No two lines have the same name, and no line has a number that's yet to be given.
-  claim every later, report in @reports {
-    @reports[..later].all(earlier => earlier.cup != report.cup)
+// `design` is the cup as it was tried.
+pub data Line { subject: Subject, design: Design, report: Report }
+
+pub type Logbook { pub readonly lines: List<Line> = [], own_trials: Int = 0 }
+  // The lines can be compared, since each accounts for the same 200 mL.
+  claim every line in @lines { line.report.drunk + line.report.held + line.report.floating == 200 }
+
+  // No two lines have the same subject, and no line has a number that's yet to be given.
+  claim every later, line in @lines {
+    @lines[..later].all(earlier => earlier.subject != line.subject)
   }
-  claim @own_trials >= 0 and every number: Int {
-    number <= @own_trials or @reports.all(report => report.cup != "My cup {number}")
+  claim @own_trials >= 0 and every line in @lines {
+    match line.subject {
+      :ready_made(title) => line.report.cup == title
+      :own(number) => line.report.cup == "My cup {number}" and number <= @own_trials
+    }
   }
 
 pub fn Logbook.new() -> Logbook { Logbook {} }
 
+pub fn Logbook.reports(self) -> List<Report> { @lines.map(line => line.report) }
+
+// Whether another trial of this cup takes the line's place.
+pub spec fn Line.belongs_to(self, cup: Cup) -> Bool {
+  cup != :own and @subject == :ready_made(cup.title)
+}
+
 // A ready-made cup does the same each time, so it has one line. Each of the person's own has
 // another.
-pub fn Logbook.record(edit self, cup: Cup, figures: Tally) {
+pub fn Logbook.record(edit self, cup: Cup, design: Design, figures: Tally) {
   proved require figures.adds_up() and figures.served == 200
 
-  claim @reports.last() is some(line)
-    and (line.drunk, line.floating) == (figures.drunk, figures.floating)
-    and line.cup == if cup == :own { "My cup {old @own_trials + 1}" } else { cup.title }
+  claim @lines.last() is some(line)
+    and identical(line.design, design)
+    and (line.report.drunk, line.report.floating) == (figures.drunk, figures.floating)
+    and line.report.cup == if cup == :own { "My cup {old @own_trials + 1}" } else { cup.title }
   claim @own_trials == old @own_trials + if cup == :own { 1 } else { 0 }
 
   // The earlier lines stay as they were, in order, but for a ready-made cup's own earlier line.
-  claim @reports[..@reports.size - 1]
-    == if cup == :own {
-      old @reports
-    } else {
-      (old @reports).filter(report => report.cup != cup.title)
-    }
+  claim identical(@lines[..@lines.size - 1], (old @lines).filter(line => not line.belongs_to(cup)))
 
   if cup == :own { @own_trials += 1 }
+  subject: Subject = if cup == :own { :own(@own_trials) } else { :ready_made(cup.title) }
   name = if cup == :own { "{cup.title} {@own_trials}" } else { "{cup.title}" }
-  @reports.retain(report => report.cup != name)
-  @reports.push(Report {
-    cup: name,
-    drunk: figures.drunk,
-    held: figures.held(),
-    floating: figures.floating,
-  })
+  report =
+    Report { cup: name, drunk: figures.drunk, held: figures.held(), floating: figures.floating }
+  @lines.retain(line => line.subject != subject)
+  @lines.push(Line { subject, design, report })
 }

@@ -228,8 +228,8 @@ pub fn World.tick(edit self) {
 
   // The logbook changes only when a trial finishes, and loses no line but that cup's earlier one.
   claim identical(@log, old @log) or (old @running is some(last) and last.stage == :resting)
-  claim every report in old @log.reports {
-    @log.reports.has(report) or (old @shop.cup != :own and report.cup == (old @shop.cup).title)
+  claim every line in old @log.lines {
+    line.belongs_to(old @shop.cup) or any kept in @log.lines { identical(kept, line) }
   }
 
   // The person's own cup doesn't change by itself while it's out of sight.
@@ -286,7 +286,7 @@ fn World.end_trial(edit self) {
   proved require @running is some(now) and now.stage != :serving
 
   @running = none
-  @log.record(@shop.cup, @room.tally().in_milliliters())
+  @log.record(@shop.cup, @shop.design(), @room.tally().in_milliliters())
 
   // The person's own cup is the last in the list, and the tour leaves it out.
   if @is_touring { @choose(Cup.all[(Int(@shop.cup) + 1) % Int(Cup.own)]) }

@@ -110,6 +110,6 @@ fn status_of(state: World) -> Status {
     thrust: state.room.thrust,
     can_undo: state.shop.can_undo(),
     can_redo: state.shop.can_redo(),
-    reports: state.log.reports,
+    reports: state.log.reports(),
   }
 }
