@@ -44,15 +44,15 @@ view Page() {
       <tabs.Tabs
         id="cups"
         aria-label="Cups"
-        items={Cup.all}
+        items={cups.ready_made + [Cup.own]}
         selected={@cup}
         on.select={session.send(:choose(value))}
       >
-        view label(choice) { {choice.title} }
+        view label(choice) { {choice.title()} }
       </tabs.Tabs>
     </header>
     <tabs.Panel id="cups" class="bench">
-      <p class="lesson">{@cup.lesson}</p>
+      <p class="lesson">{@cup.lesson()}</p>
       <stage.Picture/>
       <stage.Toolbar/>
     </tabs.Panel>

@@ -176,7 +176,7 @@ test "a stroke is kept across a reload even if another cup is chosen before it e
   wait(50ms)
   tab.press_in("My cup", "arrowleft")
   wait(50ms)
-  expect tab.texts(css(".lesson")) == [Cup.straw.lesson]
+  expect tab.texts(css(".lesson")) == [Cup.straw.lesson()]
   tab.pointer_up()
   wait(50ms)
 
@@ -198,7 +198,7 @@ test "a finished trial is entered in the logbook, and the tour goes on" {
   expect tab.texts(css(".log th")) == ["Cup", "Drunk", "Held", "Floating"]
   expect tab.texts(css(".log td")) == ["Teardrop", "{drunk}", "{at_lip + stranded}", "0"]
   expect drunk > 180
-  expect tab.texts(css(".lesson")) == [Cup.mug.lesson]
+  expect tab.texts(css(".lesson")) == [Cup.mug.lesson()]
 }
 
 test "a second trial of one's own cup is listed beside the first" {
@@ -387,9 +387,9 @@ test "each tool, thrust and cup is picked by its own button" {
     expect tab.count(css("[aria-pressed=true]")) == 2
   }
 
-  for cup in Cup.all.reversed() {
-    tab.click(cup.title)
+  for cup in [Cup.own] + cups.ready_made.reversed() {
+    tab.click(cup.title())
     wait(50ms)
-    expect tab.texts(css(".lesson")) == [cup.lesson]
+    expect tab.texts(css(".lesson")) == [cup.lesson()]
   }
 }

@@ -1,19 +1,54 @@
-// Cups to start from. Each one shows something about how weightless water behaves.
+// The cups that can be on show. Each ready-made one shows something about how weightless water
+// behaves.
 import math { pi }
 import shading { Vec2, direction, mix, sin, vec2 }
 import ./design { Design }
 import ./grid
 import ./vessel { Coat }
 
-pub table Cup | title: Str      | lesson: Str {
-  teardrop    | "Teardrop"      | "A loving taper draws the drink all the way to the lip."
-  mug         | "Earth mug"     | "Nothing brings the drink to the rim, and nothing keeps it in."
-  scallop     | "Scallop"       | "A rib down the middle splits one wide taper into two narrow ones."
-  trumpet     | "Trumpet"       | "A taper that points the wrong way pulls the drink from you."
-  nautilus    | "Nautilus"      | "A channel can wind about, so long as it keeps narrowing."
-  waxed       | "Waxed cone"    | "With a shedding coat, a taper spits the drink out."
-  straw       | "Painted straw" | "There's no taper here. The coats alone move the drink along."
-  own         | "My cup"        | "Draw walls, paint them, place the lip, and squeeze in a drink."
+// A shelved cup's name can change, so it's known by this. No two cups ever have the same one.
+pub type ShelfId = Text
+
+pub type Cup =
+  | teardrop
+  | mug
+  | scallop
+  | trumpet
+  | nautilus
+  | waxed
+  | straw
+  | own
+  | shelved(id: ShelfId, name: Text, design: Frozen<Design>)
+
+// In the order of the tour.
+pub const ready_made: List<Cup> = [:teardrop, :mug, :scallop, :trumpet, :nautilus, :waxed, :straw]
+
+pub table Cup.title(self) -> Text {
+  :teardrop            => "Teardrop"
+  :mug                 => "Earth mug"
+  :scallop             => "Scallop"
+  :trumpet             => "Trumpet"
+  :nautilus            => "Nautilus"
+  :waxed               => "Waxed cone"
+  :straw               => "Painted straw"
+  :own                 => "My cup"
+  :shelved(_, name, _) => name
+}
+
+pub table Cup.lesson(self) -> Text {
+  :teardrop            => "A loving taper draws the drink all the way to the lip."
+  :mug                 => "Nothing brings the drink to the rim, and nothing keeps it in."
+  :scallop             => "A rib down the middle splits one wide taper into two narrow ones."
+  :trumpet             => "A taper that points the wrong way pulls the drink from you."
+  :nautilus            => "A channel can wind about, so long as it keeps narrowing."
+  :waxed               => "With a shedding coat, a taper spits the drink out."
+  :straw               => "There's no taper here. The coats alone move the drink along."
+  :own                 => "Draw walls, paint them, place the lip, and squeeze in a drink."
+  :shelved(_, name, _) => "This is {name}, from your shelf. Changing it makes a copy."
+}
+
+pub fn Cup.shelf_id(self) -> ShelfId? {
+  if self is :shelved(id, _, _) { id } else { none }
 }
 
 pub fn Cup.design(self) -> Design {
@@ -26,6 +61,7 @@ pub fn Cup.design(self) -> Design {
     :waxed => waxed()
     :straw => straw()
     :own => blank()
+    :shelved(_, _, design) => design.value
   }
 }
 

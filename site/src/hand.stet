@@ -57,7 +57,7 @@ pub fn Hand.press(edit self, edit room: Cabin, edit shop: Workshop) {
   if @tool.changes_the_cup() {
     shop.begin_change()
 
-    // A fresh copy of a ready-made cup doesn't know yet where the person last squeezed.
+    // A fresh copy of another cup doesn't know yet where the person last squeezed.
     shop.move_spout(room.spout)
   }
 

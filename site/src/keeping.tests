@@ -156,7 +156,7 @@ const about_an_empty_cup = "Replace My cup with an empty cup?"
 
 fn questions(tab: BrowserTab) -> List<Text> { tab.texts(css("dialog h2")) }
 
-fn is_showing(tab: BrowserTab, cup: Cup) -> Bool { tab.texts(css(".lesson")) == [cup.lesson] }
+fn is_showing(tab: BrowserTab, cup: Cup) -> Bool { tab.texts(css(".lesson")) == [cup.lesson()] }
 
 fn answer(tab: BrowserTab, button: Str) {
   tab.click(button)

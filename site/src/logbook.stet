@@ -1,6 +1,6 @@
 // The results of trials.
 import fields
-import ./cups { Cup }
+import ./cups { Cup, ShelfId }
 import ./design { Design }
 import ./tally { Tally }
 
@@ -9,14 +9,16 @@ pub data Report { cup: Text, drunk: Int, held: Int, floating: Int }
 pub Report is fields.Fields
 
 // What a line is about. Each trial of the person's own cup is a subject of its own.
-pub type Subject = ready_made(title: Text) | own(number: Int)
+pub type Subject = ready_made(title: Text) | own(number: Int) | shelved(id: ShelfId)
 
 // `design` is the cup as it was tried.
 pub data Line { subject: Subject, design: Design, report: Report }
 
 pub type Logbook { pub readonly lines: List<Line> = [], own_trials: Int = 0 }
   // The lines can be compared, since each accounts for the same 200 mL.
-  claim every line in @lines { line.report.drunk + line.report.held + line.report.floating == 200 }
+  claim every line in @lines {
+    line.report.drunk + line.report.held + line.report.floating == 200
+  }
 
   // No two lines have the same subject, and no line has a number that's yet to be given.
   claim every later, line in @lines {
@@ -26,6 +28,7 @@ pub type Logbook { pub readonly lines: List<Line> = [], own_trials: Int = 0 }
     match line.subject {
       :ready_made(title) => line.report.cup == title
       :own(number) => line.report.cup == "My cup {number}" and number <= @own_trials
+      :shelved(_) => true
     }
   }
 
@@ -35,28 +38,42 @@ pub fn Logbook.reports(self) -> List<Report> { @lines.map(line => line.report) }
 
 // Whether another trial of this cup takes the line's place.
 pub spec fn Line.belongs_to(self, cup: Cup) -> Bool {
-  cup != :own and @subject == :ready_made(cup.title)
+  match cup {
+    :own => false
+    :shelved(id, _, _) => @subject == :shelved(id)
+    else => @subject == :ready_made(cup.title())
+  }
 }
 
-// A ready-made cup does the same each time, so it has one line. Each of the person's own has
-// another.
+// A ready-made or shelved cup does the same each time, so it has one line. Each of the person's own
+// has another.
 pub fn Logbook.record(edit self, cup: Cup, design: Design, figures: Tally) {
   proved require figures.adds_up() and figures.served == 200
 
   claim @lines.last() is some(line)
     and identical(line.design, design)
     and (line.report.drunk, line.report.floating) == (figures.drunk, figures.floating)
-    and line.report.cup == if cup == :own { "My cup {old @own_trials + 1}" } else { cup.title }
+    and line.report.cup == if cup == :own { "My cup {old @own_trials + 1}" } else { cup.title() }
   claim @own_trials == old @own_trials + if cup == :own { 1 } else { 0 }
 
-  // The earlier lines stay as they were, in order, but for a ready-made cup's own earlier line.
+  // The earlier lines stay as they were, in order, but for that very cup's earlier line.
   claim identical(@lines[..@lines.size - 1], (old @lines).filter(line => not line.belongs_to(cup)))
 
   if cup == :own { @own_trials += 1 }
-  subject: Subject = if cup == :own { :own(@own_trials) } else { :ready_made(cup.title) }
-  name = if cup == :own { "{cup.title} {@own_trials}" } else { "{cup.title}" }
-  report =
-    Report { cup: name, drunk: figures.drunk, held: figures.held(), floating: figures.floating }
+  subject: Subject = match cup {
+    :own => :own(@own_trials)
+    :shelved(id, _, _) => :shelved(id)
+    else => :ready_made(cup.title())
+  }
+
+  name = if cup == :own { "{cup.title()} {@own_trials}" } else { cup.title() }
+  report = Report {
+    cup: name,
+    drunk: figures.drunk,
+    held: figures.held(),
+    floating: figures.floating,
+  }
+
   @lines.retain(line => line.subject != subject)
   @lines.push(Line { subject, design, report })
 }

@@ -207,7 +207,7 @@ fn after_long_use(cup: Design, mirror: Mirror) -> Cabin {
 
 test "after 12 seconds of use, each ready-made cup still matches its upside-down copy exactly" {
   set_time_limit(2m)
-  cup = each(Cup.all[..Int(Cup.own)]).design()
+  cup = each(cups.ready_made).design()
   mirror = Mirror { flips_x: true, flips_y: true }
   expect mirror.difference(after_long_use(cup, Mirror {}), after_long_use(cup, mirror)) == 0
 }

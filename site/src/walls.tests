@@ -36,7 +36,7 @@ fn expect_no_gaps(strokes: [Stroke]) {
 }
 
 test "no ready-made cup has open cells that meet across a wall" {
-  expect_no_gaps(each(Cup.all[..Int(Cup.own)]).design().strokes)
+  expect_no_gaps(each(cups.ready_made).design().strokes)
 }
 
 // A line that wanders about, by steps from a hundredth of a cell to 20 cells.

@@ -25,8 +25,8 @@ pub spec fn Workshop.keeps_cup_of(self, before: Workshop) -> Bool {
   identical((@own, @history), (before.own, before.history))
 }
 
-// Starts a change that Undo takes back in one step. A change to a ready-made cup is made to a copy,
-// which takes the place of the person's own until a second Undo brings that back.
+// Starts a change that Undo takes back in one step. A change to a ready-made or shelved cup is made
+// to a copy, which takes the place of the person's own until a second Undo brings that back.
 pub fn Workshop.begin_change(edit self) {
   if @cup != :own { @replace_own(@cup.design()) }
   @history.record(@own)

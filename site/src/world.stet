@@ -108,7 +108,7 @@ pub fn World.obey(edit self, order: Order) {
       @is_just_as(old self)
     }
     :choose(:own) => @running is none
-    :choose(cup) => @is_at_start_of_trial() and @shop.cup == cup
+    :choose(cup) => @is_at_start_of_trial() and identical(@shop.cup, cup)
     :run_trial => @is_at_start_of_trial()
     else => @running is none
   }
@@ -161,11 +161,11 @@ pub fn World.obey(edit self, order: Order) {
 pub fn World.adopt(edit self, own: Design) {
   claim identical(@shop.own, own) and identical(@log, old @log)
 
-  // That calls off a trial of their own cup, and doesn't disturb a ready-made one.
+  // That calls off a trial of their own cup, and doesn't disturb any other.
   claim if old @shop.cup == :own {
     @running is none
   } else {
-    identical(self, World { ..old self, shop: @shop }) and @shop.cup == old @shop.cup
+    identical(self, World { ..old self, shop: @shop }) and identical(@shop.cup, old @shop.cup)
   }
 
   if @shop.cup == :own {
@@ -288,8 +288,9 @@ fn World.end_trial(edit self) {
   @running = none
   @log.record(@shop.cup, @shop.design(), @room.tally().in_milliliters())
 
-  // The person's own cup is the last in the list, and the tour leaves it out.
-  if @is_touring { @choose(Cup.all[(Int(@shop.cup) + 1) % Int(Cup.own)]) }
+  if @is_touring and cups.ready_made.find(@shop.cup) is some(at) {
+    @choose(cups.ready_made[(at + 1) % cups.ready_made.size])
+  }
 }
 
 fn World.continue_sip(edit self) {

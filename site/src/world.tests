@@ -125,7 +125,7 @@ test "each ready-made cup's trial takes 28 seconds, and gives its own figures" {
 
   var state = World()
   state.obey(:choose(cup))
-  expect state.finish_trial() == Report { cup: cup.title, drunk, held, floating }
+  expect state.finish_trial() == Report { cup: cup.title(), drunk, held, floating }
   expect state.seconds() == 28
 }
 
@@ -580,7 +580,53 @@ test "a copy of a ready-made cup is served where its drink was last squeezed" {
   expect state.shop.cup == :own and state.room.spout == vec2(40, 45)
 }
 
-type Use = give(Plain) | take_up(Cup) | point(Tool, u8, u8) | tap(Tool, u8, u8) | adopt(Cup)
+// ## Shelved cups
+
+fn shelved(id: Str, name: Str, like: Cup) -> Cup { :shelved(id, name, Frozen.of(like.design())) }
+
+test "a shelved cup is served at its own spout, and has one line, which no other cup replaces" {
+  set_time_limit(2m)
+  (good, namesake) = (shelved("a", "Good", :teardrop), shelved("b", "Good", :waxed))
+  var state = World()
+  state.obey(:choose(good))
+  first = state.finish_trial()
+  expect first == Report { cup: "Good", drunk: 190, held: 10, floating: 0 }
+  expect state.shop.cup == good
+
+  state.obey(:choose(namesake))
+  second = state.finish_trial()
+  state.obey(:choose(good))
+  state.tap(:squeeze, vec2(120, 70))
+  state.obey(:run_trial)
+  _ = state.finish_trial()
+  expect state.log.reports() == [second, first] and second.floating == 200
+}
+
+test "changing a shelved cup asks first, and changes only a copy" {
+  good = shelved("a", "Good", :scallop)
+  var state = with_hidden_cup()
+  state.obey(:choose(good))
+  state.tap(each(Tool.wall, :loving, :shedding, :eraser, :lip), vec2(120, 10))
+  expect state.question == Replacement.copy_of(good)
+
+  state.obey(:replace_cup)
+  expect state.shop.cup == :own and state.shop.own == Cup.scallop.design()
+  state.drag(:eraser, vec2(46, 45), vec2(75, 45))
+  expect not state.has_wall_at(60, 45)
+  state.obey(:choose(good))
+  expect state.has_wall_at(60, 45)
+}
+
+// ## Any use
+
+// Which of the ready-made cups, one's own and a shelved one.
+type Pick = Int where 0 <= it <= 8
+
+fn picked(pick: Pick) -> Cup {
+  (cups.ready_made + [Cup.own, shelved("a", "Good", :mug)])[pick]
+}
+
+type Use = give(Plain) | take_up(Pick) | point(Tool, u8, u8) | tap(Tool, u8, u8) | adopt(Pick)
 type Plain = press | release | undo | redo | clear | keep | replace | run_trial | mop
 
 table order_of(plain: Plain) -> Order {
@@ -600,8 +646,8 @@ test "whatever is done, the cup in the cabin is the one that a trial would try" 
   for use in uses {
     match use {
       :give(plain) => state.obey(order_of(plain))
-      :take_up(cup) => state.obey(:choose(cup))
-      :adopt(cup) => state.adopt(cup.design())
+      :take_up(pick) => state.obey(:choose(picked(pick)))
+      :adopt(pick) => state.adopt(picked(pick).design())
       :point(tool, x, y) => state.obey(:point(tool, vec2(F32(x) * 0.6 - 4, F32(y) * 0.4 - 4)))
       :tap(tool, x, y) => state.tap(tool, vec2(F32(x) * 0.6 - 4, F32(y) * 0.4 - 4))
     }

@@ -110,7 +110,8 @@ pub view Question(replacement: Replacement) {
   <dialog.AlertDialog class="confirm" aria-labelledby="question" on.close={session.send(:keep_cup)}>
     <h2 id="question">
       match replacement {
-        :copy_of(cup) => "Replace My cup with a copy of the {cup.title}?"
+        :copy_of(:shelved(_, name, _)) => "Replace My cup with a copy of {name}?"
+        :copy_of(cup) => "Replace My cup with a copy of the {cup.title()}?"
         :empty_cup => "Replace My cup with an empty cup?"
       }
     </h2>
