@@ -51,6 +51,11 @@ pub fn Cup.shelf_id(self) -> ShelfId? {
   if self is :shelved(id, _, _) { id } else { none }
 }
 
+// The same cup, which has this name if it's the shelved one that has this id.
+pub fn Cup.renamed(self, id: ShelfId, name: Str) -> Cup {
+  if self is :shelved(own_id, _, design) and own_id == id { :shelved(id, name, design) } else { self }
+}
+
 pub fn Cup.design(self) -> Design {
   match self {
     :teardrop => teardrop()

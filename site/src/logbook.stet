@@ -77,3 +77,15 @@ pub fn Logbook.record(edit self, cup: Cup, design: Design, figures: Tally) {
   @lines.retain(line => line.subject != subject)
   @lines.push(Line { subject, design, report })
 }
+
+// A shelved cup's line follows its name.
+pub fn Logbook.rename(edit self, id: ShelfId, name: Str) {
+  claim @own_trials == old @own_trials and @lines.size == old @lines.size
+  claim every at, was in old @lines {
+    cup = if was.subject == :shelved(id) { name } else { was.report.cup }
+    identical(@lines[at], Line { ..was, report: Report { ..was.report, cup } })
+  }
+
+  at = @lines.find_where(line => line.subject == :shelved(id)) else return
+  @lines[at].report.cup = name
+}

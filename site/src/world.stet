@@ -1,7 +1,7 @@
 // All that's going on in the cabin. The page gives it orders, and steps it 60 times a second.
 import shading { Vec2 }
 import ./cabin { Cabin }
-import ./cups { Cup }
+import ./cups { Cup, ShelfId }
 import ./design { Design }
 import ./drink { Drink }
 import ./grid { Side }
@@ -175,6 +175,32 @@ pub fn World.adopt(edit self, own: Design) {
   } else {
     @shop.adopt(own)
   }
+}
+
+// A shelved cup has been renamed, in this tab or another.
+pub fn World.rename(edit self, id: ShelfId, name: Str) {
+  // That disturbs neither a trial nor the drink, and changes no cup.
+  claim identical(self, World { ..old self, shop: @shop, question: @question, log: @log })
+  claim @shop.keeps_cup_of(old @shop) and identical(@shop.design(), (old @shop).design())
+
+  @shop.cup = @shop.cup.renamed(id, name)
+  if @question is :copy_of(cup) { @question = :copy_of(cup.renamed(id, name)) }
+  @log.rename(id, name)
+}
+
+// A cup has been removed from the shelf, in this tab or another.
+pub fn World.take_away(edit self, id: ShelfId) {
+  // If it's on show, its trial is called off and the person's own cup is shown. Otherwise nothing
+  // is disturbed.
+  claim if (old @shop.cup).shelf_id() == id {
+    @shop.cup == :own and @running is none and @question is none
+  } else {
+    identical(self, old self)
+  }
+
+  claim @shop.keeps_cup_of(old @shop) and identical(@log, old @log)
+
+  if @shop.cup.shelf_id() == id { @obey(:choose(:own)) }
 }
 
 fn World.choose(edit self, cup: Cup) {

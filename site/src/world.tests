@@ -617,6 +617,39 @@ test "changing a shelved cup asks first, and changes only a copy" {
   expect state.has_wall_at(60, 45)
 }
 
+test "a shelved cup's line and its question follow a rename, and its trial goes on" {
+  set_time_limit(2m)
+  var state = with_hidden_cup()
+  state.obey(:choose(shelved("a", "Good", :teardrop)))
+  state.run(450)
+  state.rename("a", "Better")
+  state.rename("b", "Another")
+  state.take_away("b")
+  expect state.finish_trial() == Report { cup: "Better", drunk: 190, held: 10, floating: 0 }
+
+  state.tap(:wall, vec2(120, 10))
+  state.rename("a", "Best")
+  expect state.log.reports().map(report => report.cup) == ["Best"]
+  expect state.question == Replacement.copy_of(shelved("a", "Best", :teardrop))
+}
+
+test "a removed cup gives way to one's own, untouched, in a trial, a squeeze or a question" {
+  var state = with_hidden_cup()
+  state.obey(:choose(shelved("a", "Good", :teardrop)))
+  if each(none, some(Tool.squeeze), some(Tool.wall)) is some(tool) {
+    for order in [Order.point(tool, vec2(120, 10)), :press] { state.obey(order) }
+  }
+
+  state.run(10)
+  state.take_away("a")
+  state.run(10)
+  for order in [Order.release, :replace_cup] { state.obey(order) }
+  expect state.running is none and state.has_wall_at(60, 70) and not state.has_wall_at(100, 40)
+  var untouched = with_hidden_cup()
+  untouched.obey(:choose(:own))
+  expect state.shop == untouched.shop
+}
+
 // ## Any use
 
 // Which of the ready-made cups, one's own and a shelved one.
