@@ -1,0 +1,157 @@
+// The shelf's rules: what may go on it, under which name, and in which order it's shown.
+import json { Json }
+import unicode
+import ./cups { Cup, ShelfId }
+import ./design { Design }
+import ./logbook { Line, Report }
+import ./vessel { Vessel }
+
+pub const capacity = 12
+const longest_name = 24
+
+pub type Milliliters = Int where 0 <= it <= 200
+
+pub data Score { drunk: Milliliters, held: Milliliters, floating: Milliliters }
+  where drunk + held + floating == 200
+
+pub Score is Json { is_saved = true }
+
+pub fn Score.from(report: Report) -> Score {
+  claim (result.drunk, result.held, result.floating) == (report.drunk, report.held, report.floating)
+
+  Score { drunk: report.drunk, held: report.held, floating: report.floating }
+}
+
+// `turn` is higher for a cup that was saved later.
+pub data Shelved { key id: ShelfId, turn: Int, name: Text, design: Frozen<Design>, score: Score? }
+pub Shelved is Json { is_saved = true }
+
+pub fn Shelved.cup(self) -> Cup { :shelved(@id, @name, @design) }
+
+pub type Refusal =
+  | no_wall
+  | already_shelved(name: Text)
+  | full
+  | no_name
+  | long_name
+  | name_like_my_cup
+  | name_taken(name: Text)
+  | no_storage
+
+pub table Refusal.reason(self) -> Text {
+  :no_wall               => "This cup has no wall. Draw one first."
+  :already_shelved(name) => "This cup is already on the shelf, as {name}."
+  :full                  => "The shelf is full, with {capacity} cups. Remove one first."
+  :no_name               => "The cup needs a name."
+  :long_name             => "A name can have up to {longest_name} characters."
+  :name_like_my_cup      => "A name can't begin with “My cup”."
+  :name_taken(name)      => "There's already a cup called {name}."
+  :no_storage            => "This browser couldn't store that. Its storage may be full or turned off."
+}
+
+pub data Shelf { cups: List<Shelved> = [] }
+
+pub fn Shelf.find(self, id: ShelfId) -> read Shelved? { @cups.first_where(cup => cup.id == id) }
+
+pub fn Shelf.ranked(self) -> List<Shelved> {
+  claim is_permutation(result, @cups)
+
+  // Most drunk comes first, unscored cups come last, and ties go in the order saved.
+  claim every at in 1..result.size {
+    (above, below) = (result[at - 1], result[at])
+    match (above.score, below.score) {
+      (some(a), some(b)) => a.drunk > b.drunk or (a.drunk == b.drunk and above.turn <= below.turn)
+      (some(_), none) => true
+      (none, some(_)) => false
+      (none, none) => above.turn <= below.turn
+    }
+  }
+
+  @cups.sorted_by(cup => (if cup.score is some(score) { -score.drunk } else { 1 }, cup.turn))
+}
+
+// ## Names
+
+fn are_alike(a: Str, b: Str) -> Bool { unicode.name_key(a) == unicode.name_key(b) }
+
+pub fn Shelf.suggested_name(self) -> Text {
+  var number = 1
+  while @cups.any(cup => are_alike(cup.name, "Cup {number}")) { number += 1 }
+  "Cup {number}"
+}
+
+spec fn Shelf.allows_name(self, id: ShelfId, name: Str) -> Bool {
+  key = unicode.name_key(name)
+  name != ""
+    and unicode.grapheme_count(name) <= 24
+    and not key.starts_with("my cup")
+    and (every cup in cups.ready_made { unicode.name_key(cup.title()) != key })
+    and every cup in @cups { cup.id == id or unicode.name_key(cup.name) != key }
+}
+
+// The name that the cup with this id is to have, when this has been typed.
+pub fn Shelf.name_for(self, id: ShelfId, typed: Str) -> Text fails Refusal {
+  claim succeeds == @allows_name(id, unicode.trim(typed))
+  claim if succeeds { result == unicode.trim(typed) }
+
+  name = unicode.trim(typed)
+  if name.is_empty() { fail Refusal.no_name }
+  if unicode.grapheme_count(name) > longest_name { fail Refusal.long_name }
+  if unicode.name_key(name).starts_with("my cup") { fail Refusal.name_like_my_cup }
+  for cup in cups.ready_made {
+    if are_alike(cup.title(), name) { fail Refusal.name_taken(cup.title()) }
+  }
+
+  for cup in @cups {
+    if cup.id != id and are_alike(cup.name, name) { fail Refusal.name_taken(cup.name) }
+  }
+
+  name
+}
+
+// ## Saving
+
+// Why this cup can't be saved, whatever it's called.
+pub fn Shelf.objection_to(self, design: Design) -> Refusal? {
+  if not Vessel(design.strokes).has_wall() { return Refusal.no_wall }
+  for cup in @cups {
+    if cup.design.value == design { return Refusal.already_shelved(cup.name) }
+  }
+
+  if @cups.size >= capacity { Refusal.full } else { none }
+}
+
+// What goes on the shelf when this cup is saved. `lines` are the logbook's.
+pub fn Shelf.admit(self, id: ShelfId, typed: Str, design: Design, lines: [Line]) -> Shelved
+    fails Refusal {
+  claim succeeds
+    == (Vessel(design.strokes).has_wall()
+      and (every cup in @cups { cup.design.value != design })
+      and @cups.size < 12
+      and @allows_name(id, unicode.trim(typed)))
+  claim if succeeds {
+    identical((result.id, result.design.value), (id, design))
+      and result.name == unicode.trim(typed)
+      and every cup in @cups { cup.turn < result.turn }
+  }
+
+  // It has a score just if a line is about the same cup, and then it's such a line's.
+  claim if succeeds {
+    match result.score {
+      some(score) => any line in lines {
+        line.design == design and score == Score.from(line.report)
+      }
+      none => every line in lines { line.design != design }
+    }
+  }
+
+  if @objection_to(design) is some(refusal) { fail refusal }
+  tried = lines.last_where(line => line.design == design)
+  Shelved {
+    id,
+    turn: (@cups.map(cup => cup.turn).max() else 0) + 1,
+    name: @name_for(id, typed),
+    design: Frozen.of(design),
+    score: if tried is some(line) { Score.from(line.report) } else { none },
+  }
+}

@@ -1,0 +1,92 @@
+import shading { vec2 }
+
+// Each number gives a different cup.
+fn drawing(number: Int) -> Design {
+  var cup = Cup.own.design()
+  cup.trace(:wall, [vec2(30, 20), vec2(40 + F32(number), 20)])
+  cup
+}
+
+fn shelf_of(names: [Text]) -> Shelf {
+  var shelf = Shelf {}
+  for number, name in names {
+    cup = shelf.admit("id {number}", name, drawing(number), []) catch _ { panic("it was refused") }
+    shelf.cups.push(cup)
+  }
+
+  shelf
+}
+
+test "each kind of bad name is refused, for its own reason" {
+  (typed, refusal) = each<(Text, Refusal)>(
+    ("", :no_name),
+    ("   ", :no_name),
+    ("\u{a0}\u{3000}", :no_name),
+    ("good", :name_taken("Good")),
+    (" GOOD ", :name_taken("Good")),
+    ("CAFE\u{301}", :name_taken("Café")),
+    ("TEARDROP", :name_taken("Teardrop")),
+    ("painted Straw", :name_taken("Painted straw")),
+    ("my cup 3", :name_like_my_cup),
+    (" MY CUPBOARD", :name_like_my_cup),
+    ("a".repeat(25), :long_name),
+  )
+
+  _ = shelf_of(["Good", "Café"]).admit("new", typed, drawing(9), []) catch found {
+    expect found == refusal
+    return
+  }
+
+  panic("it was allowed")
+}
+
+test "a name loses only the spaces at its ends, and may be 24 characters of any kind" {
+  name = each<Text>(
+    "a".repeat(24),
+    "e\u{301}".repeat(24),
+    "👩‍🚀".repeat(24),
+    "<b>Tea</b>  ☕",
+    "Not my cup",
+    "Good 2",
+  )
+
+  expect shelf_of(["Good"]).name_for("new", "  {name}  ") == name
+}
+
+test "a cup may take its own name in another case, but not its neighbor's" {
+  shelf = shelf_of(["Good", "Dry"])
+  expect shelf.name_for("id 0", "GOOD") == "GOOD"
+  expect shelf.name_for("id 1", "GOOD") fails :name_taken("Good")
+}
+
+test "the lowest free number is suggested, whatever case the others are in" {
+  expect Shelf {}.suggested_name() == "Cup 1"
+  expect shelf_of(["Cup 4", "cup 2", "CUP 1", "Cup 03"]).suggested_name() == "Cup 3"
+}
+
+test "two cups are the same only if their drawings, lips and spouts are" {
+  (shelf, cup) = (shelf_of(["Good"]), drawing(0))
+  expect shelf.objection_to(cup) == Refusal.already_shelved("Good")
+  expect shelf.objection_to(drawing(1)) is none
+  expect shelf.objection_to(Design { ..cup, lip: vec2(9, 9) }) is none
+  expect shelf.objection_to(Design { ..cup, spout: vec2(9, 9) }) is none
+}
+
+test "a cup whose wall has been rubbed out is refused, and so is a thirteenth" {
+  var rubbed_out = drawing(0)
+  rubbed_out.trace(:eraser, [vec2(30, 20), vec2(40, 20)])
+  expect Shelf {}.objection_to(rubbed_out) == Refusal.no_wall
+
+  full = shelf_of(List.filled_by(12, number => "Cup {number}"))
+  expect full.objection_to(drawing(12)) == Refusal.full
+  expect full.objection_to(drawing(3)) == Refusal.already_shelved("Cup 3")
+}
+
+test "a cup that gave nothing still ranks above an unscored one, and ties go in the order saved" {
+  var shelf = shelf_of(["New", "Spilled", "Dry", "Newer", "Good"])
+  shelf.cups[1].score = Score { drunk: 0, held: 0, floating: 200 }
+  shelf.cups[2].score = Score { drunk: 0, held: 200, floating: 0 }
+  shelf.cups[4].score = Score { drunk: 190, held: 10, floating: 0 }
+  shelf.cups.reverse()
+  expect shelf.ranked().map(cup => cup.name) == ["Good", "Spilled", "Dry", "New", "Newer"]
+}
