@@ -67,6 +67,20 @@ progress { width: 100%; height: 0.3rem; }
 .log { grid-template-columns: minmax(0, 1fr); --background: var(--panel); --row-background: var(--panel); }
 .log th, .log td { padding: 0.3rem 0.15rem; height: auto; font-size: 0.9rem; }
 
+/* The shelf */
+.shelf { grid-template-columns: minmax(0, 1fr); }
+.shelf header { display: flex; align-items: center; justify-content: space-between; min-height: 2rem; }
+.shelf ol { display: grid; gap: 0.25rem; margin: 0 -0.4rem; padding: 0; list-style: none; }
+.shelf li { display: flex; align-items: center; min-width: 0; }
+.choice { display: grid; flex: 1; align-items: center; min-width: 0; padding: 0.3rem 0.4rem; border-radius: 0.5rem; text-align: start; }
+.choice:hover { background: #18233a; }
+.choice[aria-current=true] { background: var(--line); box-shadow: inset 0 0 0 1px #5d7199; }
+.choice .name { font-weight: 600; }
+.choice .score { color: #c9d4e6; font-variant-numeric: tabular-nums; }
+
+/* A name is shown just as it was typed, however wide that is. */
+.name, .lesson, dialog h2, dialog p { white-space: pre-wrap; overflow-wrap: anywhere; }
+
 @media (max-width: 860px) {
   main { grid-template: none / minmax(0, 1fr); height: auto; padding: 0.5rem; }
   .bench { grid-template-rows: none; }

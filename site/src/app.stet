@@ -6,6 +6,8 @@ import ./cups { Cup }
 import ./hand { Tool }
 import ./page/panel
 import ./page/session
+import ./page/shelf_panel
+import ./page/shelving
 import ./page/stage
 import ./world { Order }
 
@@ -51,7 +53,7 @@ view Page() {
         view label(choice) { {choice.title()} }
       </tabs.Tabs>
     </header>
-    <tabs.Panel id="cups" class="bench">
+    <tabs.Panel id="cups" class="bench" aria-label={@cup.title()}>
       <p class="lesson">{@cup.lesson()}</p>
       <stage.Picture/>
       <stage.Toolbar/>
@@ -59,9 +61,11 @@ view Page() {
     <aside>
       <panel.Figures/>
       <panel.Tests/>
+      <shelf_panel.Shelf/>
       <panel.Log/>
     </aside>
     if session.status.question is some(replacement) { <stage.Question replacement={replacement}/> }
+    if shelving.naming is some(naming) { <shelf_panel.NameDialog naming={naming}/> }
     <tooltips.Tooltips/>
   </main>
 }

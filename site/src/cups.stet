@@ -53,7 +53,11 @@ pub fn Cup.shelf_id(self) -> ShelfId? {
 
 // The same cup, which has this name if it's the shelved one that has this id.
 pub fn Cup.renamed(self, id: ShelfId, name: Str) -> Cup {
-  if self is :shelved(own_id, _, design) and own_id == id { :shelved(id, name, design) } else { self }
+  if self is :shelved(own_id, _, design) and own_id == id {
+    :shelved(id, name, design)
+  } else {
+    self
+  }
 }
 
 pub fn Cup.design(self) -> Design {

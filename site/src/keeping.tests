@@ -12,7 +12,7 @@ import ./viewer { drag, point_at }
 
 with test_tabs
 
-fn kept_cup(tab: BrowserTab) -> Design {
+pub fn kept_cup(tab: BrowserTab) -> Design {
   text = tab.stored(:local, "own-cup") else return Cup.own.design()
   json.try_decode<Design>(text) else panic("the kept cup can't be read")
 }
@@ -154,11 +154,11 @@ test "Undo, Redo and a new cup are each kept, by button or by key" {
 const about_the_teardrop = "Replace My cup with a copy of the Teardrop?"
 const about_an_empty_cup = "Replace My cup with an empty cup?"
 
-fn questions(tab: BrowserTab) -> List<Text> { tab.texts(css("dialog h2")) }
+pub fn questions(tab: BrowserTab) -> List<Text> { tab.texts(css("dialog h2")) }
 
-fn is_showing(tab: BrowserTab, cup: Cup) -> Bool { tab.texts(css(".lesson")) == [cup.lesson()] }
+pub fn is_showing(tab: BrowserTab, cup: Cup) -> Bool { tab.texts(css(".lesson")) == [cup.lesson()] }
 
-fn answer(tab: BrowserTab, button: Str) {
+pub fn answer(tab: BrowserTab, button: Str) {
   tab.click(button)
   wait(50ms)
   expect questions(tab).is_empty()
@@ -290,7 +290,7 @@ test "Undo brings back the replaced cup as another tab left it while the questio
   expect kept_cup(tab) == cup
 }
 
-fn open_phone(width: Int, height: Int) -> BrowserTab {
+pub fn open_phone(width: Int, height: Int) -> BrowserTab {
   tab = open_blank_tab()
   tab.add_touch_screen()
   tab.resize(width, height)

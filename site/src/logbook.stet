@@ -12,7 +12,7 @@ pub Report is fields.Fields
 pub type Subject = ready_made(title: Text) | own(number: Int) | shelved(id: ShelfId)
 
 // `design` is the cup as it was tried.
-pub data Line { subject: Subject, design: Design, report: Report }
+pub data Line { subject: Subject, design: Frozen<Design>, report: Report }
 
 pub type Logbook { pub readonly lines: List<Line> = [], own_trials: Int = 0 }
   // The lines can be compared, since each accounts for the same 200 mL.
@@ -51,7 +51,7 @@ pub fn Logbook.record(edit self, cup: Cup, design: Design, figures: Tally) {
   proved require figures.adds_up() and figures.served == 200
 
   claim @lines.last() is some(line)
-    and identical(line.design, design)
+    and identical(line.design.value, design)
     and (line.report.drunk, line.report.floating) == (figures.drunk, figures.floating)
     and line.report.cup == if cup == :own { "My cup {old @own_trials + 1}" } else { cup.title() }
   claim @own_trials == old @own_trials + if cup == :own { 1 } else { 0 }
@@ -75,7 +75,7 @@ pub fn Logbook.record(edit self, cup: Cup, design: Design, figures: Tally) {
   }
 
   @lines.retain(line => line.subject != subject)
-  @lines.push(Line { subject, design, report })
+  @lines.push(Line { subject, design: Frozen.of(design), report })
 }
 
 // A shelved cup's line follows its name.

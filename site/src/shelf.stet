@@ -139,14 +139,14 @@ pub fn Shelf.admit(self, id: ShelfId, typed: Str, design: Design, lines: [Line])
   claim if succeeds {
     match result.score {
       some(score) => any line in lines {
-        line.design == design and score == Score.from(line.report)
+        line.design.value == design and score == Score.from(line.report)
       }
-      none => every line in lines { line.design != design }
+      none => every line in lines { line.design.value != design }
     }
   }
 
   if @objection_to(design) is some(refusal) { fail refusal }
-  tried = lines.last_where(line => line.design == design)
+  tried = lines.last_where(line => line.design.value == design)
   Shelved {
     id,
     turn: (@cups.map(cup => cup.turn).max() else 0) + 1,

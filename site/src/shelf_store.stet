@@ -55,12 +55,12 @@ pub fn rename(id: ShelfId, name: Str) fails Refusal {
 pub fn give_score(shelf: Shelf, line: Line) fails Refusal {
   claim before write_score(id, score) {
     score == Score.from(line.report)
-      and any cup in shelf.cups { cup.id == id and cup.design.value == line.design }
+      and any cup in shelf.cups { cup.id == id and cup.design.value == line.design.value }
   }
 
   score = Score.from(line.report)
   for cup in shelf.cups {
-    if cup.design.value == line.design and cup.score != score { write_score(cup.id, score) }
+    if cup.design.value == line.design.value and cup.score != score { write_score(cup.id, score) }
   }
 }
 

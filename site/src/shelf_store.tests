@@ -19,7 +19,7 @@ fn drawing(which: Few) -> Design {
 
 fn line_for(which: Few) -> Line {
   report = Report { cup: "My cup 1", drunk: 100 + which, held: 100 - which, floating: 0 }
-  Line { subject: :own(1), design: drawing(which), report }
+  Line { subject: :own(1), design: Frozen.of(drawing(which)), report }
 }
 
 fn shelved(id: Str, which: Few) -> Shelved {

@@ -430,7 +430,7 @@ test "a line keeps the cup as it was tried, whatever becomes of it" {
   state.obey(:choose(:own))
   state.tap(:lip, vec2(130, 10))
   expect state.shop.own != cone
-  expect state.log.lines.map(line => line.design) == [cone, Cup.waxed.design()]
+  expect state.log.lines.map(line => line.design.value) == [cone, Cup.waxed.design()]
 }
 
 test "drawing on a ready-made cup can be undone, and so can losing one's own to it" {

@@ -98,7 +98,7 @@ view ThrustPicker() {
 }
 
 pub view Log() {
-  live reports = session.status.reports
+  live reports = session.status.log.reports()
   live columns = [
     data_table.column("cup", "Cup", width: 96),
     data_table.column("drunk", "Drunk", width: 66, numeric: true),

@@ -6,12 +6,13 @@ import storage
 import ../cups { Cup }
 import ../grid { Side }
 import ../hand { Tool }
-import ../logbook { Report }
+import ../logbook { Logbook }
 import ../picture/scene
 import ../scenery/scenery { Scenery }
 import ../tally { Tally }
 import ../trial { Stage }
 import ../world { Order, Replacement, World }
+import ./shelving
 
 const tick_seconds = 1.0 / 60.0
 
@@ -26,7 +27,7 @@ pub data Status {
   thrust: Side? = none,
   can_undo: Bool = false,
   can_redo: Bool = false,
-  reports: List<Report> = [],
+  log: Logbook = Logbook(),
 }
 
 pub var status = Status {}
@@ -35,11 +36,15 @@ pub var has_gpu: Bool? = none
 var screen: HTMLCanvasElement? = none
 var orders: List<Order> = []
 var is_changed_elsewhere = false
+var is_asked_to_save = false
 
 live own_cup =
   storage.slot("own-cup", Cup.own.design(), on.outside_change: @is_changed_elsewhere = true)
 
 pub fn send(order: Order) { @orders.push(order) }
+
+// This waits for the orders that came before it, so that the cup is the one that they leave.
+pub fn ask_to_save_own_cup() { @is_asked_to_save = true }
 
 pub fn pick_up(chosen: Tool) { @tool = chosen }
 
@@ -95,6 +100,8 @@ fn pass_on_orders(edit state: World) {
     if state.shop.own != @own_cup.value { @own_cup.set(state.shop.own) }
   }
 
+  if replace(edit @is_asked_to_save, false) { shelving.ask_to_save(state.shop.own) }
+
   // The tool can change while the pointer is still.
   state.obey(:point(@tool, state.pointer.place))
 }
@@ -110,6 +117,6 @@ fn status_of(state: World) -> Status {
     thrust: state.room.thrust,
     can_undo: state.shop.can_undo(),
     can_redo: state.shop.can_redo(),
-    reports: state.log.reports(),
+    log: state.log,
   }
 }

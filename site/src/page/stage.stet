@@ -32,7 +32,7 @@ pub view Picture() {
     session.send(:release)
   }
 
-  <div class="picture">
+  <div id="picture" class="picture">
     <canvas
       role="img"
       aria-label="A cup and its drink, floating in a space station"

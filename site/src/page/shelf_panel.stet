@@ -1,0 +1,75 @@
+// The shelf's part of the panel, and the dialog that asks for a cup's name.
+import browser
+import icons { Icon }
+import widgets/dialog
+import ../shelf { Shelved }
+import ./session
+import ./shelving { Naming }
+
+pub view Shelf() {
+  live ranked = shelving.shelf.ranked()
+
+  <section id="shelf" class="shelf" tabindex="-1" aria-labelledby="shelf-title">
+    <header>
+      <h2 id="shelf-title">"Shelf"</h2>
+      if session.status.cup == :own {
+        <button class="small" on.click={session.ask_to_save_own_cup()}>
+          <Icon name={icons.bookmark_plus}/>"Save to shelf"
+        </button>
+      }
+    </header>
+    if @ranked.is_empty() {
+      <p class="muted">"Save My cup here to keep it, with its score, while you try other ideas."</p>
+    } else {
+      <ol>
+        for cup in @ranked { <Place cup={cup}/> }
+      </ol>
+    }
+  </section>
+}
+
+view Place(cup: Shelved) {
+  // On a phone the picture may be a long way above the shelf.
+  fn choose() {
+    session.send(:choose(cup.cup()))
+    Window.scroll_into_view("picture")
+  }
+
+  <li>
+    <button
+      class="plain choice"
+      aria-current={session.status.cup.shelf_id() == cup.id}
+      on.click={choose()}
+    >
+      <span class="name">{cup.name}</span>
+      <small class="score">
+        if cup.score is some(score) {
+          "{score.drunk} drunk, {score.held} held, {score.floating} floating"
+        } else {
+          "No score yet"
+        }
+      </small>
+    </button>
+  </li>
+}
+
+pub view NameDialog(naming: Naming) {
+  var typed = shelving.shelf.suggested_name()
+
+  <dialog.Dialog class="naming" aria-labelledby="naming" on.close={shelving.stop_naming()}>
+    <form on.submit={shelving.give_name(@typed, session.status.log.lines)}>
+      <h2 id="naming">"Save this cup to the shelf"</h2>
+      <label>
+        "Name"
+        <input autofocus autocomplete="off" value={edit @typed} on.mount={element.select()}/>
+      </label>
+      if shelving.refusal is some(refusal) {
+        <p class="warning" role="alert">{refusal.reason()}</p>
+      }
+      <footer>
+        <button type="button" on.click={shelving.stop_naming()}>"Cancel"</button>
+        <button class="primary">"Save"</button>
+      </footer>
+    </form>
+  </dialog.Dialog>
+}
