@@ -66,6 +66,9 @@ aside p, aside dl { margin: 0; }
 progress { width: 100%; height: 0.3rem; }
 .log { grid-template-columns: minmax(0, 1fr); --background: var(--panel); --row-background: var(--panel); }
 .log th, .log td { padding: 0.3rem 0.15rem; height: auto; font-size: 0.9rem; }
+.tried { display: flex; align-items: center; justify-content: space-between; }
+.tried .name { min-width: 0; }
+.tried button { flex: none; margin-block: -0.3rem; }
 
 /* The shelf */
 .shelf { grid-template-columns: minmax(0, 1fr); }

@@ -164,7 +164,7 @@ pub fn answer(tab: BrowserTab, button: Str) {
   expect questions(tab).is_empty()
 }
 
-fn touch_with(tab: BrowserTab, tool: Tool) {
+pub fn touch_with(tab: BrowserTab, tool: Tool) {
   press_with(tab, tool.title, 120, 10)
   tab.pointer_up()
   wait(50ms)

@@ -1,12 +1,10 @@
 // The results of trials.
-import fields
 import ./cups { Cup, ShelfId }
 import ./design { Design }
 import ./tally { Tally }
 
 // How a cup did, in milliliters. `held` is all that was left on it, in reach of the lip or not.
 pub data Report { cup: Text, drunk: Int, held: Int, floating: Int }
-pub Report is fields.Fields
 
 // What a line is about. Each trial of the person's own cup is a subject of its own.
 pub type Subject = ready_made(title: Text) | own(number: Int) | shelved(id: ShelfId)
@@ -14,7 +12,12 @@ pub type Subject = ready_made(title: Text) | own(number: Int) | shelved(id: Shel
 // `design` is the cup as it was tried.
 pub data Line { subject: Subject, design: Frozen<Design>, report: Report }
 
-pub type Logbook { pub readonly lines: List<Line> = [], own_trials: Int = 0 }
+// `trials` counts all that have been entered, and the latest one's line is the last.
+pub type Logbook {
+  pub readonly lines: List<Line> = [],
+  pub readonly trials: Int = 0,
+  own_trials: Int = 0,
+}
   // The lines can be compared, since each accounts for the same 200 mL.
   claim every line in @lines {
     line.report.drunk + line.report.held + line.report.floating == 200
@@ -34,8 +37,6 @@ pub type Logbook { pub readonly lines: List<Line> = [], own_trials: Int = 0 }
 
 pub fn Logbook.new() -> Logbook { Logbook {} }
 
-pub fn Logbook.reports(self) -> List<Report> { @lines.map(line => line.report) }
-
 // Whether another trial of this cup takes the line's place.
 pub spec fn Line.belongs_to(self, cup: Cup) -> Bool {
   match cup {
@@ -54,11 +55,13 @@ pub fn Logbook.record(edit self, cup: Cup, design: Design, figures: Tally) {
     and identical(line.design.value, design)
     and (line.report.drunk, line.report.floating) == (figures.drunk, figures.floating)
     and line.report.cup == if cup == :own { "My cup {old @own_trials + 1}" } else { cup.title() }
+  claim @trials == old @trials + 1
   claim @own_trials == old @own_trials + if cup == :own { 1 } else { 0 }
 
   // The earlier lines stay as they were, in order, but for that very cup's earlier line.
   claim identical(@lines[..@lines.size - 1], (old @lines).filter(line => not line.belongs_to(cup)))
 
+  @trials += 1
   if cup == :own { @own_trials += 1 }
   subject: Subject = match cup {
     :own => :own(@own_trials)
@@ -80,7 +83,7 @@ pub fn Logbook.record(edit self, cup: Cup, design: Design, figures: Tally) {
 
 // A shelved cup's line follows its name.
 pub fn Logbook.rename(edit self, id: ShelfId, name: Str) {
-  claim @own_trials == old @own_trials and @lines.size == old @lines.size
+  claim (@trials, @own_trials, @lines.size) == (old @trials, old @own_trials, old @lines.size)
   claim every at, was in old @lines {
     cup = if was.subject == :shelved(id) { name } else { was.report.cup }
     identical(@lines[at], Line { ..was, report: Report { ..was.report, cup } })

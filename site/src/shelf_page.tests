@@ -4,8 +4,8 @@ import shading { vec2 }
 import test_tabs { BrowserTab, css, open_blank_tab, open_tab, role, wait }
 import ./cups { Cup }
 import ./design { Design }
-import ./keeping { answer, is_showing, kept_cup, open_phone, questions }
-import ./viewer { drag, figures }
+import ./keeping { answer, is_showing, kept_cup, open_phone, questions, touch_with }
+import ./viewer { drag, figures, open_cabin }
 
 with test_tabs
 
@@ -149,4 +149,129 @@ test "a My cup that was kept before there was a shelf opens unchanged, beside an
 
   save_as(tab, "Old")
   expect names(tab) == ["Old"] and tab.stored(:local, "own-cup") == kept
+}
+
+// ## Scores and the logbook
+
+fn shelf(tab: BrowserTab) -> List<Text> { tab.texts(css(".choice")) }
+
+fn logbook(tab: BrowserTab) -> List<Text> { tab.texts(css(".log tbody tr")) }
+
+fn run_trial(tab: BrowserTab) {
+  tab.click("Run a trial")
+  wait(28500ms)
+}
+
+const good_score = "190 drunk, 10 held, 0 floating"
+const dry_score = "0 drunk, 200 held, 0 floating"
+
+test "a shelved cup's trial gives it one line, and a score that outlasts a reload" {
+  set_time_limit(10m)
+  tab = open_tab("/")
+  make_the_copy(tab)
+  own = kept_cup(tab)
+  save_as(tab, "Cup 1")
+  choose(tab, "Cup 1")
+  wait(27s)
+  expect shelf(tab) == ["Cup 1 No score yet"]
+  wait(1500ms)
+  expect shelf(tab) == ["Cup 1 {good_score}"] and logbook(tab) == ["Cup 1 190 10 0"]
+  run_trial(tab)
+  expect logbook(tab) == ["Cup 1 190 10 0"] and tab.count(css(".tried button")) == 0
+
+  tab.reload()
+  expect is_showing(tab, :teardrop) and logbook(tab).is_empty()
+  expect shelf(tab) == ["Cup 1 {good_score}"] and kept_cup(tab) == own
+}
+
+test "a line saves the cup as it was tried, which keeps its spout, whatever is done to a copy" {
+  set_time_limit(10m)
+  tab = open_tab("/")
+  make_the_copy(tab)
+  run_trial(tab)
+  move_the_lip(tab)
+  run_trial(tab)
+  save_as(tab, "Dry")
+  save_as(tab, "  Good  ", button: "Save to shelf: My cup 1")
+  expect shelf(tab) == ["Good {good_score}", "Dry {dry_score}"]
+  expect (kept_cup(tab).lip - vec2(130, 10)).length() < 0.2
+  click(tab, "Undo")
+  expect_refusal(tab, "Again", "This cup is already on the shelf, as Good.")
+
+  choose(tab, "Good")
+  touch(tab, "Squeeze", 120, 70)
+  run_trial(tab)
+  expect logbook(tab) == ["My cup 1 190 10 0", "Good 190 10 0", "My cup 2 0 200 0"]
+
+  touch_with(tab, :wall)
+  expect questions(tab) == ["Replace My cup with a copy of Good?"]
+  answer(tab, "Replace it")
+  tab.click("Erase")
+  drag(tab, (45.0, 26.0), (101.0, 40.0))
+  choose(tab, "Good")
+  wait(28500ms)
+  expect logbook(tab) == ["My cup 1 190 10 0", "Good 190 10 0", "My cup 2 0 200 0"]
+  expect shelf(tab) == ["Good {good_score}", "Dry {dry_score}"] and figures(tab).drunk == 190
+}
+
+test "a trial of My cup scores the cup that's saved during it, and one that's off scores none" {
+  set_time_limit(10m)
+  tab = open_cabin()
+  make_the_copy(tab)
+  tab.click("Run a trial")
+  wait(8s)
+  expect tab.is_visible("Two sips")
+  save_as(tab, "Cup 1")
+  wait(20500ms)
+  expect logbook(tab) == ["My cup 1 190 10 0"] and shelf(tab) == ["Cup 1 {good_score}"]
+
+  move_the_lip(tab)
+  save_as(tab, "Cup 2")
+  choose(tab, "Cup 2")
+  wait(4s)
+  click(tab, "Bump")
+  click(tab, "Start a new cup")
+  answer(tab, "Replace it")
+  tab.click("Wall")
+  box = [(53.0, 40.0), (63.0, 40.0), (63.0, 50.0), (53.0, 50.0), (53.0, 40.0)]
+  for k in 1..box.size { drag(tab, box[k - 1], box[k]) }
+  save_as(tab, "Cup 3")
+  choose(tab, "Cup 3")
+  wait(15200ms)
+  expect tab.has_text(css(".tests [role=status]"), "of the 200. Make it roomier")
+  expect shelf(tab) == ["Cup 1 {good_score}", "Cup 2 No score yet", "Cup 3 No score yet"]
+}
+
+fn open_with_own(cup: Design) -> BrowserTab {
+  tab = open_blank_tab()
+  tab.store(:local, "own-cup", json.encode(cup))
+  tab.visit("/")
+  click(tab, "My cup")
+  tab
+}
+
+test "a trial that ends while a cup is being named still scores it" {
+  set_time_limit(10m)
+  tab = open_with_own(Cup.waxed.design())
+  click(tab, "Run a trial")
+  click(tab, "Save to shelf")
+  tab.type("Name", "Wax")
+  wait(28500ms)
+  click(tab, "Save")
+  expect shelf(tab) == ["Wax 0 drunk, 0 held, 200 floating"]
+}
+
+test "a score that can't be stored is told of, and the next trial of the same cup gives it" {
+  set_time_limit(10m)
+  tab = open_with_own(Cup.waxed.design())
+  save_as(tab, "Wax")
+  tab.set_storage_full(true)
+  run_trial(tab)
+  trouble = "This browser couldn't store a score. Make room, and run that trial again."
+  expect shelf(tab) == ["Wax No score yet"] and tab.is_visible(trouble)
+
+  tab.set_storage_full(false)
+  click(tab, "Waxed cone")
+  wait(28500ms)
+  expect shelf(tab) == ["Wax 0 drunk, 0 held, 200 floating"] and not tab.is_visible(trouble)
 }

@@ -8,9 +8,11 @@ fn World.run(edit self, ticks: Int) {
   for _ in 0..ticks { @tick() }
 }
 
+fn World.reports(self) -> List<Report> { @log.lines.map(line => line.report) }
+
 fn World.finish_trial(edit self) -> Report {
   while @running is not none { @tick() }
-  report = @log.reports().last() else panic("the trial left no report")
+  report = @reports().last() else panic("the trial left no report")
   expect report.drunk + report.held + report.floating == 200
   report
 }
@@ -180,7 +182,7 @@ test "a sealed ring's trial is called off after 15 seconds, and uses up no numbe
   expect state.running is none and not state.is_pouring() and state.short_serving == 31
 
   state.run(2 * trial.sip_ticks)
-  expect state.figures() == Tally { served: 31, at_lip: 31 } and state.log.reports().is_empty()
+  expect state.figures() == Tally { served: 31, at_lip: 31 } and state.reports().is_empty()
 
   state.trace(:eraser, ring(8))
   expect state.short_serving == 31
@@ -220,7 +222,7 @@ test "a bump calls off a serving that's running long" {
   state.obey(:bump)
   state.run(11 * 60)
   expect state.running is none and state.figures().served == served < 200
-  expect state.log.reports().is_empty() and state.short_serving is none
+  expect state.reports().is_empty() and state.short_serving is none
 }
 
 // A sealed, bare box, whose right wall runs through (80, 45).
@@ -271,7 +273,7 @@ test "the pouch pours nothing on the very middle of a wall, and a trial there is
   state.run(15 * 60 - 1)
   expect state.running is not none
   state.tick()
-  expect state.running is none and state.short_serving == 0 and state.log.reports().is_empty()
+  expect state.running is none and state.short_serving == 0 and state.reports().is_empty()
 }
 
 test "a lip on a wall reaches both sides, like a straw through it" {
@@ -321,7 +323,7 @@ test "whatever the cup, its trial ends with a line that adds up to 200 mL, or a 
     state.tick()
   }
 
-  totals = state.log.reports().map(report => report.drunk + report.held + report.floating)
+  totals = state.reports().map(report => report.drunk + report.held + report.floating)
   if state.short_serving is some(taken) {
     expect totals.is_empty() and state.seconds() == 15 and state.figures().drunk == 0
     expect taken < 200 and state.figures().served - taken is 0 | 1
@@ -336,7 +338,7 @@ test "left alone, the world goes on to the next cup, even with the pointer over 
   state.obey(:point(:wall, vec2(20, 20)))
   state.run(29 * 60)
   expect state.shop.cup == :mug and state.running is not none
-  expect state.log.reports().map(report => report.cup) == ["Teardrop"]
+  expect state.reports().map(report => report.cup) == ["Teardrop"]
 }
 
 test "meddling calls a trial off, and leaves the drink where it is" {
@@ -371,12 +373,12 @@ test "any meddling calls a trial off, at any stage, up to its very last tick" {
       meddled.run(2)
       expect meddled.running is none and not meddled.is_touring and not meddled.is_pouring()
       expect meddled.room.liquid.served == served and meddled.short_serving is none
-      expect meddled.log.reports().is_empty()
+      expect meddled.reports().is_empty()
     }
   }
 
   state.tick()
-  expect state.log.reports().size == 1
+  expect state.reports().size == 1
 }
 
 test "a trial that's started in the middle of other things gives the usual figures" {
@@ -411,11 +413,11 @@ test "each trial of one's own cup adds a line, and a ready-made cup's replaces o
   second = state.finish_trial()
   expect first.cup == "My cup 1" and first.drunk > 0
   expect second == Report { cup: "My cup 2", drunk: 0, held: 0, floating: 200 }
-  expect state.log.reports() == [first, waxed, second]
+  expect state.reports() == [first, waxed, second]
 
   state.obey(:choose(:waxed))
   _ = state.finish_trial()
-  expect state.log.reports() == [first, second, waxed]
+  expect state.reports() == [first, second, waxed]
 }
 
 test "a line keeps the cup as it was tried, whatever becomes of it" {
@@ -599,7 +601,7 @@ test "a shelved cup is served at its own spout, and has one line, which no other
   state.tap(:squeeze, vec2(120, 70))
   state.obey(:run_trial)
   _ = state.finish_trial()
-  expect state.log.reports() == [second, first] and second.floating == 200
+  expect state.reports() == [second, first] and second.floating == 200
 }
 
 test "changing a shelved cup asks first, and changes only a copy" {
@@ -629,7 +631,7 @@ test "a shelved cup's line and its question follow a rename, and its trial goes 
 
   state.tap(:wall, vec2(120, 10))
   state.rename("a", "Best")
-  expect state.log.reports().map(report => report.cup) == ["Best"]
+  expect state.reports().map(report => report.cup) == ["Best"]
   expect state.question == Replacement.copy_of(shelved("a", "Best", :teardrop))
 }
 

@@ -1,8 +1,11 @@
 // The panel beside the picture: where the drink is, ways to test the cup, and how past cups did.
+import fields
 import icons { Icon }
 import extra/data_table
 import ../grid { Side }
+import ../logbook { Line, Report }
 import ./session
+import ./shelving
 
 pub view Figures() {
   live figures = session.status.figures
@@ -97,30 +100,63 @@ view ThrustPicker() {
   </div>
 }
 
+// Two lines may have the same name, so the table tells them apart by `id`.
+data LogRow { id: Text, cup: Text, drunk: Int, held: Int, floating: Int }
+LogRow is fields.Fields
+
+fn id_of(line: Line) -> Text {
+  match line.subject {
+    :ready_made(title) => "ready-made {title}"
+    :own(number) => "own {number}"
+    :shelved(id) => "shelved {id}"
+  }
+}
+
+fn row_for(line: Line) -> LogRow {
+  Report { cup, drunk, held, floating } = line.report
+  LogRow { id: id_of(line), cup, drunk, held, floating }
+}
+
 pub view Log() {
-  live reports = session.status.log.reports()
+  live rows = session.status.log.lines.map(row_for)
   live columns = [
     data_table.column("cup", "Cup", width: 96),
     data_table.column("drunk", "Drunk", width: 66, numeric: true),
     data_table.column("held", "Held", width: 54, numeric: true),
     data_table.column("floating", "Floating", width: 72, numeric: true),
   ]
-  live table = data_table.table(
-    @reports,
-    report => report.cup,
-    @columns,
-    default_sort: "-drunk",
-    is_paged: false,
-  )
+  live table =
+    data_table.table(@rows, row => row.id, @columns, default_sort: "-drunk", is_paged: false)
 
   <section class="log">
     <h2>"Logbook"</h2>
-    if @reports.is_empty() {
+    if @rows.is_empty() {
       <p class="muted">
         "Each finished trial is entered here. Can a cup of yours beat the teardrop?"
       </p>
     } else {
-      <data_table.Table table={@table} label="Trials, in milliliters" cards={false}/>
+      <data_table.Table table={@table} label="Trials, in milliliters" cards={false}>
+        view cell(row, field) {
+          if field == "cup" { <LogName row={row}/> } else { "{@table.cell_text(row, field)}" }
+        }
+      </data_table.Table>
     }
   </section>
+}
+
+view LogName(row: LogRow) {
+  <div class="tried">
+    <span class="name">{row.cup}</span>
+    if session.status.log.lines.first_where(line => id_of(line) == row.id) is some(line)
+        and line.subject is :own(_) {
+      <button
+        class="ghost icon small"
+        aria-label="Save to shelf: {row.cup}"
+        data-tip="Save to shelf"
+        on.click={shelving.ask_to_save(line.design.value)}
+      >
+        <Icon name={icons.bookmark_plus}/>
+      </button>
+    }
+  </div>
 }

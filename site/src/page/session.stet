@@ -74,10 +74,15 @@ task play {
     // A hidden tab gets no frames, and a slow machine can't catch up, so the gap is limited.
     unspent = min(unspent + (now - last_frame) / 1000.0, 2.25 * tick_seconds)
     last_frame = now
+    trials = state.log.trials
     while unspent >= tick_seconds {
       state.tick()
       extras.follow(state)
       unspent -= tick_seconds
+    }
+
+    if state.log.trials > trials and state.log.lines.last() is some(line) {
+      shelving.give_score(line)
     }
 
     @status = status_of(state)

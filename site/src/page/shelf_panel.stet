@@ -18,6 +18,7 @@ pub view Shelf() {
         </button>
       }
     </header>
+    if shelving.trouble is some(trouble) { <p class="warning" role="alert">{trouble}</p> }
     if @ranked.is_empty() {
       <p class="muted">"Save My cup here to keep it, with its score, while you try other ideas."</p>
     } else {

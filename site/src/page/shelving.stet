@@ -13,6 +13,9 @@ pub var shelf = shelf_store.load()
 pub var naming: Naming? = none
 pub var refusal: Refusal? = none
 
+// What went wrong outside any dialog, if the last such change couldn't be stored.
+pub var trouble: Text? = none
+
 live other_tabs = storage.watch(shelf_store.prefix, on.outside_change: look_again())
 
 pub fn look_again() { @shelf = shelf_store.load(@shelf) }
@@ -36,5 +39,16 @@ pub fn give_name(typed: Str, lines: [Line]) {
   }
 
   stop_naming()
+  look_again()
+}
+
+pub fn give_score(line: Line) {
+  look_again()
+  shelf_store.give_score(@shelf, line) catch _ {
+    @trouble = "This browser couldn't store a score. Make room, and run that trial again."
+    return
+  }
+
+  @trouble = none
   look_again()
 }
