@@ -1,4 +1,5 @@
 // The page's layout.
+import widgets/dialog
 import widgets/shortcuts { Command }
 import widgets/tabs
 import widgets/tooltips
@@ -9,7 +10,11 @@ import ./page/session
 import ./page/shelf_panel
 import ./page/shelving
 import ./page/stage
+import ./shelf_store
 import ./world { Order }
+
+// A cup leaves the shelf only when the person has been asked, and says so.
+claim before shelf_store.remove(_) { dialog.confirm returned true }
 
 type Shortcut = give(Order) | pick_up(Tool)
 
@@ -66,6 +71,7 @@ view Page() {
     </aside>
     if session.status.question is some(replacement) { <stage.Question replacement={replacement}/> }
     if shelving.naming is some(naming) { <shelf_panel.NameDialog naming={naming}/> }
+    <dialog.ConfirmDialog/>
     <tooltips.Tooltips/>
   </main>
 }

@@ -275,3 +275,146 @@ test "a score that can't be stored is told of, and the next trial of the same cu
   wait(28500ms)
   expect shelf(tab) == ["Wax 0 drunk, 0 held, 200 floating"] and not tab.is_visible(trouble)
 }
+
+// ## Renaming and removing
+
+fn rename(tab: BrowserTab, name: Str, new_name: Str) {
+  click(tab, "Rename {name}")
+  expect tab.value("Name") == name
+  give_name(tab, new_name)
+}
+
+fn remove(tab: BrowserTab, name: Str) {
+  click(tab, "Remove {name}")
+  expect questions(tab) == ["Remove {name} from the shelf?"]
+  answer(tab, "Remove it")
+}
+
+// Its shelf has Good and Dry, and My cup is the same as Dry.
+fn open_with_two_cups() -> BrowserTab {
+  tab = open_tab("/")
+  make_the_copy(tab)
+  save_as(tab, "Good")
+  move_the_lip(tab)
+  save_as(tab, "Dry")
+  tab
+}
+
+test "a cup is renamed by the same rules, and may change only its name's case" {
+  set_time_limit(5m)
+  tab = open_with_two_cups()
+  rename(tab, "Good", "dry")
+  expect reasons(tab) == ["There's already a cup called Dry."]
+  tab.set_storage_full(true)
+  give_name(tab, "Better")
+  expect reasons(tab) == [no_storage] and names(tab) == ["Good", "Dry"]
+
+  tab.set_storage_full(false)
+  give_name(tab, " GOOD ")
+  tab.reload()
+  expect names(tab) == ["GOOD", "Dry"]
+}
+
+test "saving, renaming and removing leave the trial, the drink, My cup and Undo alone" {
+  set_time_limit(5m)
+  tab = open_with_two_cups()
+  own = kept_cup(tab)
+  tab.click("Run a trial")
+  wait(4s)
+  tab.set_storage_full(true)
+  remove(tab, "Dry")
+  tab.set_storage_full(false)
+  save_as(tab, "Again")
+  rename(tab, "Again", "Still dry")
+  expect names(tab) == ["Good", "Still dry"] and kept_cup(tab) == own
+  expect tab.is_visible("Letting it find its shape") and figures(tab).served == 200
+
+  click(tab, "Undo")
+  expect kept_cup(tab).lip == vec2(101, 45) and names(tab) == ["Good", "Still dry"]
+}
+
+test "the shelf works by keyboard, and keeping a cup is the default" {
+  set_time_limit(5m)
+  tab = open_with_two_cups()
+  for key in ["tab", "enter"] { tab.press(key) }
+  wait(50ms)
+  expect tab.has_text(css(".lesson"), "This is Good")
+  for key in ["tab", "enter", "x", "enter"] { tab.press(key) }
+  expect names(tab) == ["x", "Dry"] and tab.is_focused("Rename x")
+
+  tab.press("tab")
+  for key in ["enter", "escape"] {
+    tab.press("enter")
+    expect tab.is_focused("Keep it")
+    tab.press(key)
+    expect names(tab) == ["x", "Dry"] and tab.is_focused("Remove x")
+  }
+
+  for key in ["enter", "tab", "enter"] { tab.press(key) }
+  wait(50ms)
+  expect names(tab) == ["Dry"] and is_showing(tab, :own) and tab.is_focused(css("#shelf"))
+}
+
+// ## Two tabs
+
+test "two tabs share a shelf, and each follows the other's scores, renaming and removing" {
+  set_time_limit(10m)
+  (first, second) = (open_tab("/"), open_tab("/"))
+  make_the_copy(first)
+  save_as(first, "Cup 1")
+  click(second, "My cup")
+  move_the_lip(second)
+  save_as(second, "Cup 2")
+  expect names(first) == names(second) == ["Cup 1", "Cup 2"]
+
+  choose(first, "Cup 1")
+  rename(second, "Cup 1", "Best")
+  wait(28500ms)
+  expect logbook(first) == ["Best 190 10 0"]
+  expect shelf(first) == shelf(second) == ["Best {good_score}", "Cup 2 No score yet"]
+
+  click(first, "Run a trial")
+  remove(second, "Best")
+  expect is_showing(first, :own) and first.is_visible("Run a trial")
+  expect logbook(first) == ["Best 190 10 0"]
+
+  rename(first, "Cup 2", "Best")
+  choose(first, "Best")
+  wait(28500ms)
+  expect logbook(first) == ["Best 190 10 0", "Best 0 200 0"] and logbook(second).is_empty()
+
+  // A hidden tab's line still ends up with the last name that its cup had.
+  first.hide()
+  rename(second, "Best", "Worst")
+  remove(second, "Worst")
+  first.show()
+  wait(50ms)
+  expect logbook(first) == ["Best 190 10 0", "Worst 0 200 0"] and is_showing(first, :own)
+}
+
+test "what another tab does while a name is being typed still counts" {
+  set_time_limit(5m)
+  first = open_with_two_cups()
+  second = open_tab("/")
+  click(first, "Rename Good")
+  rename(second, "Dry", "Best")
+  give_name(first, "best")
+  expect reasons(first) == ["There's already a cup called Best."]
+
+  remove(second, "Good")
+  expect questions(first).is_empty() and names(first) == ["Best"]
+}
+
+test "a tab that slept through a removal doesn't draw on My cup in the removed cup's place" {
+  set_time_limit(5m)
+  tab = open_with_two_cups()
+  own = kept_cup(tab)
+  choose(tab, "Good")
+  for key in tab.stored_keys(:local) {
+    if key.starts_with("shelf/") { tab.store(:local, key, none, is_heard: false) }
+  }
+
+  touch_with(tab, :eraser)
+  expect names(tab).is_empty() and questions(tab).is_empty()
+  expect is_showing(tab, :own) and kept_cup(tab) == own
+}

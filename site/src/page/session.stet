@@ -95,7 +95,11 @@ task play {
 
 fn pass_on_orders(edit state: World) {
   // A tab that the browser had frozen may not have heard another's save.
-  if @orders.any(order => order is not :point(..)) { @own_cup.read_again() }
+  if @orders.any(order => order is not :point(..)) {
+    @own_cup.read_again()
+    shelving.look_again()
+  }
+
   if replace(edit @is_changed_elsewhere, false) { state.adopt(@own_cup.value) }
   for order in replace(edit @orders, []) {
     state.obey(order)
@@ -103,6 +107,14 @@ fn pass_on_orders(edit state: World) {
     // A stroke is saved when it ends, whichever order ends it.
     if order is :point(..) or state.pointer.is_pressed() { continue }
     if state.shop.own != @own_cup.value { @own_cup.set(state.shop.own) }
+  }
+
+  // This comes after the orders, or a touch that was meant for a removed cup would land on My cup.
+  for news in shelving.take_news() {
+    match news {
+      :renamed(id, name) => state.rename(id, name)
+      :removed(id) => state.take_away(id)
+    }
   }
 
   if replace(edit @is_asked_to_save, false) { shelving.ask_to_save(state.shop.own) }

@@ -51,15 +51,39 @@ view Place(cup: Shelved) {
         }
       </small>
     </button>
+    <button
+      class="ghost icon small"
+      aria-label="Rename {cup.name}"
+      data-tip="Rename"
+      on.click={shelving.ask_to_rename(cup)}
+    >
+      <Icon name={icons.text_cursor_input}/>
+    </button>
+    <button
+      class="ghost icon small"
+      aria-label="Remove {cup.name}"
+      data-tip="Remove"
+      on.click={shelving.ask_to_remove(cup.id, cup.name)}
+    >
+      <Icon name={icons.trash}/>
+    </button>
   </li>
 }
 
 pub view NameDialog(naming: Naming) {
-  var typed = shelving.shelf.suggested_name()
+  var typed = match naming {
+    :new_cup(_) => shelving.shelf.suggested_name()
+    :shelved_cup(_, name) => name
+  }
 
   <dialog.Dialog class="naming" aria-labelledby="naming" on.close={shelving.stop_naming()}>
     <form on.submit={shelving.give_name(@typed, session.status.log.lines)}>
-      <h2 id="naming">"Save this cup to the shelf"</h2>
+      <h2 id="naming">
+        match naming {
+          :new_cup(_) => "Save this cup to the shelf"
+          :shelved_cup(_, name) => "Rename {name}"
+        }
+      </h2>
       <label>
         "Name"
         <input autofocus autocomplete="off" value={edit @typed} on.mount={element.select()}/>
