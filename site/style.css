@@ -73,13 +73,19 @@ progress { width: 100%; height: 0.3rem; }
 /* The shelf */
 .shelf { grid-template-columns: minmax(0, 1fr); }
 .shelf header { display: flex; align-items: center; justify-content: space-between; min-height: 2rem; }
-.shelf ol { display: grid; gap: 0.25rem; margin: 0 -0.4rem; padding: 0; list-style: none; }
-.shelf li { display: flex; align-items: center; min-width: 0; }
-.choice { display: grid; flex: 1; align-items: center; min-width: 0; padding: 0.3rem 0.4rem; border-radius: 0.5rem; text-align: start; }
+.shelf ol { margin: 0 -0.4rem; padding: 0; list-style: none; }
+.shelf li { display: grid; grid-template-columns: minmax(0, 1fr) auto; align-items: center; gap: 0 0.25rem; padding: 0.25rem 0; border-top: 1px solid var(--line); }
+.choice { display: grid; grid-template-columns: auto minmax(0, 1fr); align-items: center; gap: 0 0.6rem; min-width: 0; padding: 0.3rem 0.4rem; border-radius: 0.5rem; text-align: start; }
+.choice, .sketch { grid-row: span 2; }
 .choice:hover { background: #18233a; }
 .choice[aria-current=true] { background: var(--line); box-shadow: inset 0 0 0 1px #5d7199; }
-.choice .name { font-weight: 600; }
-.choice .score { color: #c9d4e6; font-variant-numeric: tabular-nums; }
+.choice .name { align-self: end; font-weight: 600; }
+.choice .score { align-self: start; color: #c9d4e6; }
+.choice .sketch { width: 5rem; height: auto; border-radius: 0.3rem; background: var(--space); }
+.sketch circle { fill: none; stroke: #ff7a90; stroke-width: 3; }
+.coat-bare { fill: #c9d4e6; }
+.coat-loving { fill: #3ee6a8; }
+.coat-shedding { fill: #ffa53d; }
 
 /* A name is shown just as it was typed, however wide that is. */
 .name, .lesson, dialog h2, dialog p { white-space: pre-wrap; overflow-wrap: anywhere; }

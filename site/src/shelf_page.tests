@@ -5,6 +5,8 @@ import test_tabs { BrowserTab, css, open_blank_tab, open_tab, role, wait }
 import ./cups { Cup }
 import ./design { Design }
 import ./keeping { answer, is_showing, kept_cup, open_phone, questions, touch_with }
+import ./shelf { Score, Shelved }
+import ./sketch
 import ./viewer { drag, figures, open_cabin }
 
 with test_tabs
@@ -153,9 +155,15 @@ test "a My cup that was kept before there was a shelf opens unchanged, beside an
 
 // ## Scores and the logbook
 
-fn shelf(tab: BrowserTab) -> List<Text> { tab.texts(css(".choice")) }
+fn places(tab: BrowserTab) -> List<Text> { tab.texts(css(".choice")) }
 
 fn logbook(tab: BrowserTab) -> List<Text> { tab.texts(css(".log tbody tr")) }
+
+// Where the lip is in the picture of the shelf's nth cup, to the nearest cell.
+fn pictured_lip(tab: BrowserTab, nth: Int) -> List<F64?> {
+  ring = css(".shelf li:nth-child({nth}) .sketch circle")
+  ["cx", "cy"].map(axis => tab.attribute(ring, axis)?.to_float()?.round())
+}
 
 fn run_trial(tab: BrowserTab) {
   tab.click("Run a trial")
@@ -173,15 +181,15 @@ test "a shelved cup's trial gives it one line, and a score that outlasts a reloa
   save_as(tab, "Cup 1")
   choose(tab, "Cup 1")
   wait(27s)
-  expect shelf(tab) == ["Cup 1 No score yet"]
+  expect places(tab) == ["Cup 1 No score yet"]
   wait(1500ms)
-  expect shelf(tab) == ["Cup 1 {good_score}"] and logbook(tab) == ["Cup 1 190 10 0"]
+  expect places(tab) == ["Cup 1 {good_score}"] and logbook(tab) == ["Cup 1 190 10 0"]
   run_trial(tab)
   expect logbook(tab) == ["Cup 1 190 10 0"] and tab.count(css(".tried button")) == 0
 
   tab.reload()
   expect is_showing(tab, :teardrop) and logbook(tab).is_empty()
-  expect shelf(tab) == ["Cup 1 {good_score}"] and kept_cup(tab) == own
+  expect places(tab) == ["Cup 1 {good_score}"] and kept_cup(tab) == own
 }
 
 test "a line saves the cup as it was tried, which keeps its spout, whatever is done to a copy" {
@@ -193,7 +201,8 @@ test "a line saves the cup as it was tried, which keeps its spout, whatever is d
   run_trial(tab)
   save_as(tab, "Dry")
   save_as(tab, "  Good  ", button: "Save to shelf: My cup 1")
-  expect shelf(tab) == ["Good {good_score}", "Dry {dry_score}"]
+  expect places(tab) == ["Good {good_score}", "Dry {dry_score}"]
+  expect pictured_lip(tab, 1) == [101.0, 45.0] and pictured_lip(tab, 2) == [130.0, 10.0]
   expect (kept_cup(tab).lip - vec2(130, 10)).length() < 0.2
   click(tab, "Undo")
   expect_refusal(tab, "Again", "This cup is already on the shelf, as Good.")
@@ -208,10 +217,17 @@ test "a line saves the cup as it was tried, which keeps its spout, whatever is d
   answer(tab, "Replace it")
   tab.click("Erase")
   drag(tab, (45.0, 26.0), (101.0, 40.0))
+  expect kept_cup(tab).strokes.any(stroke => stroke.brush == :eraser)
   choose(tab, "Good")
   wait(28500ms)
   expect logbook(tab) == ["My cup 1 190 10 0", "Good 190 10 0", "My cup 2 0 200 0"]
-  expect shelf(tab) == ["Good {good_score}", "Dry {dry_score}"] and figures(tab).drunk == 190
+  expect places(tab) == ["Good {good_score}", "Dry {dry_score}"] and figures(tab).drunk == 190
+
+  // Good's picture is still the whole Teardrop's.
+  tab.reload()
+  for patch in sketch.patches(Cup.teardrop.design()) {
+    expect tab.attribute(css(".shelf li:first-child .coat-{patch.coat.name}"), "d") == patch.path
+  }
 }
 
 test "a trial of My cup scores the cup that's saved during it, and one that's off scores none" {
@@ -223,7 +239,7 @@ test "a trial of My cup scores the cup that's saved during it, and one that's of
   expect tab.is_visible("Two sips")
   save_as(tab, "Cup 1")
   wait(20500ms)
-  expect logbook(tab) == ["My cup 1 190 10 0"] and shelf(tab) == ["Cup 1 {good_score}"]
+  expect logbook(tab) == ["My cup 1 190 10 0"] and places(tab) == ["Cup 1 {good_score}"]
 
   move_the_lip(tab)
   save_as(tab, "Cup 2")
@@ -239,7 +255,7 @@ test "a trial of My cup scores the cup that's saved during it, and one that's of
   choose(tab, "Cup 3")
   wait(15200ms)
   expect tab.has_text(css(".tests [role=status]"), "of the 200. Make it roomier")
-  expect shelf(tab) == ["Cup 1 {good_score}", "Cup 2 No score yet", "Cup 3 No score yet"]
+  expect places(tab) == ["Cup 1 {good_score}", "Cup 2 No score yet", "Cup 3 No score yet"]
 }
 
 fn open_with_own(cup: Design) -> BrowserTab {
@@ -258,7 +274,7 @@ test "a trial that ends while a cup is being named still scores it" {
   tab.type("Name", "Wax")
   wait(28500ms)
   click(tab, "Save")
-  expect shelf(tab) == ["Wax 0 drunk, 0 held, 200 floating"]
+  expect places(tab) == ["Wax 0 drunk, 0 held, 200 floating"]
 }
 
 test "a score that can't be stored is told of, and the next trial of the same cup gives it" {
@@ -268,12 +284,12 @@ test "a score that can't be stored is told of, and the next trial of the same cu
   tab.set_storage_full(true)
   run_trial(tab)
   trouble = "This browser couldn't store a score. Make room, and run that trial again."
-  expect shelf(tab) == ["Wax No score yet"] and tab.is_visible(trouble)
+  expect places(tab) == ["Wax No score yet"] and tab.is_visible(trouble)
 
   tab.set_storage_full(false)
   click(tab, "Waxed cone")
   wait(28500ms)
-  expect shelf(tab) == ["Wax 0 drunk, 0 held, 200 floating"] and not tab.is_visible(trouble)
+  expect places(tab) == ["Wax 0 drunk, 0 held, 200 floating"] and not tab.is_visible(trouble)
 }
 
 // ## Renaming and removing
@@ -371,7 +387,7 @@ test "two tabs share a shelf, and each follows the other's scores, renaming and 
   rename(second, "Cup 1", "Best")
   wait(28500ms)
   expect logbook(first) == ["Best 190 10 0"]
-  expect shelf(first) == shelf(second) == ["Best {good_score}", "Cup 2 No score yet"]
+  expect places(first) == places(second) == ["Best {good_score}", "Cup 2 No score yet"]
 
   click(first, "Run a trial")
   remove(second, "Best")
@@ -417,4 +433,85 @@ test "a tab that slept through a removal doesn't draw on My cup in the removed c
   touch_with(tab, :eraser)
   expect names(tab).is_empty() and questions(tab).is_empty()
   expect is_showing(tab, :own) and kept_cup(tab) == own
+}
+
+// ## A full shelf
+
+// Its shelf has "Cup 1" to "Cup 12", the first seven of which are like the ready-made cups.
+fn fill_shelf(tab: BrowserTab) {
+  for number in 1..=12 {
+    like = cups.ready_made[(number - 1) % 7].design()
+    design = Frozen.of(if number <= 7 { like } else { Design { ..like, lip: vec2(130, 10) } })
+    score = Score { drunk: 0, held: 100, floating: 100 }
+    cup = Shelved { id: "{number}", turn: number, name: "Cup {number}", design, score }
+    tab.store(:local, "shelf/cup/{number}", json.encode(cup))
+  }
+
+  wait(50ms)
+}
+
+test "a thirteenth cup is refused, until one is removed, whose name is then suggested" {
+  set_time_limit(5m)
+  tab = open_tab("/")
+  fill_shelf(tab)
+  make_the_copy(tab)
+  expect_refusal(tab, "Cup 13", "The shelf is full, with 12 cups. Remove one first.")
+  click(tab, "Remove Cup 3")
+  tab.press("escape")
+  expect questions(tab).is_empty() and names(tab) == List.filled_by(12, at => "Cup {at + 1}")
+
+  remove(tab, "Cup 3")
+  click(tab, "Save to shelf")
+  expect tab.value("Name") == "Cup 3"
+  click(tab, "Save")
+  expect names(tab).size == 12 and names(tab)[11] == "Cup 3"
+}
+
+fn expect_on_screen(tab: BrowserTab, target: Str) {
+  box = tab.bounding_box(target)
+  expect box.x >= 0 and box.x + box.width <= 390 and box.y > -1 and box.y + box.height <= 800
+  expect not tab.overflows_horizontally(target) and not tab.overflows_horizontally(css("html"))
+}
+
+test "on a phone, each of twelve cups can be seen, chosen, given the widest name and removed" {
+  set_time_limit(5m)
+  tab = open_phone(390, 800)
+  fill_shelf(tab)
+  expect tab.bounding_boxes(css(".sketch")).count(box => box.width >= 64) == 12
+  for number in reverse 1..=12 {
+    tab.tap(css(".shelf .name", text: "Cup {number}"))
+    wait(50ms)
+    expect tab.has_text(css(".lesson"), "This is Cup {number},")
+    expect_on_screen(tab, css("canvas"))
+
+    wide = "W".repeat(24)
+    rename(tab, "Cup {number}", wide)
+    tab.scroll_by("Rename {wide}", 0, 200)
+    expect_on_screen(tab, css(".shelf li:last-child"))
+    tab.tap("Remove {wide}")
+    expect_on_screen(tab, css("dialog"))
+    answer(tab, "Remove it")
+    expect names(tab).size == number - 1
+  }
+}
+
+test "the tour leaves the shelf out, and scores only the cups that are the same as its own" {
+  set_time_limit(15m)
+  tab = open_tab("/")
+  fill_shelf(tab)
+  wait(7 * 28s + 1s)
+  expect is_showing(tab, :teardrop) and tab.is_visible("Stop the trial")
+  tab.hover(css(".log h2"))
+  expect logbook(tab) == [
+    "Teardrop 190 10 0",
+    "Nautilus 188 12 0",
+    "Scallop 187 13 0",
+    "Painted straw 142 58 0",
+    "Earth mug 0 58 142",
+    "Trumpet 0 200 0",
+    "Waxed cone 0 0 200",
+  ]
+  expect names(tab) == [1, 5, 3, 7, 2, 4, 6, 8, 9, 10, 11, 12].map(number => "Cup {number}")
+  expect places(tab)[4] == "Cup 2 0 drunk, 58 held, 142 floating"
+  expect places(tab)[7] == "Cup 8 0 drunk, 100 held, 100 floating"
 }

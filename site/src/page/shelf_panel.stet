@@ -2,7 +2,11 @@
 import browser
 import icons { Icon }
 import widgets/dialog
+import ../cabin
+import ../design { Design }
+import ../grid
 import ../shelf { Shelved }
+import ../sketch
 import ./session
 import ./shelving { Naming }
 
@@ -42,6 +46,7 @@ view Place(cup: Shelved) {
       aria-current={session.status.cup.shelf_id() == cup.id}
       on.click={choose()}
     >
+      <Sketch cup={cup.design.value}/>
       <span class="name">{cup.name}</span>
       <small class="score">
         if cup.score is some(score) {
@@ -68,6 +73,16 @@ view Place(cup: Shelved) {
       <Icon name={icons.trash}/>
     </button>
   </li>
+}
+
+view Sketch(cup: Design) {
+  // A large drawing is slow to go over, and a shelved one never changes, so that's done just once.
+  var patches = sketch.patches(cup)
+
+  <svg class="sketch" viewBox="0 0 {grid.width} {grid.height}" aria-hidden="true">
+    for patch in @patches { <path class="coat-{patch.coat.name}" d={patch.path}/> }
+    <circle cx={F64(cup.lip.x)} cy={F64(cup.lip.y)} r={F64(cabin.lip_radius) + 1.5}/>
+  </svg>
 }
 
 pub view NameDialog(naming: Naming) {
