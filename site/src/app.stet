@@ -16,6 +16,17 @@ import ./world { Order }
 // A cup leaves the shelf only when the person has been asked, and says so.
 claim before shelf_store.remove(_) { dialog.confirm returned true }
 
+// Nothing goes around the shelf's own ways of writing, whose claims keep each cup as it was saved.
+claim never uses Storage.set except [
+  shelf_store.add,
+  shelf_store.rename,
+  shelf_store.write_score,
+  shelf_store.remove,
+  session.keep_own_cup,
+]
+
+claim never uses shelf_store.write_score except [shelf_store.give_score]
+
 type Shortcut = give(Order) | pick_up(Tool)
 
 fn all_shortcuts() -> List<Command<Shortcut>> {

@@ -33,12 +33,12 @@ pub type Cabin {
   // The liquid feels the walls that are there now.
   claim every cell: Cell { @ground.is_open[cell] == @walls.is_open(cell) }
 
-// It has just this cup in it, with no drink and no thrust.
-pub spec fn Cabin.is_fresh(self, cup: Design) -> Bool {
-  identical((@walls, @lip, @spout), (Vessel(cup.strokes), cup.lip, cup.spout))
-    and @liquid.served == 0
-    and @thrust is none
+// It has just this cup in it, and no thrust.
+pub spec fn Cabin.holds(self, cup: Design) -> Bool {
+  identical((@walls, @lip, @spout), (Vessel(cup.strokes), cup.lip, cup.spout)) and @thrust is none
 }
+
+pub spec fn Cabin.is_fresh(self, cup: Design) -> Bool { @holds(cup) and @liquid.served == 0 }
 
 pub fn Cabin.new(cup: Design) -> Cabin {
   claim result.is_fresh(cup)

@@ -65,6 +65,8 @@ pub type World {
       and @room.liquid.served <= trial.serving
       and (now.stage == :serving or @room.liquid.served == trial.serving)
   }
+  // From start to finish, a trial has just the cup on show in its cabin, and no thrust.
+  claim @running is none or @room.holds(@shop.design())
   // A stroke is only ever under way on the person's own cup.
   claim @shop.cup == :own or not (@pointer.is_pressed() and @pointer.tool.changes_the_cup())
 
@@ -206,7 +208,7 @@ pub fn World.take_away(edit self, id: ShelfId) {
 fn World.choose(edit self, cup: Cup) {
   proved require not @pointer.is_pressed()
 
-  @shop.cup = cup
+  (@shop.cup, @running) = (cup, none)
   @start_trial()
   if cup == :own { @running = none }
 }
@@ -257,6 +259,10 @@ pub fn World.tick(edit self) {
   claim every line in old @log.lines {
     line.belongs_to(old @shop.cup) or any kept in @log.lines { identical(kept, line) }
   }
+
+  // A new line keeps the cup that was tried, so its score can go to no other.
+  claim identical(@log, old @log)
+    or (@log.lines.last() is some(line) and identical(line.design.value, (old @shop).design()))
 
   // The person's own cup doesn't change by itself while it's out of sight.
   claim if old @shop.cup != :own { @shop.keeps_cup_of(old @shop) }

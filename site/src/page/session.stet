@@ -4,6 +4,7 @@ import gpu
 import graphics
 import storage
 import ../cups { Cup }
+import ../design { Design }
 import ../grid { Side }
 import ../hand { Tool }
 import ../logbook { Logbook }
@@ -106,7 +107,7 @@ fn pass_on_orders(edit state: World) {
 
     // A stroke is saved when it ends, whichever order ends it.
     if order is :point(..) or state.pointer.is_pressed() { continue }
-    if state.shop.own != @own_cup.value { @own_cup.set(state.shop.own) }
+    keep_own_cup(state.shop.own)
   }
 
   // This comes after the orders, or a touch that was meant for a removed cup would land on My cup.
@@ -121,6 +122,10 @@ fn pass_on_orders(edit state: World) {
 
   // The tool can change while the pointer is still.
   state.obey(:point(@tool, state.pointer.place))
+}
+
+fn keep_own_cup(own: Design) {
+  if own != @own_cup.value { @own_cup.set(own) }
 }
 
 fn status_of(state: World) -> Status {
