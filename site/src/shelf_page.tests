@@ -421,15 +421,30 @@ test "what another tab does while a name is being typed still counts" {
   expect questions(first).is_empty() and names(first) == ["Best"]
 }
 
+// Takes every cup off the shelf, as another tab might while this one is frozen.
+fn empty_unheard(tab: BrowserTab) {
+  for key in tab.stored_keys(:local) {
+    if key.starts_with("shelf/") { tab.store(:local, key, none, is_heard: false) }
+  }
+}
+
+test "a tab that slept through a change to the shelf catches up when it's shown" {
+  set_time_limit(5m)
+  tab = open_with_two_cups()
+  choose(tab, "Good")
+  tab.hide()
+  empty_unheard(tab)
+  tab.show()
+  wait(50ms)
+  expect names(tab).is_empty() and is_showing(tab, :own)
+}
+
 test "a tab that slept through a removal doesn't draw on My cup in the removed cup's place" {
   set_time_limit(5m)
   tab = open_with_two_cups()
   own = kept_cup(tab)
   choose(tab, "Good")
-  for key in tab.stored_keys(:local) {
-    if key.starts_with("shelf/") { tab.store(:local, key, none, is_heard: false) }
-  }
-
+  empty_unheard(tab)
   touch_with(tab, :eraser)
   expect names(tab).is_empty() and questions(tab).is_empty()
   expect is_showing(tab, :own) and kept_cup(tab) == own

@@ -26,6 +26,14 @@ var news: List<News> = []
 
 live other_tabs = storage.watch(shelf_store.prefix, on.outside_change: look_again())
 
+// A tab that the browser had frozen may not have heard another's changes.
+task catch_up {
+  loop {
+    await Window.wait_for(["visibilitychange", "pageshow"])
+    look_again()
+  }
+}
+
 pub fn look_again() {
   now = shelf_store.load(@shelf)
   for was in @shelf.cups {
