@@ -661,7 +661,15 @@ fn picked(pick: Pick) -> Cup {
   (cups.ready_made + [Cup.own, shelved("a", "Good", :mug)])[pick]
 }
 
-type Use = give(Plain) | take_up(Pick) | point(Tool, u8, u8) | tap(Tool, u8, u8) | adopt(Pick)
+type Use =
+  | give(Plain)
+  | take_up(Pick)
+  | point(Tool, u8, u8)
+  | tap(Tool, u8, u8)
+  | adopt(Pick)
+  | rename
+  | take_away
+
 type Plain = press | release | undo | redo | clear | keep | replace | run_trial | mop
 
 table order_of(plain: Plain) -> Order {
@@ -683,6 +691,8 @@ test "whatever is done, the cup in the cabin is the one that a trial would try" 
       :give(plain) => state.obey(order_of(plain))
       :take_up(pick) => state.obey(:choose(picked(pick)))
       :adopt(pick) => state.adopt(picked(pick).design())
+      :rename => state.rename("a", "Best")
+      :take_away => state.take_away("a")
       :point(tool, x, y) => state.obey(:point(tool, vec2(F32(x) * 0.6 - 4, F32(y) * 0.4 - 4)))
       :tap(tool, x, y) => state.tap(tool, vec2(F32(x) * 0.6 - 4, F32(y) * 0.4 - 4))
     }
