@@ -224,8 +224,8 @@ fn Cabin.room_to_pour(self, cell: Cell) -> Amount {
   (full * 11 / 10 - @ground.taken[cell] - @liquid.amounts[cell]).clamp(0, full / 5)
 }
 
-// One tick's worth of a sip.
-pub fn Cabin.sip(edit self) {
+// One tick's worth of a sip, which takes no more than `limit`.
+pub fn Cabin.sip(edit self, limit: Amount = Int.max_value()) {
   spec before = old @liquid.amounts
   spec ring = grid.cells_around(old @lip, lip_radius)
   spec connected = bodies.connected_to(ring, before).cells
@@ -236,16 +236,18 @@ pub fn Cabin.sip(edit self) {
     connected.has(cell) or @liquid.amounts[cell] == before[cell]
   }
 
-  // It takes something exactly when there's a wet cell anywhere under the ring.
+  // It takes something exactly when there's room, and a wet cell anywhere under the ring.
   claim if grid.is_in_cabin(@lip) {
-    (@liquid.drunk > old @liquid.drunk) == (any cell: Cell {
-      grid.is_within(cell, @lip, lip_radius) and before[cell] >= bodies.least_wet
-    })
+    (@liquid.drunk > old @liquid.drunk)
+      == (limit >= drink.least_room and any cell: Cell {
+        grid.is_within(cell, @lip, lip_radius) and before[cell] >= bodies.least_wet
+      })
   }
 
+  claim 0 <= @liquid.drunk - old @liquid.drunk <= limit
   claim @liquid.served == old @liquid.served and identical(@lip, old @lip)
 
-  @liquid.sip(@lip_cells())
+  @liquid.sip(@lip_cells(), limit)
 }
 
 fn Cabin.lip_cells(self) -> List<Cell> { grid.cells_around(@lip, lip_radius) }

@@ -3,6 +3,7 @@
 import ./bodies
 import ./grid { Cell }
 import ./regions { Region, amount_in }
+import ./tally
 
 // Liquid is counted in whole units, and this many fill a cell.
 pub const full = 1_048_576
@@ -60,9 +61,13 @@ pub fn Drink.shift(edit self, from: Cell, to: Cell, amount: Amount) {
 const most_sipped_cells = 48
 const sip_share = 8
 
-// One moment of a sip, from the liquid that's nearest to the lip. The rest has to flow there.
-pub fn Drink.sip(edit self, lip: [Cell]) {
+// A sip that has less room than this is over, since the last few units can't be shared evenly.
+pub const least_room = tally.milliliter / 100
+
+// One moment of a sip, which takes no more than `limit`.
+pub fn Drink.sip(edit self, lip: [Cell], limit: Amount = Int.max_value()) {
   spec connected = bodies.connected_to(lip, old @amounts).cells
+  spec wanted = (old self).draws(lip)
 
   // Only liquid that's connected to the lip is taken.
   claim bodies.leads_back(connected, lip, old @amounts) and every cell in 0..grid.cell_count {
@@ -72,28 +77,51 @@ pub fn Drink.sip(edit self, lip: [Cell]) {
   claim every cell in 0..grid.cell_count { @amounts[cell] <= (old @amounts)[cell] }
   claim @served == old @served
 
-  // A dry lip gives nothing, and a wet one always gives something.
-  claim (@drunk > old @drunk) == (any cell in lip { (old @amounts)[cell] >= bodies.least_wet })
+  // A dry lip gives nothing, and a wet one always gives something, if there's room.
+  claim (@drunk > old @drunk)
+    == (limit >= least_room and any cell in lip { (old @amounts)[cell] >= bodies.least_wet })
 
-  reached = bodies.connected_to(lip, @amounts)
+  // It never goes over the limit, and the limit changes nothing until it's all but reached.
+  claim 0 <= @drunk - old @drunk <= limit
+  claim limit - (@drunk - old @drunk) < least_room
+    or every cell: Cell { @amounts[cell] == (old @amounts)[cell] - wanted[cell] }
 
-  // A lip that's barely wet draws on few cells, so the drink isn't torn away from it.
-  mouthful = min(lip.count(cell => @amounts[cell] >= full / 2) * 4 + 1, most_sipped_cells)
+  if limit < least_room { return }
+  draws = @draws(lip)
+  whole = draws.sum()
+  allowed = min(whole, limit)
 
-  // Cells that are equally far away share what's left of the mouthful, so that no side is favored.
-  nearest = reached.steps[..min(reached.steps.size, mouthful)]
-  farthest = nearest.last() else return
-  room = nearest.count(steps => steps == farthest)
-  tied = reached.steps.count(steps => steps == farthest)
-  for at, cell in reached.cells {
-    invariant if at == 0 { identical(self, old self) } else { @drunk > old @drunk }
-
-    if reached.steps[at] > farthest { break }
-    whole = @amounts[cell] / sip_share
-    taken = if reached.steps[at] < farthest { whole } else { part_of(whole, room, tied) }
+  // If there isn't room for it all, each cell gives its share, rounded down, so that no side is
+  // favored.
+  for cell, draw in draws {
+    if draw == 0 { continue }
+    taken = draw * allowed / whole
     @amounts[cell] -= taken
     @drunk += taken
   }
+}
+
+// What each cell gives to one moment of a sip, if there's room for it all. That's from the liquid
+// that's nearest to the lip. The rest has to flow there.
+fn Drink.draws(self, lip: [Cell]) -> List<Amount> {
+  reached = bodies.connected_to(lip, @amounts)
+  var draws: List<Amount> = List.filled(grid.cell_count, 0)
+
+  // A lip that's barely wet draws on few cells, so the drink isn't torn away from it.
+  reach = min(lip.count(cell => @amounts[cell] >= full / 2) * 4 + 1, most_sipped_cells)
+
+  // Cells that are equally far away share what's left of the reach, so that no side is favored.
+  nearest = reached.steps[..min(reached.steps.size, reach)]
+  farthest = nearest.last() else return draws
+  room = nearest.count(steps => steps == farthest)
+  tied = reached.steps.count(steps => steps == farthest)
+  for at, cell in reached.cells {
+    if reached.steps[at] > farthest { break }
+    whole = @amounts[cell] / sip_share
+    draws[cell] = if reached.steps[at] < farthest { whole } else { part_of(whole, room, tied) }
+  }
+
+  draws
 }
 
 fn part_of(whole: Amount, share: Int, out_of: Int) -> Amount {

@@ -43,7 +43,7 @@ test "a sip takes from the near end of a long body" {
   expect amount_at(drink, 12, 10) < full and amount_at(drink, 100, 10) == full
 }
 
-test "cells that are equally far from the lip share the last of a mouthful" {
+test "cells that are equally far from the lip share the last of a sip's reach" {
   // A lip of one full cell draws on five. That's itself, two neighbors, and two of the next four.
   near = [(10, 10), (9, 10), (11, 10)]
   next = [(8, 10), (12, 10), (9, 9), (11, 11)]
@@ -58,4 +58,43 @@ test "the end of one row isn't connected to the start of the next" {
   var drink = with_full_cells([(grid.width - 1, 10), (0, 11)])
   drink.sip([grid.cell_at(grid.width - 1, 10)])
   expect amount_at(drink, 0, 11) == full
+}
+
+test "at its limit, a sip takes the same part of what each cell would have given" {
+  var drink = with_full_cells([(10, 10), (11, 10)])
+  drink.serve(grid.cell_at(9, 10), full / 2)
+  drink.sip(lip, limit: full / 8 + full / 32)
+  expect amount_at(drink, 10, 10) == amount_at(drink, 11, 10) == full - full / 16
+  expect amount_at(drink, 9, 10) == full / 2 - full / 32
+}
+
+test "a sip takes nothing once it has less than a hundredth of a milliliter of room" {
+  (limit, drunk) = each((0, 0), (41_942, 0), (41_943, 41_943))
+  var drink = with_full_cells([(10, 10)])
+  drink.sip(lip, limit)
+  expect drink.drunk == drunk
+}
+
+type Fill = Int where 0 <= it <= 20
+type Percent = Int where 0 <= it <= 120
+
+test "a sip with room draws as one with no limit does, and one without stops just short" (
+  fills: [Fill; 25],
+  percent: Percent,
+) {
+  var drink = Drink()
+  for k, fill in fills {
+    drink.serve(grid.cell_at(8 + k % 5, 8 + k / 5), fill * full / 17)
+  }
+
+  var free = copy drink
+  ring = [grid.cell_at(10, 10), grid.cell_at(11, 10), grid.cell_at(10, 11)]
+  free.sip(ring)
+  limit = free.drunk * percent / 100
+  drink.sip(ring, limit)
+  if limit >= max(free.drunk, tally.milliliter / 100) {
+    expect drink == free
+  } else {
+    expect 0 <= limit - drink.drunk < tally.milliliter / 100
+  }
 }

@@ -167,6 +167,18 @@ test "a sip draws alike on every side, from the middle of a blob or from its edg
   expect_alike(each(all_mirrors()), [], spot(40, 40), [:sip(lip), :sip(lip), :sip(lip)])
 }
 
+test "the last of a mouthful is drawn alike on every side, to the last unit" (
+  mirror: Mirror,
+  walls: [Wall; 1],
+  spout: Spot,
+  sixteenths: Sixteenths,
+) {
+  var room = served_in(walls, spout, Mirror {}), image = served_in(walls, spout, mirror)
+  room.sip(sixteenths * milliliter / 17)
+  image.sip(sixteenths * milliliter / 17)
+  expect mirror.difference(room, image) == 0
+}
+
 test "a wall through the middle of a blob presses it out alike on both sides" {
   (start, end) = each((spot(42, 0), spot(42, 80)), (spot(0, 0), spot(80, 80)))
   wall = Wall { start, end, coat: :bare, painted_from: start }
