@@ -298,7 +298,7 @@ test "the pouch goes on pouring into a narrow straw, until a bump calls the tria
   wait(2s)
   develop(tab)
   expect hue_at(tab, 29.4, 29.9) == :dark and figures(tab).served < 200
-  expect tab.texts(css(".tests [role=status]")) == ["A trial is 200 mL, nine sips and a bump."]
+  expect tab.texts(css(".tests [role=status]")) == ["A trial is 200 mL, nine sips of up to 30 mL and a bump."]
 }
 
 test "a sliver that the eraser leaves is plain to see, if it holds the drink back" {
@@ -392,4 +392,22 @@ test "each tool, thrust and cup is picked by its own button" {
     wait(50ms)
     expect tab.texts(css(".lesson")) == [cup.lesson()]
   }
+}
+
+test "the page says that a sip is up to 30 mL, and a trial with no cup shows it" {
+  set_time_limit(5m)
+  tab = test_tabs.open_tab("/")
+  tab.click("My cup")
+  tab.click("Lip")
+  drag(tab, (58.0, 45.0), (58.0, 45.0))
+  expect tab.is_visible("A trial is 200 mL, nine sips of up to 30 mL and a bump.")
+  expect tab.attribute("Sip", "data-tip") == "Drink up to 30 mL at the lip"
+
+  tab.click("Run a trial")
+  wait(8700ms)
+  expect figures(tab).drunk == 30
+  wait(1700ms)
+  expect figures(tab).drunk == 60
+  wait(18s)
+  expect tab.texts(css(".log td")) == ["My cup 1", "60", "0", "140"]
 }

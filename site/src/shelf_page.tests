@@ -520,8 +520,8 @@ test "the tour leaves the shelf out, and scores only the cups that are the same 
   expect logbook(tab) == [
     "Teardrop 190 10 0",
     "Nautilus 188 12 0",
-    "Scallop 187 13 0",
-    "Painted straw 142 58 0",
+    "Scallop 186 14 0",
+    "Painted straw 143 57 0",
     "Earth mug 0 58 142",
     "Trumpet 0 200 0",
     "Waxed cone 0 0 200",

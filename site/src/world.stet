@@ -3,16 +3,19 @@ import shading { Vec2 }
 import ./cabin { Cabin }
 import ./cups { Cup, ShelfId }
 import ./design { Design }
-import ./drink { Drink }
+import ./drink { Amount, Drink }
 import ./grid { Side }
 import ./hand { Hand, Tool }
 import ./logbook { Logbook }
+import ./tally { milliliter }
 import ./trial { Stage, Trial }
 import ./workshop { Workshop }
 
 // The astronaut leans in before each sip, and drinks during these ticks of it.
 const drinking_from = 20
 const drinking_to = 80
+
+const mouthful = 30 * milliliter
 
 // Turning by this much from one bump to the next never repeats a direction.
 const golden_angle: F32 = 2.39996
@@ -39,10 +42,17 @@ pub type Replacement = copy_of(Cup) | empty_cup
 
 pub data Bump { velocity: Vec2, tick: Int }
 
+// `age` is how many ticks ago it began. It keeps its own count of what it has taken, since mopping
+// clears the amount drunk.
+type Sip { age: Int = 0, taken: Amount = 0 }
+  claim @taken <= 30 * milliliter
+
+fn Sip.room_left(self) -> Amount { mouthful - @taken }
+
 // Until the person does something, the world tours the ready-made cups, with a trial of each.
-// `sip_age` is how many ticks ago the sip that's under way began. `short_serving` is how many
-// milliliters the cup took, if the last trial was called off because that was too little.
-// `question` is what the person is being asked about, until they answer or do something else.
+// `short_serving` is how many milliliters the cup took, if the last trial was called off because
+// that was too little. `question` is what the person is being asked about, until they answer or do
+// something else.
 pub type World {
   pub readonly room: Cabin,
   pub readonly shop: Workshop,
@@ -53,7 +63,7 @@ pub type World {
   pub readonly log: Logbook = Logbook(),
   pub readonly is_touring: Bool = true,
   pub readonly last_bump: Bump? = none,
-  sip_age: Int? = none,
+  sipping: Sip? = none,
   bumps: Int = 0,
   ticks: Int = 0,
 }
@@ -82,7 +92,7 @@ pub fn World.is_pouring(self) -> Bool {
   is_serving or @pointer.is_using(:squeeze)
 }
 
-pub fn World.is_leaning_in(self) -> Bool { @sip_age is some(age) and age < drinking_to }
+pub fn World.is_leaning_in(self) -> Bool { @sipping is some(sip) and sip.age < drinking_to }
 
 // It's a long time if there has never been one.
 pub fn World.seconds_since_bump(self) -> F32 {
@@ -90,7 +100,7 @@ pub fn World.seconds_since_bump(self) -> F32 {
 }
 
 spec fn World.is_at_start_of_trial(self) -> Bool {
-  @running == Trial() and @sip_age is none and @room.is_fresh(@shop.design())
+  @running == Trial() and @sipping is none and @room.is_fresh(@shop.design())
 }
 
 spec fn World.is_just_as(self, before: World) -> Bool {
@@ -125,7 +135,7 @@ pub fn World.obey(edit self, order: Order) {
 
   // No order adds to the amount drunk, and only the order to sip starts a sip.
   claim @room.liquid.drunk <= old @room.liquid.drunk
-  claim order == :sip or @sip_age is none or @sip_age == old @sip_age
+  claim order == :sip or @sipping is none or @sipping == old @sipping
 
   // Drink comes only from the pouch.
   claim never uses Drink.serve except [Cabin.squeeze]
@@ -142,7 +152,7 @@ pub fn World.obey(edit self, order: Order) {
   match order {
     :choose(cup) => @choose(cup)
     :run_trial => @start_trial()
-    :sip => @sip_age = @sip_age else 0
+    :sip => @start_sip()
     :bump => @bump_at_random()
     :mop => @room.mop()
     :thrust(side) => @room.thrust = side
@@ -216,7 +226,7 @@ fn World.choose(edit self, cup: Cup) {
 fn World.start_trial(edit self) {
   proved require not @pointer.is_pressed()
 
-  (@room, @running, @sip_age) = (Cabin(@shop.design()), Trial(), none)
+  (@room, @running, @sipping) = (Cabin(@shop.design()), Trial(), none)
   @short_serving = none
 }
 
@@ -272,7 +282,7 @@ pub fn World.tick(edit self) {
 
   // The amount drunk rises only while the astronaut is drinking, and only by `Cabin.sip`.
   claim if @room.liquid.drunk > old @room.liquid.drunk {
-    old @sip_age is some(age) and drinking_from <= age < drinking_to
+    old @sipping is some(sip) and drinking_from <= sip.age < drinking_to
   }
 
   claim @room.liquid.drunk <= old @room.liquid.drunk or Cabin.sip called
@@ -282,7 +292,7 @@ pub fn World.tick(edit self) {
   claim never uses Drink.serve except [Cabin.squeeze]
 
   // She doesn't start a sip by herself, except in a trial.
-  claim if old @sip_age is none and old @running is none { @sip_age is none }
+  claim if old @sipping is none and old @running is none { @sipping is none }
 
   @ticks += 1
   @pointer.tick(edit @room, edit @shop)
@@ -296,7 +306,7 @@ fn World.continue_trial(edit self) {
   now = @running else return
   match now.deed() {
     some(:squeeze) => @room.squeeze(trial.serving)
-    some(:start_sip) => @sip_age = 0
+    some(:start_sip) => @start_sip()
     some(:bump(velocity)) => @bump(velocity)
     none => {}
   }
@@ -325,8 +335,13 @@ fn World.end_trial(edit self) {
   }
 }
 
+// A sip that's under way just goes on.
+fn World.start_sip(edit self) { @sipping = @sipping else Sip {} }
+
 fn World.continue_sip(edit self) {
-  age = @sip_age else return
-  if drinking_from <= age < drinking_to { @room.sip() }
-  @sip_age = if age + 1 < trial.sip_ticks { age + 1 } else { none }
+  sip = @sipping else return
+  before = @room.liquid.drunk
+  if drinking_from <= sip.age < drinking_to { @room.sip(sip.room_left()) }
+  later = Sip { age: sip.age + 1, taken: sip.taken + @room.liquid.drunk - before }
+  @sipping = if later.age < trial.sip_ticks { later } else { none }
 }

@@ -118,11 +118,11 @@ test "each ready-made cup's trial takes 28 seconds, and gives its own figures" {
   (cup, drunk, held, floating) = each(
     (Cup.teardrop, 190, 10, 0),
     (Cup.mug, 0, 58, 142),
-    (Cup.scallop, 187, 13, 0),
+    (Cup.scallop, 186, 14, 0),
     (Cup.trumpet, 0, 200, 0),
     (Cup.nautilus, 188, 12, 0),
     (Cup.waxed, 0, 0, 200),
-    (Cup.straw, 142, 58, 0),
+    (Cup.straw, 143, 57, 0),
   )
 
   var state = World()
@@ -580,6 +580,148 @@ test "a copy of a ready-made cup is served where its drink was last squeezed" {
   state.tap(:wall, vec2(10, 10))
   state.obey(:run_trial)
   expect state.shop.cup == :own and state.room.spout == vec2(40, 45)
+}
+
+// ## A mouthful
+
+const pool = vec2(72, 45)
+
+fn World.squeeze_at_lip(edit self, ticks: Int) { @drag(:squeeze, @room.lip, @room.lip, ticks) }
+
+fn World.make_pool(edit self) {
+  @tap(:lip, pool)
+  @obey(:point(:squeeze, pool))
+  @obey(:press)
+  while @room.liquid.served < 500 * milliliter { @tick() }
+  @obey(:release)
+  @run(5 * 60)
+}
+
+fn at_pool() -> World {
+  var state = blank_world()
+  state.make_pool()
+  state
+}
+
+// The units that are drunk in the two seconds after Sip is pressed.
+fn World.take_sip(edit self) -> Int {
+  before = @room.liquid.drunk
+  @obey(:sip)
+  @run(120)
+  @room.liquid.drunk - before
+}
+
+fn is_mouthful(units: Int) -> Bool { 2999 * milliliter <= 100 * units <= 3000 * milliliter }
+
+// Runs a trial up to its bump, and returns what Drunk read after each sip.
+fn World.first_two_sips(edit self) -> List<Int> {
+  @obey(:run_trial)
+  while @running?.stage != Stage.first_sips { @tick() }
+  List.filled_by(2, _ => {
+    @run(trial.sip_ticks)
+    @figures().drunk
+  })
+}
+
+test "with no cup, a trial gets two mouthfuls, and the bump carries off the rest" {
+  set_time_limit(2m)
+  var state = blank_world()
+  state.tap(:lip, vec2(58, 45))
+  expect state.first_two_sips() == [30, 60]
+  expect state.finish_trial() == Report { cup: "My cup 1", drunk: 60, held: 0, floating: 140 }
+}
+
+test "a lip that's deep in the Teardrop gets a mouthful at a time, and still gets the drink" {
+  set_time_limit(2m)
+  var state = World()
+  state.tap(:lip, vec2(95, 45))
+  expect state.first_two_sips() == [30, 60]
+  expect 186 <= state.finish_trial().drunk <= 192
+}
+
+test "each sip from a pool takes 30 mL" {
+  set_time_limit(2m)
+  var state = at_pool()
+  for drunk in [30, 60, 90, 120] {
+    expect is_mouthful(state.take_sip()) and state.figures().drunk == drunk
+  }
+}
+
+test "dry sips aren't made up for, and pressing Sip again during one adds nothing" {
+  set_time_limit(2m)
+  var state = blank_world()
+  for _ in 0..2 { expect state.take_sip() == 0 }
+  state.make_pool()
+  for _ in 0..10 {
+    state.obey(:sip)
+    state.run(6)
+  }
+
+  state.run(120)
+  expect is_mouthful(state.room.liquid.drunk)
+}
+
+test "a sip lasts as long as ever when her mouth is full, and the next can follow at once" {
+  set_time_limit(2m)
+  var state = at_pool()
+  for tick in 0..120 {
+    state.obey(:sip)
+    expect state.is_leaning_in() == (tick % 100 < 80)
+    state.tick()
+  }
+
+  expect is_mouthful(state.room.liquid.drunk)
+  state.run(60)
+  expect state.figures().drunk == 60
+}
+
+test "mopping doesn't empty her mouth" {
+  set_time_limit(2m)
+  var state = at_pool()
+  state.obey(:sip)
+  state.run(48)
+  expect state.figures().drunk == 30
+  state.obey(:mop)
+  state.squeeze_at_lip(60)
+  expect state.room.liquid.drunk == 0
+  state.run(60)
+  expect is_mouthful(state.take_sip())
+}
+
+test "a sip that finds less than a mouthful takes just what it did before there was a limit" {
+  var state = blank_world()
+  state.tap(:lip, pool)
+  state.squeeze_at_lip(10)
+  state.run(5 * 60)
+  expect state.figures().served == 19 and state.take_sip() == 69_647_236
+}
+
+// Each is something to do in the middle of a sip, with the lip in the drink.
+fn interruptions() -> List<List<Order>> {
+  orders: List<Order> = [:stop_trial, :sip, :bump, :mop, :undo, :redo, :clear, :thrust(Side.up)]
+  orders.map(order => [order])
+    + Tool.all.map(tool => [:point(tool, vec2(60, 47)), :press, :release])
+}
+
+test "whatever is done during a sip, in a trial or by hand, it takes just one mouthful" {
+  set_time_limit(5m)
+  var state = blank_world()
+  state.tap(:lip, vec2(58, 45))
+  state.obey(:run_trial)
+  while state.running?.stage != Stage.first_sips { state.tick() }
+  if each(false, true) { state.obey(:sip) }
+
+  // Her mouth is partly full at the first of these, and full at the second.
+  state.run(each(25, 50))
+  for orders in interruptions() {
+    var meddled = copy state
+    for order in orders { meddled.obey(order) }
+    mopped = state.room.liquid.drunk - meddled.room.liquid.drunk
+
+    // Whatever has become of the drink, there's plenty more at the lip.
+    meddled.squeeze_at_lip(75)
+    expect is_mouthful(mopped + meddled.room.liquid.drunk)
+  }
 }
 
 // ## Shelved cups
