@@ -94,6 +94,10 @@ pub fn World.is_pouring(self) -> Bool {
 
 pub fn World.is_leaning_in(self) -> Bool { @sipping is some(sip) and sip.age < drinking_to }
 
+pub fn World.is_mouth_full(self) -> Bool {
+  @sipping is some(sip) and sip.room_left() < drink.least_room
+}
+
 // It's a long time if there has never been one.
 pub fn World.seconds_since_bump(self) -> F32 {
   @last_bump.map(bump => F32(@ticks - bump.tick) / 60) else 1000

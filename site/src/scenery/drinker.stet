@@ -58,8 +58,9 @@ fn Drinker.react(edit self, state: World, is_swallowing: Bool) {
   @pose.alarm = mix(@pose.alarm, saturate(2.5 - state.seconds_since_bump() * 1.5), 0.25)
 
   // A dry sip is a letdown, which she slowly gets over.
+  has_drink = is_swallowing or state.is_mouth_full()
   @pose.mood = if state.is_leaning_in() {
-    mix(@pose.mood, if is_swallowing { 1 } else { -1 }, if is_swallowing { 0.1 } else { 0.02 })
+    mix(@pose.mood, if has_drink { 1 } else { -1 }, if has_drink { 0.1 } else { 0.02 })
   } else {
     mix(@pose.mood, 0.5, 0.006)
   }

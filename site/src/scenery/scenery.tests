@@ -1,5 +1,7 @@
 import shading { vec2 }
+import ../design { Design }
 import ../grid { Side }
+import ../world { Order }
 
 fn watch(edit state: World, edit extras: Scenery, ticks: Int) {
   for _ in 0..ticks {
@@ -37,6 +39,14 @@ test "the astronaut is glad of a sip, and glum after a dry one" {
   state.obey(:sip)
   watch(edit state, edit extras, 70)
   expect extras.drinker.pose.mood < 0 and (extras.drinker.pose.mouth - vec2(101, 45)).length() < 2
+}
+
+test "a sip that fills her mouth early isn't a letdown, though she stops swallowing" {
+  var state = World(Design { lip: vec2(58, 45), spout: vec2(58, 45) }), extras = Scenery(state)
+  for order in [Order.choose(:own), :run_trial] { state.obey(order) }
+  watch(edit state, edit extras, 499)
+  expect state.is_leaning_in() and state.room.tally().in_milliliters().drunk == 30
+  expect extras.drinker.pose.mood > 0.8 and extras.drinker.pose.savor < 0.1
 }
 
 test "a bump shakes the picture, and it settles again" {
