@@ -4,6 +4,7 @@ import unicode
 import ./cups { Cup, ShelfId }
 import ./design { Design }
 import ./logbook { Line, Report }
+import ./trial
 import ./vessel { Vessel }
 
 pub const capacity = 12
@@ -11,15 +12,22 @@ const longest_name = 24
 
 pub type Milliliters = Int where 0 <= it <= 200
 
-pub data Score { drunk: Milliliters, held: Milliliters, floating: Milliliters }
+// `edition` is that of the trial that gave it. The first edition's scores were stored without one.
+pub data Score { drunk: Milliliters, held: Milliliters, floating: Milliliters, edition: Int = 1 }
   where drunk + held + floating == 200
 
 pub Score is Json { is_saved = true }
 
 pub fn Score.from(report: Report) -> Score {
   claim (result.drunk, result.held, result.floating) == (report.drunk, report.held, report.floating)
+  claim result.edition == trial.edition
 
-  Score { drunk: report.drunk, held: report.held, floating: report.floating }
+  Score {
+    drunk: report.drunk,
+    held: report.held,
+    floating: report.floating,
+    edition: trial.edition,
+  }
 }
 
 // `turn` is higher for a cup that was saved later.

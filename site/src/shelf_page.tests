@@ -7,6 +7,7 @@ import ./design { Design }
 import ./keeping { answer, is_showing, kept_cup, open_phone, questions, touch_with }
 import ./shelf { Score, Shelved }
 import ./sketch
+import ./trial
 import ./viewer { drag, figures, open_cabin }
 
 with test_tabs
@@ -292,6 +293,30 @@ test "a score that can't be stored is told of, and the next trial of the same cu
   expect places(tab) == ["Wax 0 drunk, 0 held, 200 floating"] and not tab.is_visible(trouble)
 }
 
+test "a score from before sips had a limit gives way to a new trial's, and its cup stays" {
+  set_time_limit(10m)
+  design = `{"strokes":[{"brush":"wall","start":{"x":130,"y":80},"end":{"x":135,"y":80}}],`
+    + `"lip":{"x":58,"y":45},"spout":{"x":58,"y":45}}`
+  score = `{"drunk":190,"held":0,"floating":10}`
+
+  // One cup was saved with its score, and the other was given it later.
+  first = `{"id":"a","turn":1,"name":"Bare","design":` + design + `,"score":` + score + "}"
+  second = `{"id":"b","turn":2,"name":"Cup 2","design":` + design.replace("135", "134") + "}"
+  tab = open_blank_tab()
+  tab.store(:local, "shelf/cup/a", first)
+  tab.store(:local, "shelf/cup/b", second)
+  tab.store(:local, "shelf/name/b", "Later")
+  tab.store(:local, "shelf/score/b", score)
+  tab.visit("/")
+  expect places(tab) == ["Bare No score yet", "Later No score yet"]
+
+  choose(tab, "Bare")
+  wait(28500ms)
+  tab.reload()
+  expect places(tab) == ["Bare 60 drunk, 0 held, 140 floating", "Later No score yet"]
+  expect tab.stored(:local, "shelf/cup/a") == first
+}
+
 // ## Renaming and removing
 
 fn rename(tab: BrowserTab, name: Str, new_name: Str) {
@@ -457,7 +482,7 @@ fn fill_shelf(tab: BrowserTab) {
   for number in 1..=12 {
     like = cups.ready_made[(number - 1) % 7].design()
     design = Frozen.of(if number <= 7 { like } else { Design { ..like, lip: vec2(130, 10) } })
-    score = Score { drunk: 0, held: 100, floating: 100 }
+    score = Score { drunk: 0, held: 100, floating: 100, edition: trial.edition }
     cup = Shelved { id: "{number}", turn: number, name: "Cup {number}", design, score }
     tab.store(:local, "shelf/cup/{number}", json.encode(cup))
   }

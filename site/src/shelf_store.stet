@@ -7,6 +7,7 @@ import page { Storage }
 import ./cups { ShelfId }
 import ./logbook { Line }
 import ./shelf { Refusal, Score, Shelf, Shelved }
+import ./trial
 
 pub const prefix = "shelf/"
 const cup_prefix = "shelf/cup/"
@@ -15,10 +16,18 @@ fn cup_key(id: ShelfId) -> Text { "{cup_prefix}{id}" }
 
 fn name_key(id: ShelfId) -> Text { "shelf/name/{id}" }
 
-fn score_key(id: ShelfId) -> Text { "shelf/score/{id}" }
+// Each edition has its own key, so a tab that still has an older page can't write over a new score.
+fn score_key(id: ShelfId, edition: Int = trial.edition) -> Text {
+  if edition == 1 { "shelf/score/{id}" } else { "shelf/score-{edition}/{id}" }
+}
 
 // A drawing may be large, and never changes, so those in `known` aren't read again.
 pub fn load(known: Shelf = Shelf {}) -> Shelf {
+  // No cup has a score from a trial with other rules.
+  claim every cup in result.cups {
+    if cup.score is some(score) { score.edition == trial.edition }
+  }
+
   ids = Storage.keys(:local).filter_map(key => key.strip_prefix(cup_prefix).map(id => Text(id)))
   Shelf { cups: ids.filter_map(id => load_cup(id, known)) }
 }
@@ -32,8 +41,9 @@ fn load_cup(id: ShelfId, known: Shelf) -> Shelved? {
   }
 
   name = Storage.get(:local, name_key(id)) else was.name
-  score = json.try_decode<Score>(Storage.get(:local, score_key(id)) else "")
-  Shelved { ..was, id, name, score: if score is none { was.score } else { score } }
+  later = json.try_decode<Score>(Storage.get(:local, score_key(id)) else "")
+  score = if later is none { was.score } else { later }
+  Shelved { ..was, id, name, score: if score?.edition == trial.edition { score } else { none } }
 }
 
 pub fn add(cup: Shelved) fails Refusal {
@@ -76,7 +86,8 @@ pub fn remove(id: ShelfId) fails Refusal {
     text is none and (key == "{cup_prefix}{id}" or not key.starts_with(cup_prefix))
   }
 
-  for key in [cup_key(id), name_key(id), score_key(id)] {
+  score_keys = List.filled_by(trial.edition, at => score_key(id, edition: at + 1))
+  for key in [cup_key(id), name_key(id)] + score_keys {
     if not Storage.set(:local, key, none) { fail Refusal.no_storage }
   }
 }

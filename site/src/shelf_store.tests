@@ -93,6 +93,19 @@ test "a cup isn't written over, even by one with the same id" {
 test "a damaged cup doesn't take the others with it, and a score that's not 200 mL isn't shown" {
   add(shelved("a", 0))
   expect Storage.set(:local, "shelf/cup/b", `{"id":"b","turn":`)
-  expect Storage.set(:local, "shelf/score/a", `{"drunk":190,"held":11,"floating":0}`)
+  expect Storage.set(:local, score_key("a"), `{"drunk":190,"held":11,"floating":0,"edition":2}`)
   expect load().cups == [shelved("a", 0)] and Storage.keys(:local).has("shelf/cup/b")
+}
+
+test "a tab that still has the first edition can't give a score, or spoil a newer one" {
+  add(shelved("a", 0))
+  expect Storage.set(:local, "shelf/score/a", `{"drunk":190,"held":0,"floating":10}`)
+  expect load().cups == [shelved("a", 0)]
+
+  give_score(load(), line_for(0))
+  expect Storage.set(:local, "shelf/score/a", `{"drunk":191,"held":0,"floating":9}`)
+  expect load().cups[0].score?.drunk == 100
+
+  remove("a")
+  expect Storage.keys(:local).is_empty()
 }

@@ -2,6 +2,10 @@
 import shading { Vec2, vec2 }
 import ./tally { milliliter }
 
+// Raise this with any change that can alter a trial's figures, so that the shelf stops showing the
+// scores from before it. In the first edition a sip had no limit.
+pub const edition = 2
+
 pub const serving = 200 * milliliter
 pub const sip_ticks = 100
 
