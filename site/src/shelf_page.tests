@@ -57,6 +57,17 @@ fn expect_refusal(tab: BrowserTab, name: Str, reason: Str) {
   expect (names(tab), tab.stored_keys(:local), kept_cup(tab)) == before
 }
 
+// The same, for a cup that no name would do for.
+fn expect_objection(tab: BrowserTab, reason: Str, button: Str = "Save to shelf") {
+  before = (names(tab), tab.stored_keys(:local), kept_cup(tab))
+  click(tab, button)
+  expect reasons(tab) == [reason] and tab.count(css("dialog input")) == 0
+  expect tab.texts(css("dialog")) == ["Save this cup to the shelf {reason} Close"]
+  click(tab, "Close")
+  expect questions(tab).is_empty()
+  expect (names(tab), tab.stored_keys(:local), kept_cup(tab)) == before
+}
+
 // ## Saving
 
 test "a cup is saved under the suggested name, and is still there after a reload" {
@@ -115,14 +126,42 @@ test "typing a name replaces the suggestion, and doesn't mop, bump, sip or chang
   expect tab.is_visible("Stop the trial") and tab.attribute("Loving", "aria-pressed") == "true"
 }
 
-test "a cup that has only paint is refused, and is told so before it's named" {
+test "a cup that has only paint is refused, without being asked for a name" {
   set_time_limit(5m)
   tab = open_tab("/")
   click(tab, "My cup")
   touch(tab, "Loving", 60, 70)
-  expect_refusal(tab, "Paint", "This cup has no wall. Draw one first.")
+  expect_objection(tab, "This cup has no wall. Draw one first.")
+}
+
+test "Close or Escape closes a refusal, and once there's a wall a name is asked for" {
+  set_time_limit(5m)
+  tab = open_tab("/")
+  click(tab, "My cup")
+  expect_objection(tab, "This cup has no wall. Draw one first.")
+  for key in ["escape", "enter"] {
+    click(tab, "Save to shelf")
+    expect tab.is_focused("Close")
+    tab.press(key)
+    expect questions(tab).is_empty() and tab.is_focused("Save to shelf")
+  }
+
+  touch(tab, "Wall", 60, 70)
   click(tab, "Save to shelf")
-  expect reasons(tab) == ["This cup has no wall. Draw one first."]
+  expect tab.value("Name") == "Cup 1" and reasons(tab).is_empty() and not tab.is_visible("Close")
+  click(tab, "Save")
+  expect names(tab) == ["Cup 1"]
+}
+
+test "typing a name at a refusal doesn't mop, bump, sip or change the tool" {
+  set_time_limit(5m)
+  tab = open_tab("/")
+  click(tab, "My cup")
+  click(tab, "Run a trial")
+  click(tab, "Save to shelf")
+  for key in ["m", "b", "s", "2", "escape"] { tab.press(key) }
+  wait(50ms)
+  expect tab.is_visible("Stop the trial") and tab.attribute("Squeeze", "aria-pressed") == "true"
 }
 
 const no_storage = "This browser couldn't store that. Its storage may be full or turned off."
@@ -206,7 +245,9 @@ test "a line saves the cup as it was tried, which keeps its spout, whatever is d
   expect pictured_lip(tab, 1) == [101.0, 45.0] and pictured_lip(tab, 2) == [130.0, 10.0]
   expect (kept_cup(tab).lip - vec2(130, 10)).length() < 0.2
   click(tab, "Undo")
-  expect_refusal(tab, "Again", "This cup is already on the shelf, as Good.")
+  for button in ["Save to shelf", "Save to shelf: My cup 1"] {
+    expect_objection(tab, "This cup is already on the shelf, as Good.", button)
+  }
 
   choose(tab, "Good")
   touch(tab, "Squeeze", 120, 70)
@@ -495,7 +536,7 @@ test "a thirteenth cup is refused, until one is removed, whose name is then sugg
   tab = open_tab("/")
   fill_shelf(tab)
   make_the_copy(tab)
-  expect_refusal(tab, "Cup 13", "The shelf is full, with 12 cups. Remove one first.")
+  expect_objection(tab, "The shelf is full, with 12 cups. Remove one first.")
   click(tab, "Remove Cup 3")
   tab.press("escape")
   expect questions(tab).is_empty() and names(tab) == List.filled_by(12, at => "Cup {at + 1}")
@@ -505,6 +546,17 @@ test "a thirteenth cup is refused, until one is removed, whose name is then sugg
   expect tab.value("Name") == "Cup 3"
   click(tab, "Save")
   expect names(tab).size == 12 and names(tab)[11] == "Cup 3"
+}
+
+test "a shelf that fills while a name is being typed refuses it, and the name box stays" {
+  set_time_limit(5m)
+  tab = open_tab("/")
+  make_the_copy(tab)
+  click(tab, "Save to shelf")
+  fill_shelf(tab)
+  give_name(tab, "Late")
+  expect reasons(tab) == ["The shelf is full, with 12 cups. Remove one first."]
+  expect tab.value("Name") == "Late" and names(tab).size == 12
 }
 
 fn expect_on_screen(tab: BrowserTab, target: Str) {

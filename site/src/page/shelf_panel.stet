@@ -1,14 +1,16 @@
-// The shelf's part of the panel, and the dialog that asks for a cup's name.
+// The shelf's part of the panel, and the dialogs for saving and renaming a cup.
 import browser
 import icons { Icon }
 import widgets/dialog
 import ../cabin
 import ../design { Design }
 import ../grid
-import ../shelf { Shelved }
+import ../shelf { Refusal, Shelved }
 import ../sketch
 import ./session
 import ./shelving { Naming }
+
+const saving_title = "Save this cup to the shelf"
 
 pub view Shelf() {
   live ranked = shelving.shelf.ranked()
@@ -95,7 +97,7 @@ pub view NameDialog(naming: Naming) {
     <form on.submit={shelving.give_name(@typed, session.status.log.lines)}>
       <h2 id="naming">
         match naming {
-          :new_cup(_) => "Save this cup to the shelf"
+          :new_cup(_) => "{saving_title}"
           :shelved_cup(_, name) => "Rename {name}"
         }
       </h2>
@@ -110,6 +112,16 @@ pub view NameDialog(naming: Naming) {
         <button type="button" on.click={shelving.stop_naming()}>"Cancel"</button>
         <button class="primary">"Save"</button>
       </footer>
+    </form>
+  </dialog.Dialog>
+}
+
+pub view ObjectionDialog(objection: Refusal) {
+  <dialog.Dialog class="naming" aria-labelledby="objection" on.close={shelving.close_objection()}>
+    <form on.submit={shelving.close_objection()}>
+      <h2 id="objection">{saving_title}</h2>
+      <p class="warning" role="alert">{objection.reason()}</p>
+      <footer><button class="primary" autofocus>"Close"</button></footer>
     </form>
   </dialog.Dialog>
 }

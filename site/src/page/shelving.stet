@@ -18,6 +18,9 @@ pub var shelf = shelf_store.load()
 pub var naming: Naming? = none
 pub var refusal: Refusal? = none
 
+// Why a cup can't be saved under any name, while the person is being told so.
+pub var objection: Refusal? = none
+
 // What went wrong outside any dialog, if the last such change couldn't be stored.
 pub var trouble: Text? = none
 
@@ -49,11 +52,14 @@ pub fn look_again() {
 
 pub fn take_news() -> List<News> { replace(edit @news, []) }
 
-// If no name would do, the person is told at once.
+// If no name would do, the person is told so, and isn't asked for one.
 pub fn ask_to_save(design: Design) {
   look_again()
-  (@naming, @refusal) = (:new_cup(design), @shelf.objection_to(design))
+  @objection = @shelf.objection_to(design)
+  if @objection is none { (@naming, @refusal) = (:new_cup(design), none) }
 }
+
+pub fn close_objection() { @objection = none }
 
 pub fn ask_to_rename(cup: Shelved) { (@naming, @refusal) = (:shelved_cup(cup.id, cup.name), none) }
 
