@@ -82,7 +82,9 @@ view Page() {
     </aside>
     if session.status.question is some(replacement) { <stage.Question replacement={replacement}/> }
     if shelving.naming is some(naming) { <shelf_panel.NameDialog naming={naming}/> }
-    if shelving.objection is some(objection) { <shelf_panel.ObjectionDialog objection={objection}/> }
+    if shelving.objection is some(objection) {
+      <shelf_panel.ObjectionDialog objection={objection}/>
+    }
     <dialog.ConfirmDialog/>
     <tooltips.Tooltips/>
   </main>

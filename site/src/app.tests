@@ -298,7 +298,8 @@ test "the pouch goes on pouring into a narrow straw, until a bump calls the tria
   wait(2s)
   develop(tab)
   expect hue_at(tab, 29.4, 29.9) == :dark and figures(tab).served < 200
-  expect tab.texts(css(".tests [role=status]")) == ["A trial is 200 mL, nine sips of up to 30 mL and a bump."]
+  expect tab.texts(css(".tests [role=status]"))
+    == ["A trial is 200 mL, nine sips of up to 30 mL and a bump."]
 }
 
 test "a sliver that the eraser leaves is plain to see, if it holds the drink back" {

@@ -86,14 +86,23 @@ pub fn Drink.sip(edit self, lip: [Cell], limit: Amount = Int.max_value()) {
   claim limit - (@drunk - old @drunk) < least_room
     or every cell: Cell { @amounts[cell] == (old @amounts)[cell] - wanted[cell] }
 
-  if limit < least_room { return }
   draws = @draws(lip)
   whole = draws.sum()
+  if whole == 0 or limit < least_room { return }
   allowed = min(whole, limit)
 
   // If there isn't room for it all, each cell gives its share, rounded down, so that no side is
   // favored.
   for cell, draw in draws {
+    // Rounding loses less than a unit for each cell.
+    invariant (@drunk - old @drunk) * whole <= allowed * draws[..cell].sum()
+    invariant (@drunk - old @drunk + cell) * whole >= allowed * draws[..cell].sum()
+    invariant if allowed == whole { @drunk - old @drunk == draws[..cell].sum() }
+    invariant every other: Cell {
+      @amounts[other]
+        == (old @amounts)[other] - if other < cell { draws[other] * allowed / whole } else { 0 }
+    }
+
     if draw == 0 { continue }
     taken = draw * allowed / whole
     @amounts[cell] -= taken
@@ -104,6 +113,12 @@ pub fn Drink.sip(edit self, lip: [Cell], limit: Amount = Int.max_value()) {
 // What each cell gives to one moment of a sip, if there's room for it all. That's from the liquid
 // that's nearest to the lip. The rest has to flow there.
 fn Drink.draws(self, lip: [Cell]) -> List<Amount> {
+  spec connected = bodies.connected_to(lip, @amounts).cells
+
+  claim result.size == grid.cell_count and bodies.leads_back(connected, lip, @amounts)
+  claim every cell: Cell { connected.has(cell) or result[cell] == 0 }
+  claim (result.sum() > 0) == (any cell in lip { @amounts[cell] >= bodies.least_wet })
+
   reached = bodies.connected_to(lip, @amounts)
   var draws: List<Amount> = List.filled(grid.cell_count, 0)
 
@@ -116,6 +131,8 @@ fn Drink.draws(self, lip: [Cell]) -> List<Amount> {
   room = nearest.count(steps => steps == farthest)
   tied = reached.steps.count(steps => steps == farthest)
   for at, cell in reached.cells {
+    invariant if at == 0 { draws.sum() == 0 } else { draws[reached.cells[0]] > 0 }
+
     if reached.steps[at] > farthest { break }
     whole = @amounts[cell] / sip_share
     draws[cell] = if reached.steps[at] < farthest { whole } else { part_of(whole, room, tied) }

@@ -141,6 +141,14 @@ pub fn World.obey(edit self, order: Order) {
   claim @room.liquid.drunk <= old @room.liquid.drunk
   claim order == :sip or @sipping is none or @sipping == old @sipping
 
+  // No order gives a sip a fresh mouthful. It goes on as it was, or ends along with the whole
+  // drink.
+  claim match old @sipping {
+    some(sip) if order is not :choose(_) | :run_trial => @sipping == sip
+    some(_) => @sipping is none and @room.liquid.served == 0
+    none => @sipping is none or @sipping == Sip {}
+  }
+
   // Drink comes only from the pouch.
   claim never uses Drink.serve except [Cabin.squeeze]
 
@@ -175,7 +183,7 @@ pub fn World.obey(edit self, order: Order) {
 
 // Takes the person's own cup as another tab has left it.
 pub fn World.adopt(edit self, own: Design) {
-  claim identical(@shop.own, own) and identical(@log, old @log)
+  claim identical(@shop.own, own) and identical(@log, old @log) and @sipping == old @sipping
 
   // That calls off a trial of their own cup, and doesn't disturb any other.
   claim if old @shop.cup == :own {
@@ -287,6 +295,21 @@ pub fn World.tick(edit self) {
   // The amount drunk rises only while the astronaut is drinking, and only by `Cabin.sip`.
   claim if @room.liquid.drunk > old @room.liquid.drunk {
     old @sipping is some(sip) and drinking_from <= sip.age < drinking_to
+  }
+
+  // A sip counts all that's drunk, and lasts its whole time, unless the tour goes on to another
+  // cup.
+  claim if old @sipping is some(sip) {
+    swallowed = @room.liquid.drunk - old @room.liquid.drunk
+    match @sipping {
+      some(later) => later.age == sip.age + 1 and later.taken == sip.taken + swallowed
+      none => swallowed <= 0 and (sip.age + 1 >= 100 or @running == Trial())
+    }
+  }
+
+  // Nothing holds a sip back but the room that's left of its 30 mL.
+  claim before Cabin.sip(_, limit) {
+    old @sipping is some(sip) and limit == 30 * milliliter - sip.taken
   }
 
   claim @room.liquid.drunk <= old @room.liquid.drunk or Cabin.sip called

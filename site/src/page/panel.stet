@@ -32,7 +32,11 @@ pub view Tests() {
     <h2>"Test it"</h2>
     <TrialButton/>
     <div class="deeds">
-      <button data-tip="Drink up to 30 mL at the lip" data-tip-keys="S" on.click={session.send(:sip)}>
+      <button
+        data-tip="Drink up to 30 mL at the lip"
+        data-tip-keys="S"
+        on.click={session.send(:sip)}
+      >
         <Icon name={icons.cup_soda}/>"Sip"
       </button>
       <button data-tip="Knock the cabin" data-tip-keys="B" on.click={session.send(:bump)}>
@@ -65,7 +69,10 @@ view TrialButton() {
     if @short_serving is some(taken) {
       "The cup took only {taken} mL of the 200. Make it roomier, or squeeze somewhere else."
     } else {
-      {@stage.map(now => now.caption) else "A trial is 200 mL, nine sips of up to 30 mL and a bump."}
+      {
+        @stage.map(now => now.caption)
+          else "A trial is 200 mL, nine sips of up to 30 mL and a bump."
+      }
     }
   </p>
 }
