@@ -49,6 +49,9 @@ aside section { display: grid; gap: 0.6rem; padding: 0.9rem 1rem; border: 1px so
 aside h2 { display: flex; justify-content: space-between; margin: 0; font-size: 1.05rem; }
 aside p, aside dl { margin: 0; }
 
+/* This may wrap between trials, and the buttons below it shouldn't move when it does. */
+.tests [role=status] { min-height: 2lh; }
+
 .drunk { --hue: #ffe08a; }
 .at-lip { --hue: #4cd8ff; }
 .stranded { --hue: #4f7dff; }

@@ -412,3 +412,14 @@ test "the page says that a sip is up to 30 mL, and a trial with no cup shows it"
   wait(18s)
   expect tab.texts(css(".log td")) == ["My cup 1", "60", "0", "140"]
 }
+
+test "Sip stays under the pointer when pressing it calls a trial off" {
+  set_time_limit(2m)
+  tab = test_tabs.open_tab("/")
+  tab.resize(1280, 800)
+  wait(50ms)
+  before = tab.bounding_box("Sip").y
+  tab.click("Sip")
+  wait(50ms)
+  expect tab.is_visible("Run a trial") and tab.bounding_box("Sip").y == before
+}
