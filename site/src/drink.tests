@@ -75,6 +75,13 @@ test "a sip takes nothing once it has less than a hundredth of a milliliter of r
   expect drink.drunk == drunk
 }
 
+test "a sip stops at its limit even if the whole pouch has been squashed into one cell" {
+  var drink = Drink()
+  drink.serve(lip[0], 500 * tally.milliliter)
+  drink.sip(lip, limit: 30 * tally.milliliter - 1)
+  expect drink.drunk == 30 * tally.milliliter - 1
+}
+
 type Fill = Int where 0 <= it <= 20
 type Percent = Int where 0 <= it <= 120
 
