@@ -11,7 +11,7 @@ Places are in cells from the cabin's top left, and results are drunk, held, floa
 - **Input.** Open My cup. With Wall, draw five straight strokes, from each of these places to the next: (110, 38), (90, 44), (45, 25), (45, 66), (90, 47), (110, 53). Go over them with Loving. That's a cone whose sides overlap at its neck, with no gap to be seen. Place the lip outside it, at (96, 45.5), squeeze at (68, 45), and run a trial.
 - **Right answer.** 0, 200, 0, all stranded, or else a gap in the picture. The spec says that a sip takes only liquid connected to the lip. README.md says that liquid can't pass through a wall, and allowed a leak only where the picture shows a gap.
 - **What it did.** The line is 26, 174, 0. A drop appears on the outside of the neck, and the drink inside turns aqua and counts as "Held at the lip".
-- **How widely.** With the neck's corners at (90, 44.2) and (90, 46.8), which overlap by a whole cell, it's 22, 178, 0. At (90, 44.5) and (90, 46.5) it's 0, 200, 0. A loving box also leaks 1 to 3 mL a trial where a stroke ends 2.6 to 3.4 cells from another's middle, or from its end, depending on where that falls on the grid. A wall is drawn 3.6 cells thick, so all of those overlap.
+- **How widely.** With the neck's corners at (90, 44.2) and (90, 46.8), which overlap by a whole cell, it's 22, 178, 0. At (90, 44.5) and (90, 46.5) it's 0, 200, 0. A loving box can also give 1 to 3 mL a trial where a stroke ends 2.6 to 3.4 cells from another's middle, or from its end, depending on where that falls on the grid. A wall is drawn 3.6 cells thick, so all of those overlap.
 
 **2. A shelved cup's "took only" warning stays on show for a different cup.** This one is small.
 
@@ -22,7 +22,7 @@ Places are in cells from the cabin's top left, and results are drunk, held, floa
 ### For the owner to decide
 
 1. **Should making room save My cup?** Draw a wall with the browser's storage full, and the page says that it couldn't be saved. Make room, then bump, start a trial, change cups and reload, and the wall is gone. It's only saved by another change to My cup. The notice stays up meanwhile, but doesn't say so.
-2. **Should a lip on a wall earn a score?** README.md allows it. A sealed loving ring of radius 20, with the lip on its wall, logs 51, 149, 0, and so beats a cup with a real but poor opening.
+2. **Should a lip on a wall earn a score?** README.md allows it. A sealed loving ring of radius 20, with the lip on its wall, logs 51, 149, 0, and so beats three of the ready-made cups.
 3. **Is Undo fast enough for a huge drawing?** With a third of the pieces erasures, Undo or showing the cup freezes the page for about a second at 5,000 pieces, and 10 seconds at 40,000, which is near the limit of storage. With walls alone it's a second at 40,000.
 4. **Should a name have to be visible?** A lone zero-width space is accepted, and so is "My cup" with a no-break space in it.
 
