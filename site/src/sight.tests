@@ -1,6 +1,8 @@
 // The walls that the drink feels are the ones that a person sees.
 import shading { Vec2, direction, vec2 }
+import ./bodies
 import ./grid { Cell, Side }
+import ./picture/station
 import ./vessel { Stroke, Vessel }
 
 // The weight of a cell that's this far away, in the cubic curve that the picture joins them by.
@@ -120,4 +122,112 @@ test "a shaved wall looks unbroken if it holds, and shows a gap if it leaks" (
 
   expect crossings.all(at => at.abs() > 12 or gaps.any(gap => (gap - at).abs() < 1))
   expect gaps.all(gap => gap.abs() > 12 or crossings.any(at => (gap - at).abs() < 2))
+}
+
+// ## What's sealed
+
+// The picture of a square of the cabin that's 18 cells wide, with a dot at each quarter of a cell.
+// The dots are numbered as cells are, so that `bodies` can sort them into islands.
+data Closeup { middle: Vec2, is_air: List<Bool> }
+
+fn Closeup.of(walls: Vessel, middle: Vec2) -> Closeup {
+  outline = walls.outline()
+  is_air = List.filled_by(grid.cell_count, dot => {
+    offset = (grid.center(dot) - vec2(36.5, 36.5)) / 4
+    is_near(offset, 9)
+      and station.from_room(middle + offset) < 0
+      and not shows_wall(outline, middle + offset)
+  })
+
+  Closeup { middle, is_air }
+}
+
+fn is_near(offset: Vec2, reach: F32) -> Bool { max(offset.x.abs(), offset.y.abs()) <= reach }
+
+fn Closeup.dot_on(self, cell: Cell) -> Cell {
+  grid.cell_under((grid.center(cell) - @middle) * 4 + vec2(36.5, 36.5))
+}
+
+// A hairline is no gap, so this wants air for a quarter of a cell on every side.
+fn Closeup.is_plainly_air(self, dot: Cell) -> Bool {
+  @is_air[dot] and Side.all.all(side => @is_air[grid.neighbor(dot, side) else dot])
+}
+
+fn cells_where(is_wanted: fn(Cell) -> Bool) -> List<Cell> {
+  List.filled_by(grid.cell_count, cell => Cell(cell)).filter(is_wanted)
+}
+
+// Whether any two of these are in different islands.
+fn are_parted(some_cells: [Cell], islands: [List<Cell>]) -> Bool {
+  islands.count(island => some_cells.any(cell => island.has(cell))) > 1
+}
+
+// A way through is looked for in a small square, and then must be found again in a larger one. So
+// going the long way round a wall doesn't count.
+fn expect_sealed_just_as_seen(strokes: [Stroke], middle: Vec2) {
+  walls = Vessel(strokes)
+  seen = Closeup.of(walls, grid.center(grid.cell_under(middle)))
+  open = cells_where(cell => walls.is_open(cell) and is_near(grid.center(cell) - seen.middle, 9))
+  inner = open.filter(cell => is_near(grid.center(cell) - seen.middle, 6))
+
+  // Wherever the drink can go, the eye can follow.
+  plain_air = bodies.islands(cells_where(dot => seen.is_plainly_air(dot)))
+  for island in bodies.islands(inner) {
+    in_the_open = island.filter(cell => walls.distances[cell] >= 1)
+    expect not are_parted(in_the_open.map(cell => seen.dot_on(cell)), plain_air)
+  }
+
+  // Wherever the eye can go, so can the drink.
+  ways = bodies.islands(open)
+  inner_air =
+    cells_where(dot => seen.is_air[dot] and is_near(grid.center(dot) - vec2(36.5, 36.5), 24))
+  for air in bodies.islands(inner_air) {
+    expect not are_parted(inner.filter(cell => air.has(seen.dot_on(cell))), ways)
+  }
+}
+
+fn turned(percent: Percent) -> Vec2 { direction(F32(percent) * 0.0628) }
+
+fn off_the_grid(place: Vec2, shift: (Percent, Percent)) -> Vec2 {
+  place + vec2(F32(shift.0), F32(shift.1)) / 100
+}
+
+// A long wall that ends at this place, or runs on through it.
+data Arm { heading: Percent, runs_on: Bool }
+
+fn Arm.at(self, place: Vec2) -> Stroke {
+  along = turned(@heading) * 20
+  Stroke { brush: :wall, start: place + along, end: if @runs_on { place - along } else { place } }
+}
+
+test "two walls that nearly meet, end on or side by side, show a gap just if the drink can pass" (
+  arms: (Arm, Arm),
+  facing: Percent,
+  apart: Percent,
+  shift: (Percent, Percent),
+) {
+  set_time_limit(2m)
+  middle = off_the_grid(vec2(72, 45), shift)
+  half = turned(facing) * (1 + F32(apart) / 60)
+  expect_sealed_just_as_seen([arms.0.at(middle - half), arms.1.at(middle + half)], middle)
+
+  // Generated walls are seldom parallel.
+  alongside = Arm { heading: (facing + 25) % 100, runs_on: true }
+  expect_sealed_just_as_seen([alongside.at(middle - half), alongside.at(middle + half)], middle)
+}
+
+test "so does a wall that nearly meets the padding, along its side or in a corner" (
+  heading: Percent,
+  short_by: (Percent, Percent),
+  is_in_corner: Bool,
+) {
+  set_time_limit(2m)
+  end = vec2(if is_in_corner { 3 } else { 60 }, 3) + vec2(F32(short_by.0), F32(short_by.1)) / 30
+  wall = Arm { heading: heading / 4, runs_on: false }.at(end)
+  expect_sealed_just_as_seen([wall], end)
+}
+
+test "so does whatever is drawn, shaved and erased" (scribbles: [Scribble; 5]) {
+  set_time_limit(2m)
+  expect_sealed_just_as_seen(scribbles.flat_map(it => it.strokes()), vec2(50, 82))
 }
