@@ -1,9 +1,11 @@
 // What the drink does, held against the picture that the GPU draws of it.
 import json
 import shading { Vec2, vec2 }
-import test_tabs { BrowserTab, css, wait }
+import test_tabs { BrowserTab, wait }
 import ./design { Design }
+import ./logbook { Report }
 import ./viewer { develop, hue_at, open_cabin }
+import ./world { Order, World }
 
 with test_tabs
 
@@ -36,20 +38,23 @@ fn box_whose_ends_overlap() -> Design {
 
 test "where walls only just overlap, the picture shows a gap just if the drink gets through" {
   set_time_limit(10m)
-  (cup, neck, line) = each<(Design, F64, Text)>(
-    (cone(3), 90, "26 174 0"),
-    (cone(2.6), 90, "22 178 0"),
-    (cone(6), 90, "7 193 0"),
-    (cone(2), 90, "0 200 0"),
-    (box_whose_ends_overlap(), 80, "2 198 0"),
+  (cup, neck, drunk) = each<(Design, F64, Int)>(
+    (cone(3), 90, 26),
+    (cone(2.6), 90, 22),
+    (cone(6), 90, 7),
+    (cone(2), 90, 0),
+    (box_whose_ends_overlap(), 80, 2),
   )
 
   tab = open_on(cup)
   develop(tab)
-  has_gap = List.filled_by(19, k => neck - 2.5 + F64(k) / 4).all(x => hue_at(tab, x, 45.5) == :dark)
-  expect has_gap == (line != "0 200 0")
+  across_the_neck = List.filled_by(19, k => hue_at(tab, neck - 2.5 + F64(k) / 4, 45.5))
+  expect across_the_neck.all(hue => hue == :dark) == (drunk > 0)
 
-  tab.click("Run a trial")
-  wait(28500ms)
-  expect tab.texts(css(".log tbody tr")) == ["My cup 1 {line}"]
+  // A whole trial takes minutes in a tab that has a GPU.
+  var state = World(cup)
+  for order in [Order.choose(:own), :run_trial] { state.obey(order) }
+  while state.running is not none { state.tick() }
+  expect state.log.lines[0].report
+    == Report { cup: "My cup 1", drunk, held: 200 - drunk, floating: 0 }
 }

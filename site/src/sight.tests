@@ -11,15 +11,20 @@ fn weight(offset: F32) -> F32 {
   if t < 1 { (4 - 6 * t * t + 3 * t.powi(3)) / 6 } else { max(2 - t, 0).powi(3) / 6 }
 }
 
-// A plain model of picture/walls.stet, with the padding laid over it.
-fn shows_wall(outline: [F32], place: Vec2) -> Bool {
+// A plain model of picture/walls.stet.
+fn draws_wall(outline: [F32], place: Vec2) -> Bool {
   var distance: F32 = 0
   for cell in grid.cells_around(place, 3) {
     way = grid.center(cell) - place
     distance += weight(way.x) * weight(way.y) * outline[cell]
   }
 
-  distance < 0.1 and not vessel.is_hull(grid.cell_under(place))
+  distance < 0.1
+}
+
+// The same, with the padding laid over it.
+fn shows_wall(outline: [F32], place: Vec2) -> Bool {
+  draws_wall(outline, place) and not vessel.is_hull(grid.cell_under(place))
 }
 
 // A wall, of which the eraser leaves only this much of the upper side.
@@ -135,8 +140,8 @@ fn Closeup.of(walls: Vessel, middle: Vec2) -> Closeup {
   is_air = List.filled_by(grid.cell_count, dot => {
     offset = (grid.center(dot) - vec2(36.5, 36.5)) / 4
     is_near(offset, 9)
-      and station.from_room(middle + offset) < 0
-      and not shows_wall(outline, middle + offset)
+      and station.from_room(middle + offset) <= 0
+      and not draws_wall(outline, middle + offset)
   })
 
   Closeup { middle, is_air }
@@ -230,4 +235,27 @@ test "so does a wall that nearly meets the padding, along its side or in a corne
 test "so does whatever is drawn, shaved and erased" (scribbles: [Scribble; 5]) {
   set_time_limit(2m)
   expect_sealed_just_as_seen(scribbles.flat_map(it => it.strokes()), vec2(50, 82))
+}
+
+test "so do a sharp tip on the padding, a pinhole behind slivers, and a crumb between gaps" {
+  scribbles = each<List<Scribble>>(
+    [
+      Scribble { mark: :wall, start: (0, 12), end: (92, 80) },
+      Scribble { mark: :eraser, start: (37, 57), end: (0, 0) },
+    ],
+    [
+      Scribble { mark: :shaved(58), start: (91, 50), end: (1, 98) },
+      Scribble { mark: :shaved(18), start: (53, 30), end: (90, 11) },
+    ],
+    [
+      Scribble { mark: :shaved(8), start: (47, 59), end: (3, 90) },
+      Scribble { mark: :wall, start: (3, 78), end: (4, 0) },
+    ],
+  )
+
+  strokes = scribbles.flat_map(it => it.strokes())
+  expect_sealed_just_as_seen(strokes, vec2(50, 82))
+  walls = Vessel(strokes)
+  outline = walls.outline()
+  expect cells_in_view().all(cell => walls.is_open(cell) or shows_wall(outline, grid.center(cell)))
 }

@@ -1,6 +1,7 @@
 // The walls that a person has drawn, and their coatings.
 import json { Json }
 import shading { Vec2, saturate }
+import ./gaps
 import ./grid { Cell }
 
 // `liking` is how hard a wall pulls on liquid, as a share of how hard more liquid would.
@@ -140,7 +141,8 @@ pub fn Vessel.has_wall(self) -> Bool {
 const closed_depth: F32 = 0.6
 
 // Each cell's distance from the walls, as the picture is to show them. It would blur a sliver away,
-// so a cut cell is drawn as deep in wall as any other that stops the drink.
+// so a cut cell is drawn as deep in wall as any other that stops the drink. It would also join
+// walls that only just overlap, so a gap is drawn wherever the drink can pass between them.
 pub fn Vessel.outline(self) -> List<F32> {
   var outline = copy @distances
   for cut, is_cut in @is_cut {
@@ -151,6 +153,7 @@ pub fn Vessel.outline(self) -> List<F32> {
     }
   }
 
+  gaps.show(edit outline, List.filled_by(grid.cell_count, cell => @is_open(cell)))
   outline
 }
 

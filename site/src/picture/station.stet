@@ -83,9 +83,10 @@ fn stars(at: Vec2) -> Rgb {
     + rgb(0.9, 0.95, 1.2) * (exp(-offset.length_squared() * 60) * noise(tile * 29).powi(5))
 }
 
-// The distance from the inside of the cabin, where the drink can go.
+// The distance from the inside of the cabin, where the drink can go. Its corners are square, since
+// round ones would hide a way past a wall that ends there.
 pub fn from_room(at: Vec2) -> F32 {
-  rounded_box(at, cabin_size / 2, cabin_size / 2 - vec2(vessel.hull_cells, vessel.hull_cells), 3)
+  rounded_box(at, cabin_size / 2, cabin_size / 2 - vec2(vessel.hull_cells, vessel.hull_cells), 0)
 }
 
 // Lays the quilted padding over whatever is at the cabin's edge.
