@@ -2,9 +2,10 @@
 import json
 import shading { Vec2, vec2 }
 import test_tabs { BrowserTab, wait }
+import ./cups { Cup }
 import ./design { Design }
 import ./logbook { Report }
-import ./viewer { develop, hue_at, open_cabin }
+import ./viewer { Hue, develop, drag, figures, hue_at, open_cabin }
 import ./world { Order, World }
 
 with test_tabs
@@ -57,4 +58,70 @@ test "where walls only just overlap, the picture shows a gap just if the drink g
   while state.running is not none { state.tick() }
   expect state.log.lines[0].report
     == Report { cup: "My cup 1", drunk, held: 200 - drunk, floating: 0 }
+}
+
+// ## Films
+
+fn long_walls(heights: [F64], lip: Vec2) -> Design {
+  loving_cup(heights.map(y => [vec2(10, F32(y)), vec2(134, F32(y))]), lip, spout: vec2(58, 45))
+}
+
+// A long wait is much quicker while there's no GPU to send each frame to.
+fn develop_after(tab: BrowserTab, time: Duration) {
+  tab.lose_gpu(missing_for: time - 3s)
+  wait(time)
+  develop(tab)
+}
+
+// Whether this hue is anywhere just above a level wall whose middle is at `y`.
+fn has_on_top(tab: BrowserTab, hue: Hue, x: F64, y: F64) -> Bool {
+  [2.2, 2.5, 3.0].any(height => hue_at(tab, x, y - height) == hue)
+}
+
+test "a drop that's at the lip from far along a loving wall can be followed all the way there" {
+  set_time_limit(15m)
+  y = each(50.0, 50.5)
+  tab = open_on(long_walls([y], lip: vec2(125, F32(y) - 3)))
+  drag(tab, (25.0, y - 4), (25.0, y - 4), time: 333ms)
+  develop_after(tab, 30s)
+  expect figures(tab).at_lip > 25
+  for x in 45..=121 by 2 { expect has_on_top(tab, :aqua, F64(x), y) }
+
+  // The coat still shows, and the other side is still dry.
+  expect hue_at(tab, 80, y - 1.5) == :green and hue_at(tab, 80, y + 2.3) == :dark
+}
+
+test "a small drop that has spread along a loving wall is still in sight" {
+  set_time_limit(15m)
+  heights = [15.0, 35.25, 55.5, 75.75]
+  tab = open_on(long_walls(heights, lip: vec2(101, 45)))
+  for y in heights { drag(tab, (70.0, y - 4), (70.0, y - 4)) }
+  develop_after(tab, 40s)
+  expect figures(tab).stranded == figures(tab).served >= 20
+  for y in heights {
+    expect [50.0, 70.0, 90.0].all(x => has_on_top(tab, :blue, x, y))
+  }
+}
+
+test "a drop is still in sight where the pouch is parked" {
+  set_time_limit(5m)
+  tab = open_on(Cup.own.design())
+  drag(tab, (14.0, 75.0), (14.0, 75.0))
+  wait(3s)
+  develop(tab)
+  expect hue_at(tab, 14, 75) == :violet
+}
+
+test "a drop that's buried in a new wall is still in sight" {
+  set_time_limit(5m)
+  var cup = Cup.own.design()
+  cup.trace(:wall, [vec2(45, 23), vec2(75, 23), vec2(75, 28), vec2(45, 28), vec2(45, 23)])
+  tab = open_on(cup)
+  drag(tab, (60.0, 25.5), (60.0, 25.5), time: 300ms)
+  cup.trace(:wall, [vec2(45, 25.5), vec2(75, 25.5)])
+  tab.store(:local, "own-cup", json.encode(cup))
+  wait(2s)
+  develop(tab)
+  expect figures(tab).stranded >= 5 and hue_at(tab, 60, 25.5) == :blue
+  expect hue_at(tab, 60, 21.6) == :pale and hue_at(tab, 60, 20.8) == :dark
 }
