@@ -1,9 +1,15 @@
-// The walls that the drink feels are the ones that a person sees.
+// The walls that the drink feels are the ones that a person sees, and so is the drink that's
+// counted.
 import shading { Vec2, direction, vec2 }
 import ./bodies
+import ./cabin { Cabin }
+import ./design { Design }
+import ./drink { full }
 import ./grid { Cell, Side }
+import ./picture/fields
 import ./picture/station
-import ./vessel { Stroke, Vessel }
+import ./tally { milliliter }
+import ./vessel { Brush, Coat, Stroke, Vessel }
 
 // The weight of a cell that's this far away, in the cubic curve that the picture joins them by.
 fn weight(offset: F32) -> F32 {
@@ -11,16 +17,18 @@ fn weight(offset: F32) -> F32 {
   if t < 1 { (4 - 6 * t * t + 3 * t.powi(3)) / 6 } else { max(2 - t, 0).powi(3) / 6 }
 }
 
-// A plain model of picture/walls.stet.
-fn draws_wall(outline: [F32], place: Vec2) -> Bool {
-  var distance: F32 = 0
+fn curve_through(values: [F32], place: Vec2) -> F32 {
+  var sum: F32 = 0
   for cell in grid.cells_around(place, 3) {
     way = grid.center(cell) - place
-    distance += weight(way.x) * weight(way.y) * outline[cell]
+    sum += weight(way.x) * weight(way.y) * values[cell]
   }
 
-  distance < 0.1
+  sum
 }
+
+// A plain model of picture/walls.stet.
+fn draws_wall(outline: [F32], place: Vec2) -> Bool { curve_through(outline, place) < 0.1 }
 
 // The same, with the padding laid over it.
 fn shows_wall(outline: [F32], place: Vec2) -> Bool {
@@ -258,4 +266,132 @@ test "so do a sharp tip on the padding, a pinhole behind slivers, and a crumb be
   walls = Vessel(strokes)
   outline = walls.outline()
   expect cells_in_view().all(cell => walls.is_open(cell) or shows_wall(outline, grid.center(cell)))
+}
+
+// ## The drink that's seen
+
+// A place in quarters of a cell.
+type Dot = (Int, Int)
+
+fn place_of_dot(dot: Dot) -> Vec2 { vec2(F32(dot.0), F32(dot.1)) / 4 }
+
+fn dots_around(place: Vec2, radius: F32) -> List<Dot> {
+  (x, y) = ((place.x * 4).to_int_clamped(), (place.y * 4).to_int_clamped())
+  reach = (radius * 4).to_int_clamped() + 1
+  var dots = List<Dot>()
+  for down in -reach..=reach {
+    for across in -reach..=reach { dots.push((x + across, y + down)) }
+  }
+
+  dots.filter(dot => (place_of_dot(dot) - place).length() <= radius)
+}
+
+// A plain model of where picture/water.stet shows drink.
+fn drink_in_sight(room: Cabin) -> Set<Dot> {
+  outline = room.walls.outline()
+  amounts = room.liquid.amounts.map(amount => F32(amount) / full)
+  levels = List.filled_by(
+    grid.cell_count,
+    cell => fields.liquid_at(amounts, amounts, outline, grid.column(cell), grid.row(cell)).0,
+  )
+
+  var seen = Set<Dot>(), tried = Set<Dot>()
+  for cell in cells_where(it => amounts[it] > 0.001) {
+    for dot in dots_around(grid.center(cell), 2) {
+      place = place_of_dot(dot)
+      if not tried.add(dot) or station.from_room(place) > 0 { continue }
+      if not draws_wall(outline, place) and curve_through(levels, place) > 0.24 { seen.add(dot) }
+    }
+  }
+
+  seen
+}
+
+// The drink that an eye can follow from the pink ring, or from within a cell of it.
+fn followed_from(lip: Vec2, seen: Set<Dot>) -> Set<Dot> {
+  var waiting = dots_around(lip, cabin.lip_radius + 1), followed = Set<Dot>()
+  while waiting.pop() is some(dot) {
+    if seen.has(dot) and followed.add(dot) { waiting.extend(dots_around(place_of_dot(dot), 0.4)) }
+  }
+
+  followed
+}
+
+fn is_by(cell: Cell, dots: Set<Dot>) -> Bool {
+  dots_around(grid.center(cell), 1.5).any(dot => dots.has(dot))
+}
+
+fn expect_drink_in_sight(room: Cabin) {
+  (seen, amounts) = (drink_in_sight(room), room.liquid.amounts)
+  followed = followed_from(room.lip, seen)
+  sipped = bodies.connected_to(grid.cells_around(room.lip, cabin.lip_radius), amounts).cells
+  expect sipped.all(cell => is_by(cell, followed))
+
+  unseen = cells_where(cell => amounts[cell] > 0 and not is_by(cell, seen))
+  expect unseen.sum(cell => amounts[cell]) < 2 * milliliter
+}
+
+fn settled(cup: Design, milliliters: Int, seconds: Int) -> Cabin {
+  var room = Cabin(cup)
+  for _ in 0..seconds * 60 {
+    room.squeeze(milliliters * milliliter)
+    room.tick()
+  }
+
+  room
+}
+
+type Helping = Int where 5 <= it <= 40
+
+// The second wall may cross the first, or make a channel or a hidden crease with it.
+test "whatever the walls, a settled drop is in sight, and can be followed to the lip if it's there" (
+  coats: (Coat, Coat),
+  heading: Percent,
+  splay: Percent,
+  apart: Percent,
+  shift: (Percent, Percent),
+  helping: Helping,
+) {
+  set_time_limit(5m)
+  (middle, along) = (off_the_grid(vec2(72, 45), shift), turned(heading))
+  across = vec2(-along.y, along.x)
+  other_along = along.rotate(direction((F32(splay) / 80).powi(3)))
+  other_middle = middle + across * (F32(apart) / 10)
+  var cup = Design { lip: middle + along * 30 - across * 3, spout: middle - across * 4 }
+  for (coat, path) in [
+    (coats.0, [middle - along * 60, middle + along * 60]),
+    (coats.1, [other_middle - other_along * 30, other_middle + other_along * 30]),
+  ] {
+    cup.trace(:wall, path)
+    cup.trace(:paint(coat), path)
+  }
+
+  var room = settled(cup, helping, seconds: 10)
+  expect_drink_in_sight(room)
+  room.lip = middle + across * (F32(apart) / 20)
+  expect_drink_in_sight(room)
+}
+
+test "so is a drop far along a loving wall, through twenty sips, however that lies on the grid" {
+  set_time_limit(5m)
+  y: F32 = each(50.0, 50.25, 50.5, 50.75)
+  var cup = Design { lip: vec2(125, y - 3), spout: vec2(25, y - 4) }
+  for brush in [Brush.wall, :paint(:loving)] { cup.trace(brush, [vec2(10, y), vec2(134, y)]) }
+  var room = settled(cup, 33, seconds: 30)
+  for _ in 0..20 {
+    expect_drink_in_sight(room)
+    for tick in 0..120 {
+      if 20 <= tick < 80 { room.sip() }
+      room.tick()
+    }
+  }
+}
+
+test "so is the smallest drop, on a wall that winds through the whole cabin" {
+  set_time_limit(5m)
+  var cup = Design { lip: vec2(100, 20), spout: vec2(72, 42) }
+  path =
+    List.filled_by(14, k => vec2(if (k + 1) / 2 % 2 == 0 { 10 } else { 134 }, F32(k / 2 * 12 + 10)))
+  for brush in [Brush.wall, :paint(each(Coat.all))] { cup.trace(brush, path) }
+  expect_drink_in_sight(settled(cup, 5, seconds: 120))
 }

@@ -41,7 +41,7 @@ fn index(x: Int, y: Int) -> Int {
 
 // The share of the room near a cell that liquid fills, and its tint times that. Walls don't count
 // as room, so the liquid is drawn right up to them.
-fn liquid_at(amounts: [F32], tints: [F32], distances: [F32], x: Int, y: Int) -> (F32, F32) {
+pub fn liquid_at(amounts: [F32], tints: [F32], distances: [F32], x: Int, y: Int) -> (F32, F32) {
   var liquid: F32 = 0, tint: F32 = 0, room: F32 = 0
   for down in -1..=1 {
     for across in -1..=1 {
