@@ -2,7 +2,7 @@
 import ./drink { Amount }
 import ./grid { Cell, Side }
 
-// A cell with less than this in it is too faint to see, so it doesn't link its neighbors.
+// A cell with less than this in it is only damp, so it doesn't link its neighbors.
 pub const least_wet = drink.full / 8
 
 // Every cell of `chain` is wet, and is one of `sources` or a neighbor of an earlier cell. So a wet

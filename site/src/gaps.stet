@@ -54,7 +54,10 @@ fn blurred(outline: [F32], cell: Cell) -> F32 {
   sum / 36
 }
 
-// Whether an open cell is well clear of the walls.
+// Whether the middle of an open cell is outside the walls as they're drawn.
+pub fn is_seen(outline: [F32], cell: Cell) -> Bool { blurred(outline, cell) > 0.1 }
+
+// Whether it's well clear of them.
 fn is_in_plain_sight(outline: [F32], cell: Cell) -> Bool { blurred(outline, cell) >= 0.4 }
 
 // Whether it's the middle of a hole that can just be seen.

@@ -78,14 +78,16 @@ fn has_on_top(tab: BrowserTab, hue: Hue, x: F64, y: F64) -> Bool {
   [2.2, 2.5, 3.0].any(height => hue_at(tab, x, y - height) == hue)
 }
 
-test "a drop that's at the lip from far along a loving wall can be followed all the way there" {
+test "a drop far along a loving wall has an aqua film all the way to the lip, just if it's there" {
   set_time_limit(15m)
-  y = each(50.0, 50.5)
+
+  // Half a cell lower, the film thins out too much before it gets there.
+  (y, is_at_lip) = each((50.0, true), (50.5, false))
   tab = open_on(long_walls([y], lip: vec2(125, F32(y) - 3)))
   drag(tab, (25.0, y - 4), (25.0, y - 4), time: 333ms)
   develop_after(tab, 30s)
-  expect figures(tab).at_lip > 25
-  for x in 45..=121 by 2 { expect has_on_top(tab, :aqua, F64(x), y) }
+  expect figures(tab).at_lip == if is_at_lip { figures(tab).served } else { 0 }
+  for x in 45..=121 by 2 { expect has_on_top(tab, :aqua, F64(x), y) == is_at_lip }
 
   // The coat still shows, and the other side is still dry.
   expect hue_at(tab, 80, y - 1.5) == :green and hue_at(tab, 80, y + 2.3) == :dark
@@ -99,7 +101,7 @@ test "a small drop that has spread along a loving wall is still in sight" {
   develop_after(tab, 40s)
   expect figures(tab).stranded == figures(tab).served >= 20
   for y in heights {
-    expect [50.0, 70.0, 90.0].all(x => has_on_top(tab, :blue, x, y))
+    expect List.filled_by(20, k => 50.0 + F64(k) * 2).count(x => has_on_top(tab, :blue, x, y)) >= 5
   }
 }
 
@@ -124,4 +126,14 @@ test "a drop that's buried in a new wall is still in sight" {
   develop(tab)
   expect figures(tab).stranded >= 5 and hue_at(tab, 60, 25.5) == :blue
   expect hue_at(tab, 60, 21.6) == :pale and hue_at(tab, 60, 20.8) == :dark
+}
+
+test "the mug's floor is only damp, so its drink doesn't seem to lead to the rim" {
+  set_time_limit(10m)
+  tab = open_cabin()
+  tab.click("Earth mug")
+  develop_after(tab, 16s)
+  along_the_floor = List.filled_by(25, k => hue_at(tab, 81.0 + F64(k) * 0.4, 75.7))
+  expect along_the_floor.count(hue => hue == :blue) >= 5
+  expect along_the_floor.count(hue => hue == :dark) >= 5
 }

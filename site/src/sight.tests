@@ -5,9 +5,11 @@ import ./bodies
 import ./cabin { Cabin }
 import ./design { Design }
 import ./drink { full }
+import ./film
 import ./grid { Cell, Side }
 import ./picture/fields
 import ./picture/station
+import ./picture/water
 import ./tally { milliliter }
 import ./vessel { Brush, Coat, Stroke, Vessel }
 
@@ -286,6 +288,17 @@ fn dots_around(place: Vec2, radius: F32) -> List<Dot> {
   dots.filter(dot => (place_of_dot(dot) - place).length() <= radius)
 }
 
+// A film's cells are joined by straight lines.
+fn lines_through(values: [F32], place: Vec2) -> F32 {
+  var sum: F32 = 0
+  for cell in grid.cells_around(place, 1.5) {
+    way = (grid.center(cell) - place).abs()
+    sum += max(1 - way.x, 0) * max(1 - way.y, 0) * values[cell]
+  }
+
+  sum
+}
+
 // A plain model of where picture/water.stet shows drink.
 fn drink_in_sight(room: Cabin) -> Set<Dot> {
   outline = room.walls.outline()
@@ -295,12 +308,22 @@ fn drink_in_sight(room: Cabin) -> Set<Dot> {
     cell => fields.liquid_at(amounts, amounts, outline, grid.column(cell), grid.row(cell)).0,
   )
 
+  films = film.of(room, outline, amounts)
+  (damp, wet) = (films.map(it => it.damp), films.map(it => it.wet))
+  buried = films.map(it => it.buried)
   var seen = Set<Dot>(), tried = Set<Dot>()
   for cell in cells_where(it => amounts[it] > 0.001) {
     for dot in dots_around(grid.center(cell), 2) {
       place = place_of_dot(dot)
       if not tried.add(dot) or station.from_room(place) > 0 { continue }
-      if not draws_wall(outline, place) and curve_through(levels, place) > 0.24 { seen.add(dot) }
+      away = curve_through(outline, place)
+      is_upright = (curve_through(outline, place + vec2(0.5, 0)) - away).abs() > 0.38
+      along = if is_upright { place.y } else { place.x }
+      is_drink = curve_through(levels, place) > 0.24
+        or water.from_film(along, away, lines_through(damp, place), lines_through(wet, place)) < 0
+      if (is_drink and not draws_wall(outline, place)) or lines_through(buried, place) > 0.4 {
+        seen.add(dot)
+      }
     }
   }
 

@@ -4,14 +4,16 @@ import graphics { Frame, Texture }
 import shading { Vec2, exp, rgba, saturate, vec2 }
 import ../cabin { Cabin }
 import ../drink
+import ../film
 import ../grid
 import ../vessel { Coat }
 import ./shapes { cabin_size }
 
 // In `cells`, r is how full of liquid a cell is, g is its distance from a wall, b is its coat, and
 // a is r times the liquid's tint. In `swell`, r is the liquid blurred, which stands for its
-// thickness, and g and b are its slope.
-pub data Fields { cells: Texture, swell: Texture }
+// thickness, and g and b are its slope. In `films`, r, g and b are how damp, wet and buried
+// its film is, and a is r + b times the film's tint.
+pub data Fields { cells: Texture, swell: Texture, films: Texture }
 
 table coat_number(coat: Coat) -> F32 {
   :loving   => 1
@@ -21,7 +23,8 @@ table coat_number(coat: Coat) -> F32 {
 
 pub fn Fields.of(edit frame: Frame, room: Cabin, cell_tints: [F32]) -> Fields {
   amounts = gpu.Buffer.of(room.liquid.amounts.map(amount => F32(amount) / drink.full))
-  distances = gpu.Buffer.of(room.walls.outline())
+  outline = room.walls.outline()
+  distances = gpu.Buffer.of(outline)
   tints = gpu.Buffer.of(cell_tints)
   coats = gpu.Buffer.of(room.walls.coats.map(coat_number))
   cells = frame.render_to_texture(grid.width, grid.height, shading.transparent, (edit pass) => {
@@ -32,7 +35,15 @@ pub fn Fields.of(edit frame: Frame, room: Cabin, cell_tints: [F32]) -> Fields {
     })
   })
 
-  Fields { swell: swell_of(edit frame, cells), cells }
+  cell_films = gpu.Buffer.of(film.of(room, outline, cell_tints))
+  films = frame.render_to_texture(grid.width, grid.height, shading.transparent, (edit pass) => {
+    pass.fill_with_alpha(:replace, pixel => {
+      here = cell_films.items()[index(pixel.column(), pixel.row())]
+      rgba(here.damp, here.wet, here.buried, (here.damp + here.buried) * here.tint)
+    })
+  })
+
+  Fields { swell: swell_of(edit frame, cells), cells, films }
 }
 
 fn index(x: Int, y: Int) -> Int {

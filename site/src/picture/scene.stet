@@ -34,12 +34,16 @@ pub fn draw(state: World, extras: Scenery, canvas: HTMLCanvasElement) {
   behind = frame.render_to_texture(frame.width, frame.height, shading.transparent, (edit pass) => {
     pass.camera = camera
     draw_background(edit pass, extras, seen)
+
+    // The pouch comes forward only to pour, or it would hide the cup and the drink in its corner.
+    if not state.is_pouring() { draw_pouch(edit pass, extras, seen) }
   })
 
   frame.render_to_screen(shading.black, (edit pass) => {
     pass.camera = camera
     draw_cup_and_drink(edit pass, cells, behind, seen)
     draw_props(edit pass, state, extras, seen)
+    if state.is_pouring() { draw_pouch(edit pass, extras, seen) }
   })
 }
 
@@ -70,8 +74,11 @@ fn draw_cup_and_drink(edit pass: RenderPass, cells: Fields, behind: Texture, see
     at = pixel.position_2d()
     cell = shapes.sample_cells(cells.cells, at)
     board = walls.cast_on(water.cast_on(behind.sample(pixel.uv).rgb(), at, cells), at, cells)
-    wet = water.lay_over(board, at, cell, cells, behind, seen.camera, seen.pixel_size)
-    station.pad(walls.lay_over(wet, at, cell, cells, seen.pixel_size), at, seen.pixel_size)
+    film = cells.films.sample(at / cabin_size)
+    damp = water.lay_film(board, at, cell, film, cells, seen.pixel_size)
+    wet = water.lay_over(damp, at, cell, cells, behind, seen.camera, seen.pixel_size)
+    walled = walls.lay_over(wet, at, cell, cells, seen.pixel_size)
+    station.pad(water.lay_through_wall(walled, film), at, seen.pixel_size)
   })
 }
 
@@ -88,6 +95,9 @@ fn draw_props(edit pass: RenderPass, state: World, extras: Scenery, seen: View) 
     ring => ring.quad(),
     (pixel, ring) => ring.color_at(pixel.position_2d(), seen.time, seen.pixel_size),
   )
+}
+
+fn draw_pouch(edit pass: RenderPass, extras: Scenery, seen: View) {
   pass.draw_quads(
     gpu.Buffer.of([extras.bag]),
     :premultiplied,

@@ -2,7 +2,7 @@
 import graphics { Texture }
 import shading { Camera2d, Rgb, Rgba, Vec2, Vec3, rgb, saturate, smoothstep, vec2, vec3 }
 import ./fields { Fields }
-import ./shapes { cabin_size, cover, sample_cells }
+import ./shapes { cabin_size, cover, ruled, sample_cells }
 
 // The surface is drawn where cells are this full.
 const surface_level: F32 = 0.24
@@ -44,6 +44,36 @@ pub fn lay_over(
   seen = behind.sample((at + swell.gb() * 34 - camera.top_left) / camera.size).rgb()
   color.mix(shade(seen, normal, swell.r, color_of(cell.a / level)), coverage)
 }
+
+// A film lines the wall's surface, and is drawn under both the wall and any deeper drink. `cell` and
+// `film` are those textures, read at this place.
+pub fn lay_film(
+  color: Rgb,
+  at: Vec2,
+  cell: Rgba,
+  film: Rgba,
+  fields: Fields,
+  pixel_size: F32,
+) -> Rgb {
+  if film.r < 0.1 { return color }
+  rise = sample_cells(fields.cells, at + vec2(0.5, 0)).g - cell.g
+  along_wall = if rise.abs() > 0.38 { at.y } else { at.x }
+  color.mix(color_of_film(film), cover(from_film(along_wall, cell.g, film.r, film.g), pixel_size))
+}
+
+// The distance from a film's surface, at a place that's this far along a wall, and this far from it.
+// A wall that's only damp has beads on it, so that it doesn't seem to link one drink to another.
+pub fn from_film(along: F32, away: F32, damp: F32, wet: F32) -> F32 {
+  min(away - 0.9 * wet, vec2(ruled(along, 2.4), away).length() - 0.8 * damp)
+}
+
+// Drink that's inside a wall shows through the glass.
+pub fn lay_through_wall(color: Rgb, film: Rgba) -> Rgb {
+  if film.b < 0.3 { return color }
+  color.mix(color_of_film(film), 0.9 * smoothstep(0.3, 0.45, film.b))
+}
+
+fn color_of_film(film: Rgba) -> Rgb { color_of(film.a / (film.r + film.b)) * 0.8 }
 
 fn color_of(tint: F32) -> Rgb {
   stranded_color.mix(at_lip_color, saturate(tint)).mix(floating_color, saturate(-tint))

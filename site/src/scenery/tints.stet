@@ -2,6 +2,7 @@
 import shading
 import ../bodies
 import ../cabin { Cabin }
+import ../film
 import ../grid { Cell, Side }
 import ../tally { Fate }
 
@@ -17,7 +18,7 @@ pub fn fade(edit tints: [F32], room: Cabin) {
   amounts = room.liquid.amounts
   usual = mean_tint(tints, amounts)
   for cell, fate in room.fates() {
-    if amounts[cell] >= bodies.least_wet {
+    if amounts[cell] >= bodies.least_wet or film.is_in(room, cell) {
       tints[cell] = shading.mix(tints[cell], tint_of(fate), 0.1)
     } else if amounts[cell] > 0 {
       // A cell that's filling starts with the tint of the liquid that's on its way.
