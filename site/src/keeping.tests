@@ -12,6 +12,8 @@ import ./viewer { drag, point_at }
 
 with test_tabs
 
+pub const unsaved_notice = "Your changes couldn't be saved on this device."
+
 pub fn kept_cup(tab: BrowserTab) -> Design {
   text = tab.stored(:local, "own-cup") else return Cup.own.design()
   json.try_decode<Design>(text) else panic("the kept cup can't be read")
@@ -124,7 +126,7 @@ test "walls that couldn't be saved stay in the cup, and are saved once there's r
   tab.set_storage_full(true)
   for x in [40.0, 60.0] { perform(tab, :draw, x) }
   expect not kept_cup(tab).has_wall_at(40, 70)
-  expect tab.is_visible("Your changes couldn't be saved on this device.")
+  expect tab.is_visible(unsaved_notice)
 
   tab.set_storage_full(false)
   perform(tab, :draw, 80)

@@ -4,10 +4,12 @@ import shading { vec2 }
 import test_tabs { BrowserTab, css, open_blank_tab, open_tab, role, wait }
 import ./cups { Cup }
 import ./design { Design }
-import ./keeping { answer, is_showing, kept_cup, open_phone, questions, touch_with }
+import ./grid
+import ./keeping { answer, is_showing, kept_cup, open_phone, questions, touch_with, unsaved_notice }
 import ./shelf { Score, Shelved }
 import ./sketch
 import ./trial
+import ./vessel { Vessel }
 import ./viewer { drag, figures, open_cabin }
 
 with test_tabs
@@ -413,6 +415,27 @@ test "saving, renaming and removing leave the trial, the drink, My cup and Undo 
 
   click(tab, "Undo")
   expect kept_cup(tab).lip == vec2(101, 45) and names(tab) == ["Good", "Still dry"]
+}
+
+test "a wall that couldn't be saved is saved once there's room, with no further change" {
+  set_time_limit(5m)
+  tab = open_tab("/")
+  click(tab, "My cup")
+  tab.click("Wall")
+  drag(tab, (30.0, 20.0), (90.0, 20.0))
+  save_as(tab, "Old")
+  tab.set_storage_full(true)
+  drag(tab, (30.0, 70.0), (90.0, 70.0))
+  wait(7s)
+  expect tab.is_visible(unsaved_notice)
+
+  if each(true, false) { remove(tab, "Old") }
+  tab.set_storage_full(false)
+  wait(10s)
+  expect not tab.is_visible(unsaved_notice)
+  tab.reload()
+  walls = Vessel(kept_cup(tab).strokes)
+  expect [20, 70].all(y => not walls.is_open(grid.cell_at(60, y)))
 }
 
 test "the shelf works by keyboard, and keeping a cup is the default" {
