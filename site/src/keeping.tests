@@ -133,6 +133,84 @@ test "walls that couldn't be saved stay in the cup, and are saved once there's r
   expect [20.0, 40.0, 60.0, 80.0].all(x => kept_cup(tab).has_wall_at(x, 70))
 }
 
+// What a tab does while storage is short. Its save either fails, or there's just room for it.
+type Try = draw(fits: Bool) | squeeze(fits: Bool)
+
+// The first tab draws a wall that doesn't fit. Then the other does anything at all, and then either
+// is the first to find room.
+test "once there's room, the newest drawing is kept, whichever tab drew it, and no notice stays" {
+  set_time_limit(10m)
+  then = each<Try>(:draw(true), :draw(false), :squeeze(true), :squeeze(false))
+  first_with_room = each(0, 1)
+  tabs = [open_tab("/"), open_tab("/")]
+  perform(tabs[0], :draw, 20)
+  tabs[0].set_storage_full(true)
+  perform(tabs[0], :draw, 40)
+
+  tabs[1].set_storage_full(then is :draw(false) | :squeeze(false))
+  perform(tabs[1], if then is :draw(_) { :draw } else { :squeeze }, 60)
+  tabs[1 - first_with_room].hide()
+  for which in [first_with_room, 1 - first_with_room] {
+    tabs[which].set_storage_full(false)
+    wait(6s)
+  }
+
+  newest = if then is :draw(_) { [20.0, 60.0] } else { [20.0, 40.0] }
+  expect walls_of(kept_cup(tabs[0])) == newest
+
+  // What a tab saves next shows what it had.
+  for tab in tabs {
+    tab.show()
+    expect not tab.is_visible(unsaved_notice)
+    perform(tab, :squeeze, 100)
+    expect walls_of(kept_cup(tab)) == newest
+  }
+
+  // A wall that gave way to a newer drawing isn't lost.
+  if then is :draw(_) {
+    tabs[0].click("Undo")
+    wait(50ms)
+    expect walls_of(kept_cup(tabs[0])) == [20.0, 40.0]
+  }
+}
+
+fn walls_of(cup: Design) -> List<F64> { [20.0, 40.0, 60.0].filter(x => cup.has_wall_at(x, 70)) }
+
+test "a late save spares a drawing that it hasn't heard of, but not an empty space" {
+  set_time_limit(5m)
+  tab = open_tab("/")
+  perform(tab, :draw, 20)
+  tab.set_storage_full(true)
+  perform(tab, :draw, 40)
+
+  var other = Cup.own.design()
+  other.trace(:wall, [vec2(60, 70), vec2(60, 70)])
+  is_cleared = each(false, true)
+  text: Text? = if is_cleared { none } else { json.encode(other) }
+  tab.store(:local, "own-cup", text, is_heard: each(true, false))
+  tab.set_storage_full(false)
+  wait(10s)
+  expect walls_of(kept_cup(tab)) == if is_cleared { [20.0, 40.0] } else { [60.0] }
+  expect not tab.is_visible(unsaved_notice)
+}
+
+test "a late save doesn't cut short a stroke that's under way in another tab" {
+  set_time_limit(5m)
+  (first, second) = (open_tab("/"), open_tab("/"))
+  first.set_storage_full(true)
+  perform(first, :draw, 20)
+  second.click("My cup")
+  press_with(second, "Wall", 40, 70)
+  first.set_storage_full(false)
+  wait(10s)
+  expect not first.is_visible(unsaved_notice)
+
+  point_at(second, 60, 70)
+  second.pointer_up()
+  wait(50ms)
+  expect walls_of(kept_cup(first)) == [40.0, 60.0]
+}
+
 test "Undo, Redo and a new cup are each kept, by button or by key" {
   set_time_limit(5m)
   by_key = each(false, true)
