@@ -2,9 +2,7 @@
 import browser
 import gpu
 import graphics
-import storage
 import ../cups { Cup }
-import ../design { Design }
 import ../grid { Side }
 import ../hand { Tool }
 import ../logbook { Logbook }
@@ -13,6 +11,7 @@ import ../scenery/scenery { Scenery }
 import ../tally { Tally }
 import ../trial { Stage }
 import ../world { Order, Replacement, World }
+import ./keeper
 import ./shelving
 
 const tick_seconds = 1.0 / 60.0
@@ -36,11 +35,7 @@ pub var tool = Tool.squeeze
 pub var has_gpu: Bool? = none
 var screen: HTMLCanvasElement? = none
 var orders: List<Order> = []
-var is_changed_elsewhere = false
 var is_asked_to_save = false
-
-live own_cup =
-  storage.slot("own-cup", Cup.own.design(), on.outside_change: @is_changed_elsewhere = true)
 
 pub fn send(order: Order) { @orders.push(order) }
 
@@ -66,7 +61,7 @@ task find_gpu {
 
 // The world keeps nothing on the GPU, so it outlasts losing that.
 task play {
-  var state = World(@own_cup.value), extras = Scenery(state)
+  var state = World(keeper.own_cup()), extras = Scenery(state)
   var last_frame = await Window.next_frame(), unspent = tick_seconds / 4.0
   loop {
     now = await Window.next_frame()
@@ -97,17 +92,21 @@ task play {
 fn pass_on_orders(edit state: World) {
   // A tab that the browser had frozen may not have heard another's save.
   if @orders.any(order => order is not :point(..)) {
-    @own_cup.read_again()
+    keeper.look_again()
     shelving.look_again()
   }
 
-  if replace(edit @is_changed_elsewhere, false) { state.adopt(@own_cup.value) }
+  if keeper.take_news() { state.adopt(keeper.own_cup()) }
   for order in replace(edit @orders, []) {
     state.obey(order)
 
     // A stroke is saved when it ends, whichever order ends it.
-    if order is :point(..) or state.pointer.is_pressed() { continue }
-    keep_own_cup(state.shop.own)
+    if order is :point(..) { continue }
+    if state.pointer.is_pressed() {
+      keeper.note_change(state.shop.own)
+    } else {
+      keeper.keep(state.shop.own)
+    }
   }
 
   // This comes after the orders, or a touch that was meant for a removed cup would land on My cup.
@@ -122,10 +121,6 @@ fn pass_on_orders(edit state: World) {
 
   // The tool can change while the pointer is still.
   state.obey(:point(@tool, state.pointer.place))
-}
-
-fn keep_own_cup(own: Design) {
-  if own != @own_cup.value { @own_cup.set(own) }
 }
 
 fn status_of(state: World) -> Status {

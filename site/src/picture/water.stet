@@ -45,8 +45,8 @@ pub fn lay_over(
   color.mix(shade(seen, normal, swell.r, color_of(cell.a / level)), coverage)
 }
 
-// A film lines the wall's surface, and is drawn under both the wall and any deeper drink. `cell` and
-// `film` are those textures, read at this place.
+// A film lines the wall's surface, and is drawn under both the wall and any deeper drink. `cell`
+// and `film` are those textures, read at this place.
 pub fn lay_film(
   color: Rgb,
   at: Vec2,
@@ -61,8 +61,9 @@ pub fn lay_film(
   color.mix(color_of_film(film), cover(from_film(along_wall, cell.g, film.r, film.g), pixel_size))
 }
 
-// The distance from a film's surface, at a place that's this far along a wall, and this far from it.
-// A wall that's only damp has beads on it, so that it doesn't seem to link one drink to another.
+// The distance from a film's surface, at a place that's this far along a wall, and this far from
+// it. A wall that's only damp has beads on it, so that it doesn't seem to link one drink to
+// another.
 pub fn from_film(along: F32, away: F32, damp: F32, wet: F32) -> F32 {
   min(away - 0.9 * wet, vec2(ruled(along, 2.4), away).length() - 0.8 * damp)
 }
