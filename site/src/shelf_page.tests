@@ -302,6 +302,26 @@ test "a trial of My cup scores the cup that's saved during it, and one that's of
   expect places(tab) == ["Cup 1 {good_score}", "Cup 2 No score yet", "Cup 3 No score yet"]
 }
 
+test "a shelved cup's warning goes when a new cup takes its place, and stays for a copy of it" {
+  set_time_limit(10m)
+  tab = open_cabin()
+  click(tab, "My cup")
+  tab.click("Wall")
+  box = [(50.0, 35.0), (70.0, 35.0), (70.0, 55.0), (50.0, 55.0), (50.0, 35.0)]
+  for k in 1..box.size { drag(tab, box[k - 1], box[k]) }
+  touch(tab, "Squeeze", 60, 45)
+  save_as(tab, "Box")
+  choose(tab, "Box")
+  wait(15200ms)
+  expect tab.has_text(css(".tests [role=status]"), "The cup took only")
+
+  is_copied = each(false, true)
+  if is_copied { touch(tab, "Erase", 50, 45) } else { click(tab, "Start a new cup") }
+  answer(tab, "Replace it")
+  expect is_showing(tab, :own)
+  expect tab.has_text(css(".tests [role=status]"), "The cup took only") == is_copied
+}
+
 fn open_with_own(cup: Design) -> BrowserTab {
   tab = open_blank_tab()
   tab.store(:local, "own-cup", json.encode(cup))
