@@ -794,6 +794,40 @@ test "a removed cup gives way to one's own, untouched, in a trial, a squeeze or 
   expect state.shop == untouched.shop
 }
 
+type Change = draw | new_cup | undo | redo | bump | other_tab | remove
+
+// Whether the ring that fell short is still in the cabin, perhaps with more drawn on it.
+fn World.has_ring(self) -> Bool { @has_wall_at(68, 45) }
+
+test "whatever follows a shelved cup's short serving, it's told of only beside that cup or a copy" {
+  set_time_limit(5m)
+  var start = each(blank_world(), with_hidden_cup())
+  start.obey(:choose(:shelved("a", "Ring", Frozen.of(closed_ring(8).shop.own))))
+  start.run(15 * 60)
+  for first in Change.all {
+    for second in Change.all {
+      for third in Change.all {
+        var state = copy start, has_stayed = true
+        for change in [first, second, third] {
+          match change {
+            :draw => state.tap(:wall, vec2(120, 10))
+            :new_cup => state.obey(:clear)
+            :undo => state.obey(:undo)
+            :redo => state.obey(:redo)
+            :bump => state.obey(:bump)
+            :other_tab => state.adopt(Cup.waxed.design())
+            :remove => state.take_away("a")
+          }
+
+          if state.question is not none { state.obey(:replace_cup) }
+          has_stayed = has_stayed and state.has_ring()
+          expect state.short_serving == if has_stayed { some(31) } else { none }
+        }
+      }
+    }
+  }
+}
+
 // ## Any use
 
 // Which of the ready-made cups, one's own and a shelved one.
