@@ -316,7 +316,7 @@ test "a shelved cup's warning goes when a new cup takes its place, and stays for
   expect tab.has_text(css(".tests [role=status]"), "The cup took only")
 
   is_copied = each(false, true)
-  if is_copied { touch(tab, "Erase", 50, 45) } else { click(tab, "Start a new cup") }
+  if is_copied { touch_with(tab, :eraser) } else { click(tab, "Start a new cup") }
   answer(tab, "Replace it")
   expect is_showing(tab, :own)
   expect tab.has_text(css(".tests [role=status]"), "The cup took only") == is_copied

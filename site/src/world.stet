@@ -9,6 +9,7 @@ import ./hand { Hand, Tool }
 import ./logbook { Logbook }
 import ./tally { milliliter }
 import ./trial { Stage, Trial }
+import ./vessel { Stroke }
 import ./workshop { Workshop }
 
 // The astronaut leans in before each sip, and drinks during these ticks of it.
@@ -51,8 +52,8 @@ fn Sip.room_left(self) -> Amount { mouthful - @taken }
 
 // Until the person does something, the world tours the ready-made cups, with a trial of each.
 // `short_serving` is how many milliliters the cup took, if the last trial was called off because
-// that was too little. `question` is what the person is being asked about, until they answer or do
-// something else.
+// that was too little. Unless that was the person's own cup, `short_strokes` is its drawing.
+// `question` is what the person is being asked about, until they answer or do something else.
 pub type World {
   pub readonly room: Cabin,
   pub readonly shop: Workshop,
@@ -63,6 +64,7 @@ pub type World {
   pub readonly log: Logbook = Logbook(),
   pub readonly is_touring: Bool = true,
   pub readonly last_bump: Bump? = none,
+  short_strokes: List<Stroke> = [],
   sipping: Sip? = none,
   bumps: Int = 0,
   ticks: Int = 0,
@@ -253,7 +255,11 @@ fn World.replace_cup(edit self, replacement: Replacement) {
 
 fn World.rework(edit self, change: fn(edit Workshop)) {
   change(edit @shop)
-  @room.rebuild(@shop.design())
+  cup = @shop.design()
+  @room.rebuild(cup)
+
+  // A copy begins with the strokes of the cup that fell short, whatever has been done to it since.
+  if not cup.strokes.starts_with(@short_strokes) { @short_serving = none }
 }
 
 fn World.bump_at_random(edit self) {
@@ -349,6 +355,7 @@ fn World.continue_trial(edit self) {
 fn World.give_up_trial(edit self) {
   @running = none
   @short_serving = min(@room.tally().in_milliliters().served, 199)
+  @short_strokes = if @shop.cup == :own { [] } else { @shop.design().strokes }
 }
 
 fn World.end_trial(edit self) {
