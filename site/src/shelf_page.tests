@@ -116,6 +116,27 @@ test "a bad name is refused with its reason, and a good one is shown just as typ
   expect names(tab) == ["Good", "abcdefghijklmnopqrstuvwx", "<b>Tea</b> ☕"]
 }
 
+test "a name that can't be seen, or told from another, is refused, and an emoji stays whole" {
+  set_time_limit(5m)
+  tab = open_tab("/")
+  make_the_copy(tab)
+  for (name, reason) in [
+    ("\u{200b}", "The cup needs a name."),
+    ("My\u{a0}cup", "A name can't begin with “My cup”."),
+    ("Teardrop\u{200b}", "There's already a cup called Teardrop."),
+    ("Earth  mug", "There's already a cup called Earth mug."),
+  ] {
+    expect_refusal(tab, name, reason)
+  }
+
+  astronaut = "👩\u{200d}🚀"
+  save_as(tab, astronaut)
+  rename(tab, astronaut, "\u{200b}")
+  expect reasons(tab) == ["The cup needs a name."]
+  tab.reload()
+  expect names(tab) == [astronaut]
+}
+
 test "typing a name replaces the suggestion, and doesn't mop, bump, sip or change the tool" {
   set_time_limit(5m)
   tab = open_tab("/")
