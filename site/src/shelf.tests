@@ -53,6 +53,71 @@ test "a name loses only the spaces at its ends, and may be 24 characters of any 
   expect shelf_of(["Good"]).name_for("new", "  {name}  ") == name
 }
 
+fn characters_where(is_wanted: fn(Char) -> Bool) -> List<Text> {
+  var found = List<Text>()
+  for code in 0..0xe1000 {
+    if Char.of(code) is some(c) and is_wanted(c) { found.push("{c}") }
+  }
+
+  found
+}
+
+// These aren't spaces to Unicode, but that's how they're drawn.
+const wide_blanks = "\u{2800}\u{3164}\u{ffa0}"
+
+test "no character that shows nothing makes a name, or makes one different or longer" {
+  shelf = shelf_of(["Café"])
+  unseen = characters_where(
+    c => (unicode.is_default_ignorable(c) or Int(c) < 9) and not wide_blanks.contains("{c}")
+  )
+
+  expect unseen.size > 4000
+  for it in unseen {
+    expect shelf.name_for("new", "{it} {it}") fails :no_name
+    expect shelf.name_for("new", "{it} M{it}y {it} cup") fails :name_like_my_cup
+    expect shelf.name_for("new", "Tear{it}drop {it}") fails :name_taken("Teardrop")
+    expect shelf.name_for("new", "{it}cafe{it}\u{301}") fails :name_taken("Café")
+    expect shelf.name_for("new", "a{it}".repeat(24)) succeeds
+    expect shelf.name_for("new", "a{it}".repeat(25)) fails :long_name
+  }
+}
+
+test "any run of spaces, of any kind, counts as one" {
+  shelf = shelf_of(["Cup\u{a0} 1"])
+  spaces = characters_where(c => c.is_space() or wide_blanks.contains("{c}"))
+  expect spaces.size > 25 and shelf.suggested_name() == "Cup 2"
+  for gap in spaces + spaces.flat_map(first => spaces.map(second => first + second)) {
+    expect shelf.name_for("new", gap) fails :no_name
+    expect shelf.name_for("new", "{gap}My{gap}cup") fails :name_like_my_cup
+    expect shelf.name_for("new", "Earth{gap}mug{gap}") fails :name_taken("Earth mug")
+    expect shelf.name_for("new", "Cup{gap}1") fails :name_taken("Cup\u{a0} 1")
+    expect shelf.name_for("new", "a{gap}".repeat(12) + "b") fails :long_name
+    expect shelf.name_for("new", "a{gap}".repeat(11) + "bc") succeeds
+  }
+}
+
+test "names that look different can all be shelved, and keep their looks" {
+  (england, wales) = ("\u{e0065}\u{e006e}\u{e0067}", "\u{e0077}\u{e006c}\u{e0073}")
+  names: List<Text> = [
+    "👩\u{200d}🚀",
+    "👩🚀",
+    "❤\u{fe0f}",
+    "🏳\u{fe0f}\u{200d}🌈",
+    "🏳\u{fe0f}🌈",
+    "🏴\u{e0067}\u{e0062}{england}\u{e007f}",
+    "🏴\u{e0067}\u{e0062}{wales}\u{e007f}",
+    "Tear drop",
+    "T\u{435}ardrop",
+    "می\u{200c}نوش",
+  ]
+
+  expect shelf_of(names).cups.map(cup => cup.name) == names
+}
+
+test "an unseen character can't make a name read backward" {
+  expect Shelf {}.name_for("new", "\u{202e}pordraeT") == "pordraeT"
+}
+
 test "a cup may take its own name in another case, but not its neighbor's" {
   shelf = shelf_of(["Good", "Dry"])
   expect shelf.name_for("id 0", "GOOD") == "GOOD"
