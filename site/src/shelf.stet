@@ -6,6 +6,7 @@ import ./design { Design }
 import ./logbook { Line, Report }
 import ./trial
 import ./vessel { Vessel }
+import ./wording
 
 pub const capacity = 12
 const longest_name = 24
@@ -80,7 +81,7 @@ pub fn Shelf.ranked(self) -> List<Shelved> {
 
 // ## Names
 
-fn are_alike(a: Str, b: Str) -> Bool { unicode.name_key(a) == unicode.name_key(b) }
+fn are_alike(a: Str, b: Str) -> Bool { wording.key(a) == wording.key(b) }
 
 pub fn Shelf.suggested_name(self) -> Text {
   var number = 1
@@ -89,23 +90,23 @@ pub fn Shelf.suggested_name(self) -> Text {
 }
 
 spec fn Shelf.allows_name(self, id: ShelfId, name: Str) -> Bool {
-  key = unicode.name_key(name)
-  name != ""
-    and unicode.grapheme_count(name) <= 24
+  key = wording.key(name)
+  wording.as_read(name) != ""
+    and unicode.grapheme_count(wording.as_read(name)) <= 24
     and not key.starts_with("my cup")
-    and (every cup in cups.ready_made { unicode.name_key(cup.title()) != key })
-    and every cup in @cups { cup.id == id or unicode.name_key(cup.name) != key }
+    and (every cup in cups.ready_made { wording.key(cup.title()) != key })
+    and every cup in @cups { cup.id == id or wording.key(cup.name) != key }
 }
 
 // The name that the cup with this id is to have, when this has been typed.
 pub fn Shelf.name_for(self, id: ShelfId, typed: Str) -> Text fails Refusal {
-  claim succeeds == @allows_name(id, unicode.trim(typed))
-  claim if succeeds { result == unicode.trim(typed) }
+  claim succeeds == @allows_name(id, wording.tidied(typed))
+  claim if succeeds { result == wording.tidied(typed) }
 
-  name = unicode.trim(typed)
-  if name.is_empty() { fail Refusal.no_name }
-  if unicode.grapheme_count(name) > longest_name { fail Refusal.long_name }
-  if unicode.name_key(name).starts_with("my cup") { fail Refusal.name_like_my_cup }
+  name = wording.tidied(typed)
+  if wording.as_read(name).is_empty() { fail Refusal.no_name }
+  if unicode.grapheme_count(wording.as_read(name)) > longest_name { fail Refusal.long_name }
+  if wording.key(name).starts_with("my cup") { fail Refusal.name_like_my_cup }
   for cup in cups.ready_made {
     if are_alike(cup.title(), name) { fail Refusal.name_taken(cup.title()) }
   }
@@ -136,10 +137,10 @@ pub fn Shelf.admit(self, id: ShelfId, typed: Str, design: Design, lines: [Line])
     == (Vessel(design.strokes).has_wall()
       and (every cup in @cups { cup.design.value != design })
       and @cups.size < 12
-      and @allows_name(id, unicode.trim(typed)))
+      and @allows_name(id, wording.tidied(typed)))
   claim if succeeds {
     identical((result.id, result.design.value), (id, design))
-      and result.name == unicode.trim(typed)
+      and result.name == wording.tidied(typed)
       and every cup in @cups { cup.turn < result.turn }
   }
 
