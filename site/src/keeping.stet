@@ -49,7 +49,7 @@ pub fn Keeping.note_saved(edit self) { @stored = @own }
 
 // Storage has been changed from outside, and has this in it, or else no cup.
 pub fn Keeping.hear(edit self, found: Kept?) {
-  // What another tab has drawn since is never kept waiting to be written over.
+  // What another tab has drawn since is taken up, so a late save can't write over it.
   claim if found is some(theirs)
       and not theirs.is_drawn_like(old @stored)
       and not theirs.is_older_than(old @own) {
