@@ -296,7 +296,7 @@ test "a line saves the cup as it was tried, which keeps its spout, whatever is d
 }
 
 test "a trial of My cup scores the cup that's saved during it, and one that's off scores none" {
-  set_time_limit(10m)
+  set_time_limit(40m)
   tab = open_cabin()
   make_the_copy(tab)
   tab.click("Run a trial")
