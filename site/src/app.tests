@@ -1,9 +1,11 @@
-import json
 import math { pi }
 import shading { vec2 }
 import test_tabs { BrowserTab, css, wait }
 import ./design { Design }
-import ./viewer { Shown, color_at, develop, drag, figures, hue_at, open_cabin, point_at }
+import ./viewer {
+  Shown, click, color_at, develop, drag, draw, figures, hue_at, is_showing, let_go,
+  let_page_respond, open_cabin, open_on, point_at, press, touch,
+}
 
 with test_tabs
 
@@ -32,14 +34,11 @@ test "walls are drawn, painted, erased and undone under the pointer" {
   set_time_limit(5m)
   tab = open_cabin()
   tab.click("My cup")
-  tab.click("Wall")
-  drag(tab, (20.0, 70.0), (90.0, 70.0))
-  tab.click("Loving")
-  drag(tab, (25.0, 66.0), (35.0, 66.0))
+  draw(tab, :wall, [(20.0, 70.0), (90.0, 70.0)])
+  draw(tab, :loving, [(25.0, 66.0), (35.0, 66.0)])
   tab.press("5")
   drag(tab, (45.0, 74.0), (55.0, 74.0))
-  tab.click("Erase")
-  drag(tab, (80.0, 70.0), (80.0, 70.0))
+  touch(tab, :eraser, (80.0, 70.0))
   develop(tab)
   expect hue_at(tab, 30, 68.4) == :green and hue_at(tab, 30, 71.5) == :pale
   expect hue_at(tab, 50, 68.4) == :pale and hue_at(tab, 50, 71.5) == :orange
@@ -59,14 +58,12 @@ test "a squeezed drink floats until the lip is put on it, and then can be sipped
   expect figures(tab) == Shown { served, drunk: 0, at_lip: 0, stranded: 0, floating: served }
   expect served > 20
 
-  tab.click("Lip")
-  drag(tab, (30.0, 60.0), (30.0, 60.0))
+  touch(tab, :lip, (30.0, 60.0))
   tab.click("Sip")
   wait(700ms)
   expect figures(tab).drunk > 5 and figures(tab).at_lip > 5
 
-  tab.click("Mop")
-  wait(50ms)
+  click(tab, "Mop")
   expect figures(tab).served == 0
 }
 
@@ -117,8 +114,7 @@ test "the astronaut hovers by the lip, and follows it when it's moved" {
   expect hue_at(tab, 118, 43) == :orange and hue_at(tab, 122, 52) == :pale
   expect hue_at(tab, 58, 43) == :dark
 
-  tab.click("Lip")
-  drag(tab, (41.0, 45.0), (41.0, 45.0))
+  touch(tab, :lip, (41.0, 45.0))
   wait(2s)
   develop(tab)
   expect hue_at(tab, 58, 43) == :orange and hue_at(tab, 118, 50) == :dark
@@ -156,8 +152,7 @@ test "one's own cup is still there after a reload" {
   set_time_limit(5m)
   tab = open_cabin()
   tab.click("Start a new cup")
-  tab.click("Wall")
-  drag(tab, (30.0, 70.0), (90.0, 70.0))
+  draw(tab, :wall, [(30.0, 70.0), (90.0, 70.0)])
   tab.reload()
   tab.set_gpu_drawing(false)
   tab.click("My cup")
@@ -173,12 +168,11 @@ test "a stroke is kept across a reload even if another cup is chosen before it e
   point_at(tab, 30, 70)
   tab.pointer_down()
   point_at(tab, 90, 70)
-  wait(50ms)
+  let_page_respond()
   tab.press_in("My cup", "arrowleft")
-  wait(50ms)
-  expect tab.texts(css(".lesson")) == [Cup.straw.lesson()]
-  tab.pointer_up()
-  wait(50ms)
+  let_page_respond()
+  expect is_showing(tab, :straw)
+  let_go(tab)
 
   tab.reload()
   tab.set_gpu_drawing(false)
@@ -198,14 +192,13 @@ test "a finished trial is entered in the logbook, and the tour goes on" {
   expect tab.texts(css(".log th")) == ["Cup", "Drunk", "Held", "Floating"]
   expect tab.texts(css(".log td")) == ["Teardrop", "{drunk}", "{at_lip + stranded}", "0"]
   expect drunk > 180
-  expect tab.texts(css(".lesson")) == [Cup.mug.lesson()]
+  expect is_showing(tab, :mug)
 }
 
 test "a second trial of one's own cup is listed beside the first" {
   set_time_limit(5m)
   tab = test_tabs.open_tab("/")
-  tab.click("My cup")
-  wait(50ms)
+  click(tab, "My cup")
   for _ in 0..2 {
     tab.click("Run a trial")
     wait(28500ms)
@@ -218,14 +211,12 @@ test "a trial can be stopped and run again" {
   set_time_limit(2m)
   tab = test_tabs.open_tab("/")
   wait(300ms)
-  tab.click("Stop the trial")
-  wait(50ms)
+  click(tab, "Stop the trial")
   served = figures(tab).served
   wait(300ms)
   expect figures(tab).served == served > 10
 
-  tab.click("Run a trial")
-  wait(50ms)
+  click(tab, "Run a trial")
   expect figures(tab).served < served and tab.is_visible("Squeezing in 200 mL")
 }
 
@@ -233,15 +224,11 @@ test "a cup that takes too little is told so, until the next trial" {
   set_time_limit(5m)
   tab = open_cabin()
   tab.click("My cup")
-  tab.click("Wall")
   ring = List
     .filled_by(33, k => F64(k) * pi / 16.0)
     .map(angle => (60.0 + 8.0 * angle.cos(), 45.0 + 8.0 * angle.sin()))
-  for k in 1..ring.size { drag(tab, ring[k - 1], ring[k]) }
-  for tool in ["Lip", "Squeeze"] {
-    tab.click(tool)
-    drag(tab, (60.0, 45.0), (60.0, 45.0))
-  }
+  draw(tab, :wall, ring)
+  for tool in [Tool.lip, :squeeze] { touch(tab, tool, (60.0, 45.0)) }
 
   tab.click("Run a trial")
   wait(14800ms)
@@ -252,11 +239,9 @@ test "a cup that takes too little is told so, until the next trial" {
   expect figures(tab) == Shown { served: 31, drunk: 0, at_lip: 31, stranded: 0, floating: 0 }
   expect tab.count(css(".log tbody tr")) == 0
 
-  tab.click("Erase")
-  drag(tab, (68.0, 45.0), (68.0, 45.0))
+  touch(tab, :eraser, (68.0, 45.0))
   expect tab.is_visible(reason)
-  tab.click("Run a trial")
-  wait(50ms)
+  click(tab, "Run a trial")
   expect tab.texts(css(".tests [role=status]")) == ["Squeezing in 200 mL"]
 }
 
@@ -264,10 +249,7 @@ test "a trial that's served on the very middle of a wall says that the cup took 
   set_time_limit(5m)
   var cup = Design { lip: vec2(120, 45), spout: vec2(80, 45) }
   cup.trace(:wall, [vec2(40, 25), vec2(80, 25), vec2(80, 65), vec2(40, 65), vec2(40, 25)])
-  tab = test_tabs.open_tab("/")
-  tab.store(:local, "own-cup", json.encode(cup))
-  tab.click("My cup")
-  wait(50ms)
+  tab = open_on(cup)
   tab.click("Run a trial")
   wait(15200ms)
   reason = "The cup took only 0 mL of the 200. Make it roomier, or squeeze somewhere else."
@@ -279,15 +261,12 @@ test "the pouch goes on pouring into a narrow straw, until a bump calls the tria
   set_time_limit(5m)
   tab = open_cabin()
   tab.click("My cup")
-  for tool in ["Wall", "Loving"] {
-    tab.click(tool)
-    for y in [41.5, 48.5] { drag(tab, (20.0, y), (110.0, y)) }
+  for tool in [Tool.wall, :loving] {
+    for y in [41.5, 48.5] { draw(tab, tool, [(20.0, y), (110.0, y)]) }
   }
 
-  tab.click("Lip")
-  drag(tab, (110.0, 45.0), (110.0, 45.0))
-  tab.click("Squeeze")
-  drag(tab, (40.0, 45.0), (40.0, 45.0))
+  touch(tab, :lip, (110.0, 45.0))
+  touch(tab, :squeeze, (40.0, 45.0))
   tab.click("Run a trial")
   wait(6s)
   develop(tab)
@@ -306,10 +285,8 @@ test "a sliver that the eraser leaves is plain to see, if it holds the drink bac
   set_time_limit(5m)
   tab = open_cabin()
   tab.click("My cup")
-  tab.click("Wall")
-  drag(tab, (20.0, 60.2), (90.0, 60.2))
-  tab.click("Erase")
-  drag(tab, (20.0, 62.7), (90.0, 62.7))
+  draw(tab, :wall, [(20.0, 60.2), (90.0, 60.2)])
+  draw(tab, :eraser, [(20.0, 62.7), (90.0, 62.7)])
   tab.click("Squeeze")
   drag(tab, (70.0, 50.0), (70.0, 50.0), time: 300ms)
   tab.click("Make the drink fall down")
@@ -365,8 +342,7 @@ test "Sip, Bump and Mop each do their own job, by button or by key" {
   wait(400ms)
   expect figures(tab).drunk > 0 and figures(tab).served == served
 
-  if by_key { tab.press("m") } else { tab.click("Mop") }
-  wait(50ms)
+  if by_key { press(tab, "m") } else { click(tab, "Mop") }
   expect figures(tab).served == 0
 
   wait(1500ms)
@@ -382,16 +358,14 @@ test "each tool, thrust and cup is picked by its own button" {
   for name in Tool.all.map(tool => "{tool.title}")
       + ["left", "up", "down", "right"].map(side => "Make the drink fall {side}")
       + ["Off"] {
-    tab.click(name)
-    wait(50ms)
+    click(tab, name)
     expect tab.attribute(name, "aria-pressed") == "true"
     expect tab.count(css("[aria-pressed=true]")) == 2
   }
 
   for cup in [Cup.own] + cups.ready_made.reversed() {
-    tab.click(cup.title())
-    wait(50ms)
-    expect tab.texts(css(".lesson")) == [cup.lesson()]
+    click(tab, cup.title())
+    expect is_showing(tab, cup)
   }
 }
 
@@ -399,8 +373,7 @@ test "the page says that a sip is up to 30 mL, and a trial with no cup shows it"
   set_time_limit(5m)
   tab = test_tabs.open_tab("/")
   tab.click("My cup")
-  tab.click("Lip")
-  drag(tab, (58.0, 45.0), (58.0, 45.0))
+  touch(tab, :lip, (58.0, 45.0))
   expect tab.is_visible("A trial is 200 mL, nine sips of up to 30 mL and a bump.")
   expect tab.attribute("Sip", "data-tip") == "Drink up to 30 mL at the lip"
 
@@ -417,9 +390,8 @@ test "Sip stays under the pointer when pressing it calls a trial off" {
   set_time_limit(2m)
   tab = test_tabs.open_tab("/")
   tab.resize(1280, 800)
-  wait(50ms)
+  let_page_respond()
   before = tab.bounding_box("Sip").y
-  tab.click("Sip")
-  wait(50ms)
+  click(tab, "Sip")
   expect tab.is_visible("Run a trial") and tab.bounding_box("Sip").y == before
 }

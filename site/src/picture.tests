@@ -5,7 +5,7 @@ import test_tabs { BrowserTab, wait }
 import ./cups { Cup }
 import ./design { Design }
 import ./logbook { Report }
-import ./viewer { Hue, develop, drag, figures, hue_at, open_cabin }
+import ./viewer { Hue, develop, drag, figures, hue_at, open_cabin, open_on, store_as_older_page }
 import ./world { Order, World }
 
 with test_tabs
@@ -15,14 +15,6 @@ fn loving_cup(paths: [List<Vec2>], lip: Vec2, spout: Vec2) -> Design {
   for path in paths { cup.trace(:wall, path) }
   for path in paths { cup.trace(:paint(:loving), path) }
   cup
-}
-
-fn open_on(cup: Design) -> BrowserTab {
-  tab = open_cabin()
-  tab.store(:local, "own-cup", json.encode(cup))
-  tab.click("My cup")
-  wait(50ms)
-  tab
 }
 
 // The corners of its neck are this far from each other.
@@ -47,7 +39,7 @@ test "where walls only just overlap, the picture shows a gap just if the drink g
     (box_whose_ends_overlap(), 80, 2),
   )
 
-  tab = open_on(cup)
+  tab = open_on(cup, has_gpu: true)
   develop(tab)
   across_the_neck = List.filled_by(19, k => hue_at(tab, neck - 2.5 + F64(k) / 4, 45.5))
   expect across_the_neck.all(hue => hue == :dark) == (drunk > 0)
@@ -83,7 +75,7 @@ test "a drop far along a loving wall has an aqua film all the way to the lip, ju
 
   // Half a cell lower, the film thins out too much before it gets there.
   (y, is_at_lip) = each((50.0, true), (50.5, false))
-  tab = open_on(long_walls([y], lip: vec2(125, F32(y) - 3)))
+  tab = open_on(long_walls([y], lip: vec2(125, F32(y) - 3)), has_gpu: true)
   drag(tab, (25.0, y - 4), (25.0, y - 4), time: 333ms)
   develop_after(tab, 30s)
   expect figures(tab).at_lip == if is_at_lip { figures(tab).served } else { 0 }
@@ -96,7 +88,7 @@ test "a drop far along a loving wall has an aqua film all the way to the lip, ju
 test "a small drop that has spread along a loving wall is still in sight" {
   set_time_limit(15m)
   heights = [15.0, 35.25, 55.5, 75.75]
-  tab = open_on(long_walls(heights, lip: vec2(101, 45)))
+  tab = open_on(long_walls(heights, lip: vec2(101, 45)), has_gpu: true)
   for y in heights { drag(tab, (70.0, y - 4), (70.0, y - 4)) }
   develop_after(tab, 40s)
   expect figures(tab).stranded == figures(tab).served >= 20
@@ -107,7 +99,7 @@ test "a small drop that has spread along a loving wall is still in sight" {
 
 test "a drop is still in sight where the pouch is parked" {
   set_time_limit(5m)
-  tab = open_on(Cup.own.design())
+  tab = open_on(Cup.own.design(), has_gpu: true)
   drag(tab, (14.0, 75.0), (14.0, 75.0))
   wait(3s)
   develop(tab)
@@ -118,10 +110,10 @@ test "a drop that's buried in a new wall is still in sight" {
   set_time_limit(5m)
   var cup = Cup.own.design()
   cup.trace(:wall, [vec2(45, 23), vec2(75, 23), vec2(75, 28), vec2(45, 28), vec2(45, 23)])
-  tab = open_on(cup)
+  tab = open_on(cup, has_gpu: true)
   drag(tab, (60.0, 25.5), (60.0, 25.5), time: 300ms)
   cup.trace(:wall, [vec2(45, 25.5), vec2(75, 25.5)])
-  tab.store(:local, "own-cup", json.encode(cup))
+  store_as_older_page(tab, cup)
   wait(2s)
   develop(tab)
   expect figures(tab).stranded >= 5 and hue_at(tab, 60, 25.5) == :blue

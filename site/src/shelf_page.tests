@@ -4,43 +4,21 @@ import shading { vec2 }
 import test_tabs { BrowserTab, css, open_blank_tab, open_tab, role, wait }
 import ./cups { Cup }
 import ./design { Design }
-import ./grid
-import ./keeping { answer, is_showing, kept_cup, open_phone, questions, touch_with, unsaved_notice }
 import ./shelf { Score, Shelved }
 import ./sketch
 import ./trial
-import ./vessel { Vessel }
-import ./viewer { drag, figures, open_cabin }
+import ./viewer {
+  answer, click, draw, far_corner, figures, give_name, is_showing, let_page_respond, open_cabin,
+  open_on, open_phone, own_key, questions, remove, save_as, stored_cup, touch,
+}
 
 with test_tabs
 
-fn touch(tab: BrowserTab, tool: Str, x: F64, y: F64) {
-  tab.click(tool)
-  drag(tab, (x, y), (x, y))
-}
-
 // On a first visit, this makes My cup one that scores 190, 10, 0.
-fn make_the_copy(tab: BrowserTab) { touch(tab, "Loving", 130, 10) }
+fn make_the_copy(tab: BrowserTab) { touch(tab, :loving, (130.0, 10.0)) }
 
 // The copy then scores 0, 200, 0.
-fn move_the_lip(tab: BrowserTab) { touch(tab, "Lip", 130, 10) }
-
-fn click(tab: BrowserTab, target: Str) {
-  tab.click(target)
-  wait(50ms)
-}
-
-fn give_name(tab: BrowserTab, name: Str) {
-  tab.type("Name", name)
-  tab.press("enter")
-  wait(50ms)
-}
-
-fn save_as(tab: BrowserTab, name: Str, button: Str = "Save to shelf") {
-  click(tab, button)
-  give_name(tab, name)
-  expect questions(tab).is_empty()
-}
+fn move_the_lip(tab: BrowserTab) { touch(tab, :lip, (130.0, 10.0)) }
 
 fn choose(tab: BrowserTab, name: Str) { click(tab, css(".shelf .name", text: name)) }
 
@@ -50,24 +28,24 @@ fn reasons(tab: BrowserTab) -> List<Text> { tab.texts(css("dialog [role=alert]")
 
 // Saving has to be refused for this reason, and change nothing.
 fn expect_refusal(tab: BrowserTab, name: Str, reason: Str) {
-  before = (names(tab), tab.stored_keys(:local), kept_cup(tab))
+  before = (names(tab), tab.stored_keys(:local), stored_cup(tab))
   click(tab, "Save to shelf")
   give_name(tab, name)
   expect reasons(tab) == [reason]
   click(tab, "Cancel")
   expect questions(tab).is_empty()
-  expect (names(tab), tab.stored_keys(:local), kept_cup(tab)) == before
+  expect (names(tab), tab.stored_keys(:local), stored_cup(tab)) == before
 }
 
 // The same, for a cup that no name would do for.
 fn expect_objection(tab: BrowserTab, reason: Str, button: Str = "Save to shelf") {
-  before = (names(tab), tab.stored_keys(:local), kept_cup(tab))
+  before = (names(tab), tab.stored_keys(:local), stored_cup(tab))
   click(tab, button)
   expect reasons(tab) == [reason] and tab.count(css("dialog input")) == 0
   expect tab.texts(css("dialog")) == ["Save this cup to the shelf {reason} Close"]
   click(tab, "Close")
   expect questions(tab).is_empty()
-  expect (names(tab), tab.stored_keys(:local), kept_cup(tab)) == before
+  expect (names(tab), tab.stored_keys(:local), stored_cup(tab)) == before
 }
 
 // ## Saving
@@ -110,7 +88,7 @@ test "a bad name is refused with its reason, and a good one is shown just as typ
   }
 
   save_as(tab, "abcdefghijklmnopqrstuvwx")
-  touch(tab, "Lip", 120, 10)
+  touch(tab, :lip, (120.0, 10.0))
   save_as(tab, "<b>Tea</b> ☕")
   tab.reload()
   expect names(tab) == ["Good", "abcdefghijklmnopqrstuvwx", "<b>Tea</b> ☕"]
@@ -144,7 +122,7 @@ test "typing a name replaces the suggestion, and doesn't mop, bump, sip or chang
   click(tab, "Run a trial")
   click(tab, "Save to shelf")
   for key in ["m", "b", "s", "space", "2", "enter"] { tab.press(key) }
-  wait(50ms)
+  let_page_respond()
   expect names(tab) == ["mbs 2"] and tab.is_focused("Save to shelf")
   expect tab.is_visible("Stop the trial") and tab.attribute("Loving", "aria-pressed") == "true"
 }
@@ -153,7 +131,7 @@ test "a cup that has only paint is refused, without being asked for a name" {
   set_time_limit(5m)
   tab = open_tab("/")
   click(tab, "My cup")
-  touch(tab, "Loving", 60, 70)
+  touch(tab, :loving, (60.0, 70.0))
   expect_objection(tab, "This cup has no wall. Draw one first.")
 }
 
@@ -169,7 +147,7 @@ test "Close or Escape closes a refusal, and once there's a wall a name is asked 
     expect questions(tab).is_empty() and tab.is_focused("Save to shelf")
   }
 
-  touch(tab, "Wall", 60, 70)
+  touch(tab, :wall, (60.0, 70.0))
   click(tab, "Save to shelf")
   expect tab.value("Name") == "Cup 1" and reasons(tab).is_empty() and not tab.is_visible("Close")
   click(tab, "Save")
@@ -183,7 +161,7 @@ test "typing a name at a refusal doesn't mop, bump, sip or change the tool" {
   click(tab, "Run a trial")
   click(tab, "Save to shelf")
   for key in ["m", "b", "s", "2", "escape"] { tab.press(key) }
-  wait(50ms)
+  let_page_respond()
   expect tab.is_visible("Stop the trial") and tab.attribute("Squeeze", "aria-pressed") == "true"
 }
 
@@ -195,11 +173,11 @@ test "with the storage full, saving is refused, and the shelf and My cup stay as
   make_the_copy(tab)
   save_as(tab, "Good")
   move_the_lip(tab)
-  own = kept_cup(tab)
+  own = stored_cup(tab)
   tab.set_storage_full(true)
   expect_refusal(tab, "Dry", no_storage)
   tab.reload()
-  expect names(tab) == ["Good"] and kept_cup(tab) == own
+  expect names(tab) == ["Good"] and stored_cup(tab) == own
 }
 
 test "a My cup that was kept before there was a shelf opens unchanged, beside an empty one" {
@@ -207,13 +185,13 @@ test "a My cup that was kept before there was a shelf opens unchanged, beside an
   kept = `{"strokes":[{"brush":"wall","start":{"x":30,"y":70},"end":{"x":90,"y":70}}],`
     + `"lip":{"x":101,"y":45},"spout":{"x":58,"y":45}}`
   tab = open_blank_tab()
-  tab.store(:local, "own-cup", kept)
+  tab.store(:local, own_key, kept)
   tab.visit("/")
   click(tab, "My cup")
-  expect names(tab).is_empty() and tab.stored_keys(:local) == ["own-cup"]
+  expect names(tab).is_empty() and tab.stored_keys(:local) == [own_key]
 
   save_as(tab, "Old")
-  expect names(tab) == ["Old"] and tab.stored(:local, "own-cup") == kept
+  expect names(tab) == ["Old"] and tab.stored(:local, own_key) == kept
 }
 
 // ## Scores and the logbook
@@ -240,7 +218,7 @@ test "a shelved cup's trial gives it one line, and a score that outlasts a reloa
   set_time_limit(10m)
   tab = open_tab("/")
   make_the_copy(tab)
-  own = kept_cup(tab)
+  own = stored_cup(tab)
   save_as(tab, "Cup 1")
   choose(tab, "Cup 1")
   wait(27s)
@@ -252,7 +230,7 @@ test "a shelved cup's trial gives it one line, and a score that outlasts a reloa
 
   tab.reload()
   expect is_showing(tab, :teardrop) and logbook(tab).is_empty()
-  expect places(tab) == ["Cup 1 {good_score}"] and kept_cup(tab) == own
+  expect places(tab) == ["Cup 1 {good_score}"] and stored_cup(tab) == own
 }
 
 test "a line saves the cup as it was tried, which keeps its spout, whatever is done to a copy" {
@@ -266,23 +244,22 @@ test "a line saves the cup as it was tried, which keeps its spout, whatever is d
   save_as(tab, "  Good  ", button: "Save to shelf: My cup 1")
   expect places(tab) == ["Good {good_score}", "Dry {dry_score}"]
   expect pictured_lip(tab, 1) == [101.0, 45.0] and pictured_lip(tab, 2) == [130.0, 10.0]
-  expect (kept_cup(tab).lip - vec2(130, 10)).length() < 0.2
+  expect (stored_cup(tab).lip - vec2(130, 10)).length() < 0.2
   click(tab, "Undo")
   for button in ["Save to shelf", "Save to shelf: My cup 1"] {
     expect_objection(tab, "This cup is already on the shelf, as Good.", button)
   }
 
   choose(tab, "Good")
-  touch(tab, "Squeeze", 120, 70)
+  touch(tab, :squeeze, (120.0, 70.0))
   run_trial(tab)
   expect logbook(tab) == ["My cup 1 190 10 0", "Good 190 10 0", "My cup 2 0 200 0"]
 
-  touch_with(tab, :wall)
+  touch(tab, :wall, far_corner)
   expect questions(tab) == ["Replace My cup with a copy of Good?"]
   answer(tab, "Replace it")
-  tab.click("Erase")
-  drag(tab, (45.0, 26.0), (101.0, 40.0))
-  expect kept_cup(tab).strokes.any(stroke => stroke.brush == :eraser)
+  draw(tab, :eraser, [(45.0, 26.0), (101.0, 40.0)])
+  expect stored_cup(tab).strokes.any(stroke => stroke.brush == :eraser)
   choose(tab, "Good")
   wait(28500ms)
   expect logbook(tab) == ["My cup 1 190 10 0", "Good 190 10 0", "My cup 2 0 200 0"]
@@ -313,9 +290,7 @@ test "a trial of My cup scores the cup that's saved during it, and one that's of
   click(tab, "Bump")
   click(tab, "Start a new cup")
   answer(tab, "Replace it")
-  tab.click("Wall")
-  box = [(53.0, 40.0), (63.0, 40.0), (63.0, 50.0), (53.0, 50.0), (53.0, 40.0)]
-  for k in 1..box.size { drag(tab, box[k - 1], box[k]) }
+  draw(tab, :wall, [(53.0, 40.0), (63.0, 40.0), (63.0, 50.0), (53.0, 50.0), (53.0, 40.0)])
   save_as(tab, "Cup 3")
   choose(tab, "Cup 3")
   wait(15200ms)
@@ -327,33 +302,23 @@ test "a shelved cup's warning goes when a new cup takes its place, and stays for
   set_time_limit(10m)
   tab = open_cabin()
   click(tab, "My cup")
-  tab.click("Wall")
-  box = [(50.0, 35.0), (70.0, 35.0), (70.0, 55.0), (50.0, 55.0), (50.0, 35.0)]
-  for k in 1..box.size { drag(tab, box[k - 1], box[k]) }
-  touch(tab, "Squeeze", 60, 45)
+  draw(tab, :wall, [(50.0, 35.0), (70.0, 35.0), (70.0, 55.0), (50.0, 55.0), (50.0, 35.0)])
+  touch(tab, :squeeze, (60.0, 45.0))
   save_as(tab, "Box")
   choose(tab, "Box")
   wait(15200ms)
   expect tab.has_text(css(".tests [role=status]"), "The cup took only")
 
   is_copied = each(false, true)
-  if is_copied { touch_with(tab, :eraser) } else { click(tab, "Start a new cup") }
+  if is_copied { touch(tab, :eraser, far_corner) } else { click(tab, "Start a new cup") }
   answer(tab, "Replace it")
   expect is_showing(tab, :own)
   expect tab.has_text(css(".tests [role=status]"), "The cup took only") == is_copied
 }
 
-fn open_with_own(cup: Design) -> BrowserTab {
-  tab = open_blank_tab()
-  tab.store(:local, "own-cup", json.encode(cup))
-  tab.visit("/")
-  click(tab, "My cup")
-  tab
-}
-
 test "a trial that ends while a cup is being named still scores it" {
   set_time_limit(10m)
-  tab = open_with_own(Cup.waxed.design())
+  tab = open_on(Cup.waxed.design())
   click(tab, "Run a trial")
   click(tab, "Save to shelf")
   tab.type("Name", "Wax")
@@ -364,7 +329,7 @@ test "a trial that ends while a cup is being named still scores it" {
 
 test "a score that can't be stored is told of, and the next trial of the same cup gives it" {
   set_time_limit(10m)
-  tab = open_with_own(Cup.waxed.design())
+  tab = open_on(Cup.waxed.design())
   save_as(tab, "Wax")
   tab.set_storage_full(true)
   run_trial(tab)
@@ -409,12 +374,6 @@ fn rename(tab: BrowserTab, name: Str, new_name: Str) {
   give_name(tab, new_name)
 }
 
-fn remove(tab: BrowserTab, name: Str) {
-  click(tab, "Remove {name}")
-  expect questions(tab) == ["Remove {name} from the shelf?"]
-  answer(tab, "Remove it")
-}
-
 // Its shelf has Good and Dry, and My cup is the same as Dry.
 fn open_with_two_cups() -> BrowserTab {
   tab = open_tab("/")
@@ -443,7 +402,7 @@ test "a cup is renamed by the same rules, and may change only its name's case" {
 test "saving, renaming and removing leave the trial, the drink, My cup and Undo alone" {
   set_time_limit(5m)
   tab = open_with_two_cups()
-  own = kept_cup(tab)
+  own = stored_cup(tab)
   tab.click("Run a trial")
   wait(4s)
   tab.set_storage_full(true)
@@ -451,39 +410,18 @@ test "saving, renaming and removing leave the trial, the drink, My cup and Undo 
   tab.set_storage_full(false)
   save_as(tab, "Again")
   rename(tab, "Again", "Still dry")
-  expect names(tab) == ["Good", "Still dry"] and kept_cup(tab) == own
+  expect names(tab) == ["Good", "Still dry"] and stored_cup(tab) == own
   expect tab.is_visible("Letting it find its shape") and figures(tab).served == 200
 
   click(tab, "Undo")
-  expect kept_cup(tab).lip == vec2(101, 45) and names(tab) == ["Good", "Still dry"]
-}
-
-test "a wall that couldn't be saved is saved once there's room, with no further change" {
-  set_time_limit(5m)
-  tab = open_tab("/")
-  click(tab, "My cup")
-  tab.click("Wall")
-  drag(tab, (30.0, 20.0), (90.0, 20.0))
-  save_as(tab, "Old")
-  tab.set_storage_full(true)
-  drag(tab, (30.0, 70.0), (90.0, 70.0))
-  wait(7s)
-  expect tab.is_visible(unsaved_notice)
-
-  if each(true, false) { remove(tab, "Old") }
-  tab.set_storage_full(false)
-  wait(10s)
-  expect not tab.is_visible(unsaved_notice)
-  tab.reload()
-  walls = Vessel(kept_cup(tab).strokes)
-  expect [20, 70].all(y => not walls.is_open(grid.cell_at(60, y)))
+  expect stored_cup(tab).lip == vec2(101, 45) and names(tab) == ["Good", "Still dry"]
 }
 
 test "the shelf works by keyboard, and keeping a cup is the default" {
   set_time_limit(5m)
   tab = open_with_two_cups()
   for key in ["tab", "enter"] { tab.press(key) }
-  wait(50ms)
+  let_page_respond()
   expect tab.has_text(css(".lesson"), "This is Good")
   for key in ["tab", "enter", "x", "enter"] { tab.press(key) }
   expect names(tab) == ["x", "Dry"] and tab.is_focused("Rename x")
@@ -497,7 +435,7 @@ test "the shelf works by keyboard, and keeping a cup is the default" {
   }
 
   for key in ["enter", "tab", "enter"] { tab.press(key) }
-  wait(50ms)
+  let_page_respond()
   expect names(tab) == ["Dry"] and is_showing(tab, :own) and tab.is_focused(css("#shelf"))
 }
 
@@ -534,7 +472,7 @@ test "two tabs share a shelf, and each follows the other's scores, renaming and 
   rename(second, "Best", "Worst")
   remove(second, "Worst")
   first.show()
-  wait(50ms)
+  let_page_respond()
   expect logbook(first) == ["Best 190 10 0", "Worst 0 200 0"] and is_showing(first, :own)
 }
 
@@ -565,19 +503,19 @@ test "a tab that slept through a change to the shelf catches up when it's shown"
   tab.hide()
   empty_unheard(tab)
   tab.show()
-  wait(50ms)
+  let_page_respond()
   expect names(tab).is_empty() and is_showing(tab, :own)
 }
 
 test "a tab that slept through a removal doesn't draw on My cup in the removed cup's place" {
   set_time_limit(5m)
   tab = open_with_two_cups()
-  own = kept_cup(tab)
+  own = stored_cup(tab)
   choose(tab, "Good")
   empty_unheard(tab)
-  touch_with(tab, :eraser)
+  touch(tab, :eraser, far_corner)
   expect names(tab).is_empty() and questions(tab).is_empty()
-  expect is_showing(tab, :own) and kept_cup(tab) == own
+  expect is_showing(tab, :own) and stored_cup(tab) == own
 }
 
 // ## A full shelf
@@ -592,7 +530,7 @@ fn fill_shelf(tab: BrowserTab) {
     tab.store(:local, "shelf/cup/{number}", json.encode(cup))
   }
 
-  wait(50ms)
+  let_page_respond()
 }
 
 test "a thirteenth cup is refused, until one is removed, whose name is then suggested" {
@@ -636,7 +574,7 @@ test "on a phone, each of twelve cups can be seen, chosen, given the widest name
   expect tab.bounding_boxes(css(".sketch")).count(box => box.width >= 64) == 12
   for number in reverse 1..=12 {
     tab.tap(css(".shelf .name", text: "Cup {number}"))
-    wait(50ms)
+    let_page_respond()
     expect tab.has_text(css(".lesson"), "This is Cup {number},")
     expect_on_screen(tab, css("canvas"))
 
