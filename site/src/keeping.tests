@@ -6,14 +6,47 @@ import ./cups { Cup }
 import ./design { Design }
 import ./hand { Tool }
 import ./viewer {
-  answer, click, drag, draw, far_corner, has_wall_at, hold, is_showing, let_go, let_page_respond,
-  open_phone, own_key, point_at, press, questions, remove, save_as, store_as_older_page, stored_cup,
-  touch,
+  answer, click, develop, drag, draw, far_corner, has_wall_at, hold, hue_at, is_showing, let_go,
+  let_page_respond, open_cabin, open_phone, own_key, point_at, press, questions, remove, save_as,
+  store_as_older_page, stored_cup, touch,
 }
 
 with test_tabs
 
 const unsaved_notice = "Your changes couldn't be saved on this device."
+
+test "one's own cup is still there after a reload" {
+  set_time_limit(5m)
+  tab = open_cabin()
+  tab.click("Start a new cup")
+  draw(tab, :wall, [(30.0, 70.0), (90.0, 70.0)])
+  tab.reload()
+  tab.set_gpu_drawing(false)
+  tab.click("My cup")
+  develop(tab)
+  expect hue_at(tab, 60, 68.4) == :pale
+}
+
+test "a stroke is kept across a reload even if another cup is chosen before it ends" {
+  set_time_limit(5m)
+  tab = open_cabin()
+  tab.click("Wall")
+  tab.click("My cup")
+  point_at(tab, 30, 70)
+  tab.pointer_down()
+  point_at(tab, 90, 70)
+  let_page_respond()
+  tab.press_in("My cup", "arrowleft")
+  let_page_respond()
+  expect is_showing(tab, :straw)
+  let_go(tab)
+
+  tab.reload()
+  tab.set_gpu_drawing(false)
+  tab.click("My cup")
+  develop(tab)
+  expect hue_at(tab, 60, 68.4) == :pale
+}
 
 test "squeezing in an older tab doesn't wipe out a cup that was drawn in another" {
   set_time_limit(5m)

@@ -1,14 +1,198 @@
-// What the drink does, held against the picture that the GPU draws of it.
-import json
+// The picture that the GPU draws, held against what the cup and the drink do.
+import math { pi }
 import shading { Vec2, vec2 }
-import test_tabs { BrowserTab, wait }
+import test_tabs { BrowserTab, css, wait }
 import ./cups { Cup }
 import ./design { Design }
+import ./hand { Tool }
 import ./logbook { Report }
-import ./viewer { Hue, develop, drag, figures, hue_at, open_cabin, open_on, store_as_older_page }
+import ./viewer {
+  Hue, color_at, develop, drag, draw, figures, hue_at, open_cabin, open_on, point_at,
+  store_as_older_page, touch,
+}
 import ./world { Order, World }
 
 with test_tabs
+
+// ## The cup and the drink
+
+// How many places along 30 cells of a row are much paler than the one before.
+fn count_specks(tab: BrowserTab, left: F64, y: F64) -> Int {
+  reds = List.filled_by(100, k => color_at(tab, left + F64(k) * 0.3, y).r)
+  List.filled_by(99, k => reds[k + 1] - reds[k]).count(rise => rise > 35)
+}
+
+test "the first cup is drawn with its coats, and its drink creeps to the lip" {
+  set_time_limit(5m)
+  tab = open_cabin()
+  develop(tab)
+  expect hue_at(tab, 76, 35) == :green and hue_at(tab, 29.6, 30.4) == :orange
+  expect hue_at(tab, 95, 45) == :dark
+
+  wait(5s)
+  develop(tab)
+  expect hue_at(tab, 95, 45) == :aqua and hue_at(tab, 40, 45) == :dark
+  expect count_specks(tab, 62, 45) >= 1
+  expect figures(tab).served == 200 and figures(tab).at_lip >= 198
+  expect tab.texts(css(".tests [role=status]")) == ["Letting it find its shape"]
+}
+
+test "walls are drawn, painted, erased and undone under the pointer" {
+  set_time_limit(5m)
+  tab = open_cabin()
+  tab.click("My cup")
+  draw(tab, :wall, [(20.0, 70.0), (90.0, 70.0)])
+  draw(tab, :loving, [(25.0, 66.0), (35.0, 66.0)])
+  tab.press("5")
+  drag(tab, (45.0, 74.0), (55.0, 74.0))
+  touch(tab, :eraser, (80.0, 70.0))
+  develop(tab)
+  expect hue_at(tab, 30, 68.4) == :green and hue_at(tab, 30, 71.5) == :pale
+  expect hue_at(tab, 50, 68.4) == :pale and hue_at(tab, 50, 71.5) == :orange
+  expect hue_at(tab, 80, 68.4) == :dark
+
+  tab.click("Undo")
+  develop(tab)
+  expect hue_at(tab, 80, 68.4) == :pale
+}
+
+test "thrust and bumps move a still blob, and nothing else does" {
+  set_time_limit(5m)
+  tab = open_cabin()
+  tab.click("My cup")
+  drag(tab, (50.0, 35.0), (50.0, 35.0), time: 300ms)
+  wait(1s)
+  develop(tab)
+  expect hue_at(tab, 50, 35) == :violet and hue_at(tab, 100, 86.5) == :dark
+
+  tab.click("Make the drink fall down")
+  wait(1s)
+  develop(tab)
+  expect hue_at(tab, 50, 35) == :dark and hue_at(tab, 50, 50) == :violet
+  expect hue_at(tab, 100, 86.5) == :orange
+  expect tab.attribute("Make the drink fall down", "aria-pressed") == "true"
+
+  tab.click("Off")
+  tab.click("Bump")
+  wait(500ms)
+  develop(tab)
+  expect hue_at(tab, 50, 66) == :dark and hue_at(tab, 29, 82) == :violet
+}
+
+test "a stranded drink is blue, and the Earth is in the window" {
+  set_time_limit(5m)
+  tab = open_cabin()
+  tab.click("Earth mug")
+  wait(2500ms)
+  develop(tab)
+  expect hue_at(tab, 68, 68) == :blue and figures(tab).stranded == figures(tab).served
+  expect hue_at(tab, 112, 11) == :dark and hue_at(tab, 128, 20) != :dark
+}
+
+test "the drink outlasts the loss of the GPU" {
+  set_time_limit(5m)
+  tab = open_cabin()
+  tab.click("My cup")
+  drag(tab, (50.0, 35.0), (50.0, 35.0), time: 200ms)
+  tab.lose_gpu(missing_for: 1s)
+  wait(2200ms)
+  develop(tab)
+  expect hue_at(tab, 50, 35) == :violet
+}
+
+// ## The astronaut, the pouch and the rings
+
+test "the astronaut hovers by the lip, and follows it when it's moved" {
+  set_time_limit(5m)
+  tab = open_cabin()
+  tab.click("My cup")
+  develop(tab)
+  expect hue_at(tab, 118, 43) == :orange and hue_at(tab, 122, 52) == :pale
+  expect hue_at(tab, 58, 43) == :dark
+
+  touch(tab, :lip, (41.0, 45.0))
+  wait(2s)
+  develop(tab)
+  expect hue_at(tab, 58, 43) == :orange and hue_at(tab, 118, 50) == :dark
+}
+
+test "the lip and the brush are marked, and the pouch comes to pour" {
+  set_time_limit(5m)
+  tab = open_cabin()
+  tab.click("My cup")
+  tab.click("Loving")
+  point_at(tab, 40, 20)
+  develop(tab)
+  expect hue_at(tab, 98, 45) == :pink and hue_at(tab, 46, 20) == :green
+  expect hue_at(tab, 69.4, 54.9) == :dark
+
+  tab.click("Squeeze")
+  point_at(tab, 80, 70)
+  tab.pointer_down()
+  wait(400ms)
+  develop(tab)
+  expect hue_at(tab, 69.4, 54.9) == :pale
+}
+
+test "the pouch goes on pouring into a narrow straw, until a bump calls the trial off" {
+  set_time_limit(5m)
+  tab = open_cabin()
+  tab.click("My cup")
+  for tool in [Tool.wall, :loving] {
+    for y in [41.5, 48.5] { draw(tab, tool, [(20.0, y), (110.0, y)]) }
+  }
+
+  touch(tab, :lip, (110.0, 45.0))
+  touch(tab, :squeeze, (40.0, 45.0))
+  tab.click("Run a trial")
+  wait(6s)
+  develop(tab)
+  expect hue_at(tab, 29.4, 29.9) == :pale and tab.is_visible("Squeezing in 200 mL")
+  expect tab.attribute(css("progress"), "value") == "11"
+
+  tab.click("Bump")
+  wait(2s)
+  develop(tab)
+  expect hue_at(tab, 29.4, 29.9) == :dark and figures(tab).served < 200
+  expect tab.texts(css(".tests [role=status]"))
+    == ["A trial is 200 mL, nine sips of up to 30 mL and a bump."]
+}
+
+test "the pointer's ring shows the tool that a key has just picked" {
+  set_time_limit(5m)
+  tab = open_cabin()
+  tab.click("My cup")
+  point_at(tab, 40, 20)
+  tab.press("4")
+  develop(tab)
+  expect hue_at(tab, 46, 20) == :green and hue_at(tab, 43, 20) == :dark
+}
+
+// Some rings are dashed, so this looks at several places on it.
+fn has_ring(tab: BrowserTab, x: F64, y: F64, radius: F64) -> Bool {
+  List
+      .filled_by(8, k => F64(k) * pi / 4.0)
+      .count(angle => hue_at(tab, x + radius * angle.cos(), y + radius * angle.sin()) != :dark)
+    >= 3
+}
+
+test "a still pointer's ring has the reach of any tool, picked between strokes or during one" {
+  set_time_limit(5m)
+  is_during_stroke = each(false, true)
+  tab = open_cabin()
+  tab.click("My cup")
+  point_at(tab, 40, 20)
+  for tool in Tool.all {
+    tab.press("2")
+    if is_during_stroke { tab.pointer_down() }
+    tab.press("{Int(tool) + 1}")
+    if is_during_stroke { tab.pointer_up() }
+    develop(tab)
+    expect has_ring(tab, 40, 20, F64(tool.reach()))
+  }
+}
+
+// ## Gaps
 
 fn loving_cup(paths: [List<Vec2>], lip: Vec2, spout: Vec2) -> Design {
   var cup = Design { lip, spout }
@@ -50,6 +234,21 @@ test "where walls only just overlap, the picture shows a gap just if the drink g
   while state.running is not none { state.tick() }
   expect state.log.lines[0].report
     == Report { cup: "My cup 1", drunk, held: 200 - drunk, floating: 0 }
+}
+
+test "a sliver that the eraser leaves is plain to see, if it holds the drink back" {
+  set_time_limit(5m)
+  tab = open_cabin()
+  tab.click("My cup")
+  draw(tab, :wall, [(20.0, 60.2), (90.0, 60.2)])
+  draw(tab, :eraser, [(20.0, 62.7), (90.0, 62.7)])
+  tab.click("Squeeze")
+  drag(tab, (70.0, 50.0), (70.0, 50.0), time: 300ms)
+  tab.click("Make the drink fall down")
+  wait(1500ms)
+  develop(tab)
+  expect hue_at(tab, 70, 55) == :blue and hue_at(tab, 70, 63) == :dark
+  expect hue_at(tab, 40, 58.5) == :pale and hue_at(tab, 40, 60.5) == :dark
 }
 
 // ## Films
