@@ -4,8 +4,8 @@ import shading { vec2 }
 import test_tabs { css, open_tab, wait }
 import ./design { Design }
 import ./viewer {
-  Shown, click, drag, draw, figures, is_showing, let_page_respond, open_cabin, open_on, press,
-  touch,
+  Shown, click, drag, draw, figures, has_wall_at, is_at, is_showing, let_page_respond, on_canvas,
+  open_cabin, open_my_cup, open_on, open_phone, press, stored_cup, touch, trial_status,
 }
 
 with test_tabs
@@ -49,8 +49,7 @@ test "a finished trial is entered in the logbook, and the tour goes on" {
 
 test "a second trial of one's own cup is listed beside the first" {
   set_time_limit(5m)
-  tab = open_tab("/")
-  click(tab, "My cup")
+  tab = open_my_cup()
   for _ in 0..2 {
     tab.click("Run a trial")
     wait(28500ms)
@@ -84,17 +83,17 @@ test "a cup that takes too little is told so, until the next trial" {
 
   tab.click("Run a trial")
   wait(14800ms)
-  expect tab.texts(css(".tests [role=status]")) == ["Squeezing in 200 mL"]
+  expect trial_status(tab) == ["Squeezing in 200 mL"]
   wait(400ms)
   reason = "The cup took only 31 mL of the 200. Make it roomier, or squeeze somewhere else."
-  expect tab.texts(css(".tests [role=status]")) == [reason]
+  expect trial_status(tab) == [reason]
   expect figures(tab) == Shown { served: 31, drunk: 0, at_lip: 31, stranded: 0, floating: 0 }
   expect tab.count(css(".log tbody tr")) == 0
 
   touch(tab, :eraser, (68.0, 45.0))
   expect tab.is_visible(reason)
   click(tab, "Run a trial")
-  expect tab.texts(css(".tests [role=status]")) == ["Squeezing in 200 mL"]
+  expect trial_status(tab) == ["Squeezing in 200 mL"]
 }
 
 test "a trial that's served on the very middle of a wall says that the cup took 0 mL" {
@@ -105,7 +104,7 @@ test "a trial that's served on the very middle of a wall says that the cup took 
   tab.click("Run a trial")
   wait(15200ms)
   reason = "The cup took only 0 mL of the 200. Make it roomier, or squeeze somewhere else."
-  expect tab.texts(css(".tests [role=status]")) == [reason]
+  expect trial_status(tab) == [reason]
   expect figures(tab).served == 0 and tab.count(css(".log tbody tr")) == 0
 }
 
@@ -173,4 +172,68 @@ test "Sip stays under the pointer when pressing it calls a trial off" {
   before = tab.bounding_box("Sip").y
   click(tab, "Sip")
   expect tab.is_visible("Run a trial") and tab.bounding_box("Sip").y == before
+}
+
+// ## Making a cup
+
+test "Undo goes back 100 steps, and no further" {
+  set_time_limit(15m)
+  touches = each(100, 101)
+  dots = List.filled_by(touches, k => (F64(10 + k % 21 * 6), F64(8 + k / 21 * 6)))
+  tab = open_my_cup()
+  tab.click("Wall")
+  for dot in dots { drag(tab, dot, dot) }
+  for _ in 0..100 {
+    expect tab.is_enabled("Undo")
+    click(tab, "Undo")
+  }
+
+  left = stored_cup(tab)
+  expect tab.is_disabled("Undo")
+  expect dots.filter(((x, y)) => has_wall_at(left, x, y)) == dots[..touches - 100]
+}
+
+test "the lip and the spout stay clear of the padding" {
+  set_time_limit(5m)
+  tab = open_my_cup()
+  for tool in [Tool.lip, :squeeze] { touch(tab, tool, (1.0, 1.0)) }
+  expect stored_cup(tab).lip == stored_cup(tab).spout == vec2(5, 5)
+  for tool in [Tool.lip, :squeeze] { touch(tab, tool, (143.0, 89.0)) }
+  expect stored_cup(tab).lip == stored_cup(tab).spout == vec2(139, 85)
+}
+
+test "Undo takes the spout back with the rest of the cup, and Redo brings both again" {
+  set_time_limit(5m)
+  tab = open_my_cup()
+  touch(tab, :squeeze, (30.0, 30.0))
+  draw(tab, :wall, [(30.0, 70.0), (90.0, 70.0)])
+  touch(tab, :squeeze, (100.0, 20.0))
+  click(tab, "Undo")
+  expect stored_cup(tab).strokes.is_empty() and is_at(stored_cup(tab).spout, 30, 30)
+  click(tab, "Redo")
+  expect has_wall_at(stored_cup(tab), 60, 70) and is_at(stored_cup(tab).spout, 100, 20)
+}
+
+test "a second finger draws nothing, and lifting it doesn't end the first one's stroke" {
+  set_time_limit(5m)
+  tab = open_phone(600, 600)
+  click(tab, "My cup")
+  click(tab, "Wall")
+  canvas = css("canvas")
+  ((left, top), (right, bottom)) = (on_canvas(tab, 30, 20), on_canvas(tab, 90, 70))
+  tab.finger_down(canvas, left, bottom)
+  let_page_respond()
+
+  tab.finger_down(canvas, left, top, finger: 2)
+  tab.finger_move(canvas, right, top, finger: 2)
+  let_page_respond()
+  tab.finger_up(finger: 2)
+  let_page_respond()
+
+  tab.finger_move(canvas, right, bottom)
+  tab.finger_up()
+  let_page_respond()
+  cup = stored_cup(tab)
+  expect [30.0, 60.0, 89.0].all(x => has_wall_at(cup, x, 70))
+  expect cup.strokes.all(stroke => [stroke.start, stroke.end].all(end => (end.y - 70).abs() < 0.5))
 }

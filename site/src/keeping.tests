@@ -7,8 +7,8 @@ import ./design { Design }
 import ./hand { Tool }
 import ./viewer {
   answer, click, develop, drag, draw, far_corner, has_wall_at, hold, hue_at, is_showing, let_go,
-  let_page_respond, open_cabin, open_phone, own_key, point_at, press, questions, remove, save_as,
-  store_as_older_page, stored_cup, touch,
+  let_page_respond, open_cabin, open_my_cup, open_phone, own_key, point_at, press, questions,
+  remove, save_as, store_as_older_page, stored_cup, touch,
 }
 
 with test_tabs
@@ -46,6 +46,25 @@ test "a stroke is kept across a reload even if another cup is chosen before it e
   tab.click("My cup")
   develop(tab)
   expect hue_at(tab, 60, 68.4) == :pale
+}
+
+test "a damaged My cup opens as an empty one, and is left in storage until something is drawn" {
+  set_time_limit(5m)
+  damaged = `{"strokes":[{"brush":`
+  tab = open_blank_tab()
+  tab.store(:local, own_key, damaged)
+  tab.visit("/")
+  click(tab, "My cup")
+  click(tab, "Save to shelf")
+  expect tab.is_visible("This cup has no wall. Draw one first.")
+  answer(tab, "Close")
+  expect tab.stored(:local, own_key) == damaged
+
+  draw(tab, :wall, [(30.0, 70.0), (90.0, 70.0)])
+  tab.reload()
+
+  // What a tab saves next shows what it had.
+  expect has_wall_at(draw_in_my_cup(tab, 20), 60, 70)
 }
 
 test "squeezing in an older tab doesn't wipe out a cup that was drawn in another" {
@@ -150,8 +169,7 @@ test "walls that couldn't be saved stay in the cup, and are saved once there's r
 
 test "a wall that couldn't be saved is saved once there's room, with no further change" {
   set_time_limit(5m)
-  tab = open_tab("/")
-  click(tab, "My cup")
+  tab = open_my_cup()
   draw(tab, :wall, [(30.0, 20.0), (90.0, 20.0)])
   save_as(tab, "Old")
   tab.set_storage_full(true)
@@ -164,6 +182,23 @@ test "a wall that couldn't be saved is saved once there's room, with no further 
   wait(10s)
   expect not tab.is_visible(unsaved_notice)
   tab.reload()
+  expect [20.0, 70.0].all(y => has_wall_at(stored_cup(tab), 60, y))
+}
+
+test "a notice that's been dismissed stays away, and the wall is still saved once there's room" {
+  set_time_limit(5m)
+  tab = open_my_cup()
+  draw(tab, :wall, [(30.0, 20.0), (90.0, 20.0)])
+  first_wall = stored_cup(tab)
+  tab.set_storage_full(true)
+  draw(tab, :wall, [(30.0, 70.0), (90.0, 70.0)])
+  expect tab.is_visible(unsaved_notice)
+  click(tab, "Dismiss")
+  wait(12s)
+  expect not tab.is_visible(unsaved_notice) and stored_cup(tab) == first_wall
+
+  tab.set_storage_full(false)
+  wait(10s)
   expect [20.0, 70.0].all(y => has_wall_at(stored_cup(tab), 60, y))
 }
 

@@ -7,8 +7,8 @@ import ./design { Design }
 import ./hand { Tool }
 import ./logbook { Report }
 import ./viewer {
-  Hue, color_at, develop, drag, draw, figures, hue_at, open_cabin, open_on, point_at,
-  store_as_older_page, touch,
+  Hue, color_at, develop, drag, draw, figures, hue_at, open_cabin, open_my_cup, open_on, point_at,
+  store_as_older_page, touch, trial_status,
 }
 import ./world { Order, World }
 
@@ -34,7 +34,7 @@ test "the first cup is drawn with its coats, and its drink creeps to the lip" {
   expect hue_at(tab, 95, 45) == :aqua and hue_at(tab, 40, 45) == :dark
   expect count_specks(tab, 62, 45) >= 1
   expect figures(tab).served == 200 and figures(tab).at_lip >= 198
-  expect tab.texts(css(".tests [role=status]")) == ["Letting it find its shape"]
+  expect trial_status(tab) == ["Letting it find its shape"]
 }
 
 test "walls are drawn, painted, erased and undone under the pointer" {
@@ -77,6 +77,23 @@ test "thrust and bumps move a still blob, and nothing else does" {
   wait(500ms)
   develop(tab)
   expect hue_at(tab, 50, 66) == :dark and hue_at(tab, 29, 82) == :violet
+}
+
+test "each bump throws a blob a new way" {
+  set_time_limit(10m)
+
+  // It goes down and to the left, then nearly straight up, then down and to the right.
+  ways = [(60.0, 56.0), (73.0, 29.0), (82.0, 58.0)]
+  tab = open_my_cup(has_gpu: true)
+  for way in ways {
+    tab.click("Mop")
+    drag(tab, (72.0, 45.0), (72.0, 45.0), time: 500ms)
+    wait(2s)
+    tab.click("Bump")
+    wait(300ms)
+    develop(tab)
+    expect ways.filter(((x, y)) => hue_at(tab, x, y) == :violet) == [way]
+  }
 }
 
 test "a stranded drink is blue, and the Earth is in the window" {
@@ -154,8 +171,7 @@ test "the pouch goes on pouring into a narrow straw, until a bump calls the tria
   wait(2s)
   develop(tab)
   expect hue_at(tab, 29.4, 29.9) == :dark and figures(tab).served < 200
-  expect tab.texts(css(".tests [role=status]"))
-    == ["A trial is 200 mL, nine sips of up to 30 mL and a bump."]
+  expect trial_status(tab) == ["A trial is 200 mL, nine sips of up to 30 mL and a bump."]
 }
 
 test "the pointer's ring shows the tool that a key has just picked" {

@@ -8,8 +8,9 @@ import ./shelf { Score, Shelved }
 import ./sketch
 import ./trial
 import ./viewer {
-  answer, click, draw, far_corner, figures, give_name, is_showing, let_page_respond, open_cabin,
-  open_on, open_phone, own_key, questions, remove, save_as, stored_cup, touch,
+  answer, click, draw, far_corner, figures, give_name, has_wall_at, is_at, is_showing,
+  let_page_respond, open_cabin, open_my_cup, open_on, open_phone, own_key, questions, remove,
+  save_as, stored_cup, touch, trial_status,
 }
 
 with test_tabs
@@ -129,16 +130,14 @@ test "typing a name replaces the suggestion, and doesn't mop, bump, sip or chang
 
 test "a cup that has only paint is refused, without being asked for a name" {
   set_time_limit(5m)
-  tab = open_tab("/")
-  click(tab, "My cup")
+  tab = open_my_cup()
   touch(tab, :loving, (60.0, 70.0))
   expect_objection(tab, "This cup has no wall. Draw one first.")
 }
 
 test "Close or Escape closes a refusal, and once there's a wall a name is asked for" {
   set_time_limit(5m)
-  tab = open_tab("/")
-  click(tab, "My cup")
+  tab = open_my_cup()
   expect_objection(tab, "This cup has no wall. Draw one first.")
   for key in ["escape", "enter"] {
     click(tab, "Save to shelf")
@@ -156,8 +155,7 @@ test "Close or Escape closes a refusal, and once there's a wall a name is asked 
 
 test "typing a name at a refusal doesn't mop, bump, sip or change the tool" {
   set_time_limit(5m)
-  tab = open_tab("/")
-  click(tab, "My cup")
+  tab = open_my_cup()
   click(tab, "Run a trial")
   click(tab, "Save to shelf")
   for key in ["m", "b", "s", "2", "escape"] { tab.press(key) }
@@ -244,7 +242,7 @@ test "a line saves the cup as it was tried, which keeps its spout, whatever is d
   save_as(tab, "  Good  ", button: "Save to shelf: My cup 1")
   expect places(tab) == ["Good {good_score}", "Dry {dry_score}"]
   expect pictured_lip(tab, 1) == [101.0, 45.0] and pictured_lip(tab, 2) == [130.0, 10.0]
-  expect (stored_cup(tab).lip - vec2(130, 10)).length() < 0.2
+  expect is_at(stored_cup(tab).lip, 130, 10)
   click(tab, "Undo")
   for button in ["Save to shelf", "Save to shelf: My cup 1"] {
     expect_objection(tab, "This cup is already on the shelf, as Good.", button)
@@ -300,8 +298,7 @@ test "a trial of My cup scores the cup that's saved during it, and one that's of
 
 test "a shelved cup's warning goes when a new cup takes its place, and stays for a copy of it" {
   set_time_limit(10m)
-  tab = open_cabin()
-  click(tab, "My cup")
+  tab = open_my_cup(has_gpu: true)
   draw(tab, :wall, [(50.0, 35.0), (70.0, 35.0), (70.0, 55.0), (50.0, 55.0), (50.0, 35.0)])
   touch(tab, :squeeze, (60.0, 45.0))
   save_as(tab, "Box")
@@ -314,6 +311,47 @@ test "a shelved cup's warning goes when a new cup takes its place, and stays for
   answer(tab, "Replace it")
   expect is_showing(tab, :own)
   expect tab.has_text(css(".tests [role=status]"), "The cup took only") == is_copied
+}
+
+const box_warning =
+  "The cup took only 71 mL of the 200. Make it roomier, or squeeze somewhere else."
+
+// Box is on show, with its warning. My cup is the same, but for a hole in its right wall.
+fn open_on_short_box() -> BrowserTab {
+  tab = open_my_cup(has_gpu: true)
+  draw(tab, :wall, [(50.0, 35.0), (70.0, 35.0), (70.0, 55.0), (50.0, 55.0), (50.0, 35.0)])
+  touch(tab, :squeeze, (60.0, 45.0))
+  save_as(tab, "Box")
+  touch(tab, :eraser, (70.0, 45.0))
+  choose(tab, "Box")
+  wait(15200ms)
+  expect trial_status(tab) == [box_warning]
+  tab
+}
+
+test "a shelved cup's warning stays through Undo, for as long as My cup begins with its strokes" {
+  set_time_limit(10m)
+  tab = open_on_short_box()
+  touch(tab, :eraser, far_corner)
+  answer(tab, "Replace it")
+  expect trial_status(tab) == [box_warning]
+
+  click(tab, "Undo")
+  expect not has_wall_at(stored_cup(tab), 70, 45) and trial_status(tab) == [box_warning]
+  click(tab, "Undo")
+  expect has_wall_at(stored_cup(tab), 70, 45) and trial_status(tab) == [box_warning]
+  click(tab, "Undo")
+  expect not has_wall_at(stored_cup(tab), 50, 45) and not tab.is_visible(box_warning)
+}
+
+test "Undo doesn't bring back a shelved cup's warning, once a new cup has taken it away" {
+  set_time_limit(10m)
+  tab = open_on_short_box()
+  click(tab, "Start a new cup")
+  answer(tab, "Replace it")
+  expect not tab.is_visible(box_warning)
+  click(tab, "Undo")
+  expect has_wall_at(stored_cup(tab), 50, 45) and not tab.is_visible(box_warning)
 }
 
 test "a trial that ends while a cup is being named still scores it" {

@@ -1,6 +1,6 @@
 // The helpers that the page's tests share. Places are in cells, from the cabin's top left.
 import json
-import shading { vec2 }
+import shading { Vec2, vec2 }
 import test_tabs { BrowserTab, TestColor, css, open_blank_tab, wait }
 import ./cups { Cup }
 import ./design { Design }
@@ -10,7 +10,8 @@ import ./vessel { Vessel }
 
 // ## Opening the page
 
-// The GPU is drawn in software, so the window is small, and is only drawn on by `develop`.
+// The GPU is drawn in software, so the window is small, and is only drawn on by `develop`. A tab
+// with no GPU is quicker, but has a notice across the middle of the cabin, which can't be touched.
 fn blank_tab(has_gpu: Bool) -> BrowserTab {
   tab = open_blank_tab()
   if has_gpu {
@@ -25,6 +26,14 @@ fn blank_tab(has_gpu: Bool) -> BrowserTab {
 pub fn open_cabin() -> BrowserTab {
   tab = blank_tab(has_gpu: true)
   tab.visit("/")
+  tab
+}
+
+// A first visit, with My cup on show.
+pub fn open_my_cup(has_gpu: Bool = false) -> BrowserTab {
+  tab = blank_tab(has_gpu)
+  tab.visit("/")
+  click(tab, "My cup")
   tab
 }
 
@@ -156,6 +165,9 @@ pub fn hue_at(tab: BrowserTab, x: F64, y: F64) -> Hue {
 
 pub fn is_showing(tab: BrowserTab, cup: Cup) -> Bool { tab.texts(css(".lesson")) == [cup.lesson()] }
 
+// What it says beside the trial's button.
+pub fn trial_status(tab: BrowserTab) -> List<Text> { tab.texts(css(".tests [role=status]")) }
+
 // The milliliters that the panel shows.
 pub data Shown { served: Int, drunk: Int, at_lip: Int, stranded: Int, floating: Int }
 
@@ -191,6 +203,9 @@ pub fn stored_cup(tab: BrowserTab) -> Design {
 pub fn has_wall_at(cup: Design, x: F64, y: F64) -> Bool {
   not Vessel(cup.strokes).is_open(grid.cell_under(vec2(F32(x), F32(y))))
 }
+
+// The page sees a place only as a pixel of the canvas, so it can be a little off.
+pub fn is_at(found: Vec2, x: F32, y: F32) -> Bool { (found - vec2(x, y)).length() < 0.2 }
 
 // ## The shelf
 
