@@ -43,6 +43,21 @@ pub type Replacement = copy_of(Cup) | empty_cup
 
 pub data Bump { velocity: Vec2, tick: Int }
 
+// A trial that was called off because its cup took too little, and how much that was.
+pub data Shortfall { milliliters: Int, cup: ShortCup }
+
+// The cup that fell short is the person's own, or else another that has this drawing.
+pub type ShortCup = own | other(List<Stroke>)
+
+// Their own cup is still theirs, whatever they do to it. A copy of any other begins with that
+// one's strokes, whatever has been done to it since.
+fn Shortfall.applies_to(self, shown: Design) -> Bool {
+  match @cup {
+    :own => true
+    :other(strokes) => shown.strokes.starts_with(strokes)
+  }
+}
+
 // `age` is how many ticks ago it began. It keeps its own count of what it has taken, since mopping
 // clears the amount drunk.
 type Sip { age: Int = 0, taken: Amount = 0 }
@@ -51,20 +66,18 @@ type Sip { age: Int = 0, taken: Amount = 0 }
 fn Sip.room_left(self) -> Amount { mouthful - @taken }
 
 // Until the person does something, the world tours the ready-made cups, with a trial of each.
-// `short_serving` is how many milliliters the cup took, if the last trial was called off because
-// that was too little. Unless that was the person's own cup, `short_strokes` is its drawing.
+// `shortfall` is what the person is being warned of, until another trial or cup takes its place.
 // `question` is what the person is being asked about, until they answer or do something else.
 pub type World {
   pub readonly room: Cabin,
   pub readonly shop: Workshop,
   pub readonly pointer: Hand = Hand(),
   pub readonly running: Trial? = Trial(),
-  pub readonly short_serving: Int? = none,
+  pub readonly shortfall: Shortfall? = none,
   pub readonly question: Replacement? = none,
   pub readonly log: Logbook = Logbook(),
   pub readonly is_touring: Bool = true,
   pub readonly last_bump: Bump? = none,
-  short_strokes: List<Stroke> = [],
   sipping: Sip? = none,
   bumps: Int = 0,
   ticks: Int = 0,
@@ -73,7 +86,7 @@ pub type World {
   // Meanwhile nobody can squeeze in more by hand, and no earlier trial's reason shows.
   claim if @running is some(now) {
     not @pointer.is_pressed()
-      and @short_serving is none
+      and @shortfall is none
       and @room.liquid.served <= trial.serving
       and (now.stage == :serving or @room.liquid.served == trial.serving)
   }
@@ -181,6 +194,8 @@ pub fn World.obey(edit self, order: Order) {
     :press => @pointer.press(edit @room, edit @shop)
     :stop_trial | :keep_cup | :release => {}
   }
+
+  if order is not :point(..) { @drop_stale_shortfall() }
 }
 
 // Takes the person's own cup as another tab has left it.
@@ -198,6 +213,7 @@ pub fn World.adopt(edit self, own: Design) {
     @obey(:stop_trial)
     @obey(:release)
     @rework((edit shop) => shop.adopt(own))
+    @drop_stale_shortfall()
   } else {
     @shop.adopt(own)
   }
@@ -233,15 +249,21 @@ fn World.choose(edit self, cup: Cup) {
   proved require not @pointer.is_pressed()
 
   (@shop.cup, @running) = (cup, none)
-  @start_trial()
-  if cup == :own { @running = none }
+
+  // The person's own cup is shown to be worked on, so its trial waits until they ask for it.
+  if cup == :own { @start_afresh() } else { @start_trial() }
 }
 
 fn World.start_trial(edit self) {
   proved require not @pointer.is_pressed()
 
-  (@room, @running, @sipping) = (Cabin(@shop.design()), Trial(), none)
-  @short_serving = none
+  @start_afresh()
+  @running = Trial()
+}
+
+// Leaves just the cup on show in the cabin, with no drink and nothing going on.
+fn World.start_afresh(edit self) {
+  (@room, @running, @sipping, @shortfall) = (Cabin(@shop.design()), none, none, none)
 }
 
 fn World.replace_cup(edit self, replacement: Replacement) {
@@ -255,11 +277,12 @@ fn World.replace_cup(edit self, replacement: Replacement) {
 
 fn World.rework(edit self, change: fn(edit Workshop)) {
   change(edit @shop)
-  cup = @shop.design()
-  @room.rebuild(cup)
+  @room.rebuild(@shop.design())
+}
 
-  // A copy begins with the strokes of the cup that fell short, whatever has been done to it since.
-  if not cup.strokes.starts_with(@short_strokes) { @short_serving = none }
+// The warning goes for good when a different cup takes the place of the one that fell short.
+fn World.drop_stale_shortfall(edit self) {
+  if @shortfall is some(short) and not short.applies_to(@shop.design()) { @shortfall = none }
 }
 
 fn World.bump_at_random(edit self) {
@@ -279,7 +302,7 @@ pub fn World.tick(edit self) {
         and after.time_left() < before.time_left()
         and after.percent_done() >= before.percent_done())
       or Logbook.record called
-      or (@short_serving is some(taken) and taken < 200 and identical(@log, old @log))
+      or (@shortfall is some(short) and short.milliliters < 200 and identical(@log, old @log))
   }
 
   // The logbook changes only when a trial finishes, and loses no line but that cup's earlier one.
@@ -354,8 +377,10 @@ fn World.continue_trial(edit self) {
 // A serving that's just a drop short would otherwise round up to "only 200 mL of the 200".
 fn World.give_up_trial(edit self) {
   @running = none
-  @short_serving = min(@room.tally().in_milliliters().served, 199)
-  @short_strokes = if @shop.cup == :own { [] } else { @shop.design().strokes }
+  @shortfall = Shortfall {
+    milliliters: min(@room.tally().in_milliliters().served, 199),
+    cup: if @shop.cup == :own { :own } else { :other(@shop.design().strokes) },
+  }
 }
 
 fn World.end_trial(edit self) {

@@ -177,17 +177,17 @@ test "a sealed ring's trial is called off after 15 seconds, and uses up no numbe
   var state = closed_ring(8)
   state.obey(:run_trial)
   state.run(15 * 60 - 1)
-  expect state.is_pouring() and state.short_serving is none
+  expect state.is_pouring() and state.shortfall is none
   state.run(1)
-  expect state.running is none and not state.is_pouring() and state.short_serving == 31
+  expect state.running is none and not state.is_pouring() and state.shortfall?.milliliters == 31
 
   state.run(2 * trial.sip_ticks)
   expect state.figures() == Tally { served: 31, at_lip: 31 } and state.reports().is_empty()
 
   state.trace(:eraser, ring(8))
-  expect state.short_serving == 31
+  expect state.shortfall?.milliliters == 31
   state.obey(:run_trial)
-  expect state.short_serving is none and state.finish_trial().cup == "My cup 1"
+  expect state.shortfall is none and state.finish_trial().cup == "My cup 1"
 }
 
 test "a cup that's a drop short isn't said to have taken 200 mL" {
@@ -195,7 +195,7 @@ test "a cup that's a drop short isn't said to have taken 200 mL" {
   var state = closed_ring(17.28)
   state.obey(:run_trial)
   state.run(15 * 60)
-  expect state.figures().served == 200 and state.short_serving == 199
+  expect state.figures().served == 200 and state.shortfall?.milliliters == 199
 }
 
 test "a short serving is remembered through play, until another cup is chosen" {
@@ -206,11 +206,11 @@ test "a short serving is remembered through play, until another cup is chosen" {
   for order in [Order.sip, :bump, :mop, :thrust(Side.up), :undo, :redo, :clear] {
     state.obey(order)
     state.tick()
-    expect state.short_serving == 31
+    expect state.shortfall?.milliliters == 31
   }
 
   state.obey(:choose(:mug))
-  expect state.short_serving is none
+  expect state.shortfall is none
 }
 
 test "a bump calls off a serving that's running long" {
@@ -222,7 +222,7 @@ test "a bump calls off a serving that's running long" {
   state.obey(:bump)
   state.run(11 * 60)
   expect state.running is none and state.figures().served == served < 200
-  expect state.reports().is_empty() and state.short_serving is none
+  expect state.reports().is_empty() and state.shortfall is none
 }
 
 // A sealed, bare box, whose right wall runs through (80, 45).
@@ -273,7 +273,7 @@ test "the pouch pours nothing on the very middle of a wall, and a trial there is
   state.run(15 * 60 - 1)
   expect state.running is not none
   state.tick()
-  expect state.running is none and state.short_serving == 0 and state.reports().is_empty()
+  expect state.running is none and state.shortfall?.milliliters == 0 and state.reports().is_empty()
 }
 
 test "a lip on a wall reaches both sides, like a straw through it" {
@@ -324,7 +324,7 @@ test "whatever the cup, its trial ends with a line that adds up to 200 mL, or a 
   }
 
   totals = state.reports().map(report => report.drunk + report.held + report.floating)
-  if state.short_serving is some(taken) {
+  if state.shortfall?.milliliters is some(taken) {
     expect totals.is_empty() and state.seconds() == 15 and state.figures().drunk == 0
     expect taken < 200 and state.figures().served - taken is 0 | 1
   } else {
@@ -372,7 +372,7 @@ test "any meddling calls a trial off, at any stage, up to its very last tick" {
       served = meddled.room.liquid.served
       meddled.run(2)
       expect meddled.running is none and not meddled.is_touring and not meddled.is_pouring()
-      expect meddled.room.liquid.served == served and meddled.short_serving is none
+      expect meddled.room.liquid.served == served and meddled.shortfall is none
       expect meddled.reports().is_empty()
     }
   }
@@ -821,7 +821,7 @@ test "whatever follows a shelved cup's short serving, it's told of only beside t
 
           if state.question is not none { state.obey(:replace_cup) }
           has_stayed = has_stayed and state.has_ring()
-          expect state.short_serving == if has_stayed { some(31) } else { none }
+          expect state.shortfall?.milliliters == if has_stayed { some(31) } else { none }
         }
       }
     }

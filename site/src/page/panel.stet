@@ -52,7 +52,7 @@ pub view Tests() {
 
 view TrialButton() {
   live stage = session.status.stage
-  live short_serving = session.status.short_serving
+  live shortfall = session.status.shortfall
 
   <button
     class="primary"
@@ -65,8 +65,8 @@ view TrialButton() {
     }
   </button>
   <progress aria-label="Trial" max="100" value="{session.status.percent_done}"></progress>
-  <p class={if @short_serving is none { "muted" } else { "warning" }} role="status">
-    if @short_serving is some(taken) {
+  <p class={if @shortfall is none { "muted" } else { "warning" }} role="status">
+    if @shortfall is some(taken) {
       "The cup took only {taken} mL of the 200. Make it roomier, or squeeze somewhere else."
     } else {
       {

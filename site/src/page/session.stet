@@ -22,7 +22,7 @@ pub data Status {
   figures: Tally = Tally {},
   stage: Stage? = none,
   percent_done: Int = 0,
-  short_serving: Int? = none,
+  shortfall: Int? = none,
   question: Replacement? = none,
   thrust: Side? = none,
   can_undo: Bool = false,
@@ -129,7 +129,7 @@ fn status_of(state: World) -> Status {
     figures: state.room.tally().in_milliliters(),
     stage: state.running?.stage,
     percent_done: state.running.map(now => now.percent_done()) else 0,
-    short_serving: state.short_serving,
+    shortfall: state.shortfall?.milliliters,
     question: state.question,
     thrust: state.room.thrust,
     can_undo: state.shop.can_undo(),
