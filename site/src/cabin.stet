@@ -7,6 +7,7 @@ import ./flow { Flow, Thrust }
 import ./grid { Cell, Side }
 import ./regions { Region, nothing_leaked }
 import ./seepage { Seepage }
+import ./sips
 import ./tally { Fate, Tally, milliliter }
 import ./terrain { Terrain }
 import ./vessel { Stroke, Vessel }
@@ -225,7 +226,7 @@ fn Cabin.room_to_pour(self, cell: Cell) -> Amount {
 }
 
 // One tick's worth of a sip, which takes no more than `limit`.
-pub fn Cabin.sip(edit self, limit: Amount = Int.max_value()) {
+pub fn Cabin.sip(edit self, limit: Amount) {
   spec before = old @liquid.amounts
   spec ring = grid.cells_around(old @lip, lip_radius)
   spec connected = bodies.connected_to(ring, before).cells
@@ -239,7 +240,7 @@ pub fn Cabin.sip(edit self, limit: Amount = Int.max_value()) {
   // It takes something exactly when there's room, and a wet cell anywhere under the ring.
   claim if grid.is_in_cabin(@lip) {
     (@liquid.drunk > old @liquid.drunk)
-      == (limit >= drink.least_room and any cell: Cell {
+      == (limit >= sips.least_room and any cell: Cell {
         grid.is_within(cell, @lip, lip_radius) and before[cell] >= bodies.least_wet
       })
   }

@@ -1,5 +1,6 @@
 import shading { vec2 }
 import ./vessel { Brush }
+import ./samples { no_limit }
 
 fn empty_cabin() -> Cabin { Cabin(Design { lip: vec2(100, 45), spout: vec2(60, 45) }) }
 
@@ -17,12 +18,12 @@ fn Cabin.pour(edit self, milliliters: Int) {
 test "a drink in midair floats, and can't be sipped until the lip is on it" {
   var cabin = empty_cabin()
   cabin.pour(50)
-  cabin.run(30, (edit it) => it.sip())
+  cabin.run(30, (edit it) => it.sip(no_limit))
   expect cabin.tally().in_milliliters() == Tally { served: 50, floating: 50 }
 
   cabin.lip = cabin.spout
   expect cabin.tally().in_milliliters().at_lip >= 49
-  cabin.run(30, (edit it) => it.sip())
+  cabin.run(30, (edit it) => it.sip(no_limit))
   expect cabin.tally().in_milliliters().drunk > 5
 }
 
@@ -35,7 +36,7 @@ test "a wall drawn through the drink cuts it in two, and a sip leaves the far ha
 
   before = left_half(cabin)
   cabin.lip = vec2(63, 45)
-  cabin.run(200, (edit it) => it.sip())
+  cabin.run(200, (edit it) => it.sip(no_limit))
   expect left_half(cabin) == before > 35 * milliliter
   expect cabin.liquid.drunk > 20 * milliliter
 }
@@ -189,7 +190,7 @@ fn Cabin.make(edit self, move: Move) {
     }
     :sip(x, y) => {
       @lip = place_of(x, y)
-      @sip()
+      @sip(no_limit)
     }
     :bump(x, y) => @bump(vec2(F32(x), F32(y)))
     :blow(x, y, across, down) => @blow(place_of(x, y), vec2(F32(across), F32(down)))

@@ -3,7 +3,7 @@
 import ./bodies
 import ./grid { Cell }
 import ./regions { Region, amount_in }
-import ./tally
+import ./sips
 
 // Liquid is counted in whole units, and this many fill a cell.
 pub const full = 1_048_576
@@ -61,11 +61,8 @@ pub fn Drink.shift(edit self, from: Cell, to: Cell, amount: Amount) {
 const most_sipped_cells = 48
 const sip_share = 8
 
-// A sip that has less room than this is over, since the last few units can't be shared evenly.
-pub const least_room = tally.milliliter / 100
-
 // One moment of a sip, which takes no more than `limit`.
-pub fn Drink.sip(edit self, lip: [Cell], limit: Amount = Int.max_value()) {
+pub fn Drink.sip(edit self, lip: [Cell], limit: Amount) {
   spec connected = bodies.connected_to(lip, old @amounts).cells
   spec wanted = (old self).draws(lip)
 
@@ -79,16 +76,16 @@ pub fn Drink.sip(edit self, lip: [Cell], limit: Amount = Int.max_value()) {
 
   // A dry lip gives nothing, and a wet one always gives something, if there's room.
   claim (@drunk > old @drunk)
-    == (limit >= least_room and any cell in lip { (old @amounts)[cell] >= bodies.least_wet })
+    == (limit >= sips.least_room and any cell in lip { (old @amounts)[cell] >= bodies.least_wet })
 
   // It never goes over the limit, and the limit changes nothing until it's all but reached.
   claim 0 <= @drunk - old @drunk <= limit
-  claim limit - (@drunk - old @drunk) < least_room
+  claim limit - (@drunk - old @drunk) < sips.least_room
     or every cell: Cell { @amounts[cell] == (old @amounts)[cell] - wanted[cell] }
 
   draws = @draws(lip)
   whole = draws.sum()
-  if whole == 0 or limit < least_room { return }
+  if whole == 0 or limit < sips.least_room { return }
   allowed = min(whole, limit)
 
   // If there isn't room for it all, each cell gives its share, rounded down, so that no side is

@@ -6,6 +6,7 @@ import ./design { Design }
 import ./grid { Cell, Side }
 import ./tally { milliliter }
 import ./vessel { Coat, Stroke }
+import ./samples { no_limit }
 
 // One of the grid's eight symmetries. The cabin isn't square, so a scene is played near the top
 // left corner, and its copy near whichever corner the mirror takes that to.
@@ -75,7 +76,7 @@ fn Cabin.act(edit self, act: Act, mirror: Mirror) {
     }
     :sip(spot) => {
       @lip = mirror.place(spot.place())
-      @sip()
+      @sip(no_limit)
     }
     :draw(wall) => @draw(wall.strokes(mirror))
     :erase(start, end) => @draw([
@@ -209,7 +210,7 @@ fn after_long_use(cup: Design, mirror: Mirror) -> Cabin {
 
   for tick in 0..720 {
     if tick < 120 { room.squeeze() }
-    if 300 <= tick < 400 or tick >= 600 { room.sip() }
+    if 300 <= tick < 400 or tick >= 600 { room.sip(no_limit) }
     if tick == 420 { room.bump(mirror.way(vec2(-35, -46))) }
     room.tick()
   }

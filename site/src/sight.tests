@@ -12,6 +12,7 @@ import ./picture/station
 import ./picture/water
 import ./tally { milliliter }
 import ./vessel { Brush, Coat, Stroke, Vessel }
+import ./samples { no_limit }
 
 // The weight of a cell that's this far away, in the cubic curve that the picture joins them by.
 fn weight(offset: F32) -> F32 {
@@ -404,7 +405,7 @@ test "so is a drop far along a loving wall, through twenty sips, however that li
   for _ in 0..20 {
     expect_drink_in_sight(room)
     for tick in 0..120 {
-      if 20 <= tick < 80 { room.sip() }
+      if 20 <= tick < 80 { room.sip(no_limit) }
       room.tick()
     }
   }

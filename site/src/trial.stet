@@ -1,5 +1,6 @@
 // The standard trial, which is the same for every cup: a serving, some sips, a bump, and more sips.
 import shading { Vec2, vec2 }
+import ./sips
 import ./tally { milliliter }
 
 // Raise this with any change that can alter a trial's figures, so that the shelf stops showing the
@@ -7,7 +8,6 @@ import ./tally { milliliter }
 pub const edition = 2
 
 pub const serving = 200 * milliliter
-pub const sip_ticks = 100
 
 // Serving runs past its usual time until it's all in, but for no longer than this in all.
 const most_serving_ticks = 15 * 60
@@ -15,13 +15,13 @@ const most_serving_ticks = 15 * 60
 // A bump throws the drink at this many cells a second.
 pub const bump_speed: F32 = 58
 
-pub table Stage | ticks: Int    | caption: Str {
-  serving       | 200           | "Squeezing in 200 mL"
-  settling      | 220           | "Letting it find its shape"
-  first_sips    | 2 * sip_ticks | "Two sips"
-  bumped        | 300           | "A bump!"
-  last_sips     | 7 * sip_ticks | "Seven more sips"
-  resting       | 60            | "Measuring what's left"
+pub table Stage | ticks: Int     | caption: Str {
+  serving       | 200            | "Squeezing in 200 mL"
+  settling      | 220            | "Letting it find its shape"
+  first_sips    | 2 * sips.ticks | "Two sips"
+  bumped        | 300            | "A bump!"
+  last_sips     | 7 * sips.ticks | "Seven more sips"
+  resting       | 60             | "Measuring what's left"
 }
 
 pub type Deed = squeeze | start_sip | bump(Vec2)
@@ -43,7 +43,7 @@ pub fn Trial.new() -> Trial { Trial {} }
 pub fn Trial.deed(self) -> Deed? {
   match @stage {
     :serving => Deed.squeeze
-    :first_sips | :last_sips if @ticks % sip_ticks == 0 => Deed.start_sip
+    :first_sips | :last_sips if @ticks % sips.ticks == 0 => Deed.start_sip
     :bumped if @ticks == 30 => Deed.bump(vec2(-0.6, -0.8) * bump_speed)
     else => none
   }

@@ -3,20 +3,15 @@ import shading { Vec2 }
 import ./cabin { Cabin }
 import ./cups { Cup, ShelfId }
 import ./design { Design }
-import ./drink { Amount, Drink }
+import ./drink { Drink }
 import ./grid { Side }
 import ./hand { Hand, Tool }
 import ./logbook { Logbook }
+import ./sips { Sip }
 import ./tally { milliliter }
 import ./trial { Stage, Trial }
 import ./vessel { Stroke }
 import ./workshop { Workshop }
-
-// The astronaut leans in before each sip, and drinks during these ticks of it.
-const drinking_from = 20
-const drinking_to = 80
-
-const mouthful = 30 * milliliter
 
 // Turning by this much from one bump to the next never repeats a direction.
 const golden_angle: F32 = 2.39996
@@ -57,13 +52,6 @@ fn Shortfall.applies_to(self, shown: Design) -> Bool {
     :other(strokes) => shown.strokes.starts_with(strokes)
   }
 }
-
-// `age` is how many ticks ago it began. It keeps its own count of what it has taken, since mopping
-// clears the amount drunk.
-type Sip { age: Int = 0, taken: Amount = 0 }
-  claim @taken <= 30 * milliliter
-
-fn Sip.room_left(self) -> Amount { mouthful - @taken }
 
 // Until the person does something, the world tours the ready-made cups, with a trial of each.
 // `shortfall` is what the person is being warned of, until another trial or cup takes its place.
@@ -107,11 +95,9 @@ pub fn World.is_pouring(self) -> Bool {
   is_serving or @pointer.is_using(:squeeze)
 }
 
-pub fn World.is_leaning_in(self) -> Bool { @sipping is some(sip) and sip.age < drinking_to }
+pub fn World.is_leaning_in(self) -> Bool { @sipping is some(sip) and sip.is_leaning_in() }
 
-pub fn World.is_mouth_full(self) -> Bool {
-  @sipping is some(sip) and sip.room_left() < drink.least_room
-}
+pub fn World.is_mouth_full(self) -> Bool { @sipping is some(sip) and sip.is_mouth_full() }
 
 // It's a long time if there has never been one.
 pub fn World.seconds_since_bump(self) -> F32 {
@@ -161,7 +147,7 @@ pub fn World.obey(edit self, order: Order) {
   claim match old @sipping {
     some(sip) if order is not :choose(_) | :run_trial => @sipping == sip
     some(_) => @sipping is none and @room.liquid.served == 0
-    none => @sipping is none or @sipping == Sip {}
+    none => @sipping is none or @sipping == Sip()
   }
 
   // Drink comes only from the pouch.
@@ -323,7 +309,7 @@ pub fn World.tick(edit self) {
 
   // The amount drunk rises only while the astronaut is drinking, and only by `Cabin.sip`.
   claim if @room.liquid.drunk > old @room.liquid.drunk {
-    old @sipping is some(sip) and drinking_from <= sip.age < drinking_to
+    old @sipping is some(sip) and sips.drinking_from <= sip.age < sips.drinking_to
   }
 
   // A sip counts all that's drunk, and lasts its whole time, unless the tour goes on to another
@@ -395,12 +381,11 @@ fn World.end_trial(edit self) {
 }
 
 // A sip that's under way just goes on.
-fn World.start_sip(edit self) { @sipping = @sipping else Sip {} }
+fn World.start_sip(edit self) { @sipping = @sipping else Sip() }
 
 fn World.continue_sip(edit self) {
   sip = @sipping else return
   before = @room.liquid.drunk
-  if drinking_from <= sip.age < drinking_to { @room.sip(sip.room_left()) }
-  later = Sip { age: sip.age + 1, taken: sip.taken + @room.liquid.drunk - before }
-  @sipping = if later.age < trial.sip_ticks { later } else { none }
+  if sip.is_drinking() { @room.sip(sip.room_left()) }
+  @sipping = sip.next(@room.liquid.drunk - before)
 }

@@ -181,7 +181,7 @@ test "a sealed ring's trial is called off after 15 seconds, and uses up no numbe
   state.run(1)
   expect state.running is none and not state.is_pouring() and state.shortfall?.milliliters == 31
 
-  state.run(2 * trial.sip_ticks)
+  state.run(2 * sips.ticks)
   expect state.figures() == Tally { served: 31, at_lip: 31 } and state.reports().is_empty()
 
   state.trace(:eraser, ring(8))
@@ -568,7 +568,7 @@ test "thrust pours a mug out at its rim" {
 test "a sip doesn't tear the drink away from the lip" {
   var state = World()
   while state.running?.stage != Stage.first_sips { state.tick() }
-  for _ in 0..2 * trial.sip_ticks {
+  for _ in 0..2 * sips.ticks {
     state.tick()
     expect state.figures().at_lip > 100
   }
@@ -618,7 +618,7 @@ fn World.first_two_sips(edit self) -> List<Int> {
   @obey(:run_trial)
   while @running?.stage != Stage.first_sips { @tick() }
   List.filled_by(2, _ => {
-    @run(trial.sip_ticks)
+    @run(sips.ticks)
     @figures().drunk
   })
 }

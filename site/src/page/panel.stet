@@ -4,6 +4,7 @@ import icons { Icon }
 import extra/data_table
 import ../grid { Side }
 import ../logbook { Line, Report }
+import ../sips
 import ./session
 import ./shelving
 
@@ -33,7 +34,7 @@ pub view Tests() {
     <TrialButton/>
     <div class="deeds">
       <button
-        data-tip="Drink up to 30 mL at the lip"
+        data-tip="Drink up to {sips.most_milliliters} mL at the lip"
         data-tip-keys="S"
         on.click={session.send(:sip)}
       >
@@ -71,7 +72,7 @@ view TrialButton() {
     } else {
       {
         @stage.map(now => now.caption)
-          else "A trial is 200 mL, nine sips of up to 30 mL and a bump."
+          else "A trial is 200 mL, nine sips of up to {sips.most_milliliters} mL and a bump."
       }
     }
   </p>
