@@ -5,7 +5,7 @@ import widgets/tabs
 import widgets/tooltips
 import ./cups { Cup }
 import ./hand { Tool }
-import ./page/keeper
+import ./page/autosave
 import ./page/panel
 import ./page/session
 import ./page/shelf_panel
@@ -23,7 +23,7 @@ claim never uses Storage.set except [
   shelf_store.rename,
   shelf_store.write_score,
   shelf_store.remove,
-  keeper.save,
+  autosave.save,
 ]
 
 claim never uses shelf_store.write_score except [shelf_store.give_score]

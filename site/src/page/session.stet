@@ -11,7 +11,7 @@ import ../scenery/scenery { Scenery }
 import ../tally { Tally }
 import ../trial { Stage }
 import ../world { Order, Replacement, World }
-import ./keeper
+import ./autosave
 import ./shelving
 
 const tick_seconds = 1.0 / 60.0
@@ -61,7 +61,7 @@ task find_gpu {
 
 // The world keeps nothing on the GPU, so it outlasts losing that.
 task play {
-  var state = World(keeper.own_cup()), extras = Scenery(state)
+  var state = World(autosave.own_cup()), extras = Scenery(state)
   var last_frame = await Window.next_frame(), unspent = tick_seconds / 4.0
   loop {
     now = await Window.next_frame()
@@ -92,20 +92,20 @@ task play {
 fn pass_on_orders(edit state: World) {
   // A tab that the browser had frozen may not have heard another's save.
   if @orders.any(order => order is not :point(..)) {
-    keeper.look_again()
+    autosave.look_again()
     shelving.look_again()
   }
 
-  if keeper.take_news() { state.adopt(keeper.own_cup()) }
+  if autosave.take_news() { state.adopt(autosave.own_cup()) }
   for order in replace(edit @orders, []) {
     state.obey(order)
 
     // A stroke is saved when it ends, whichever order ends it.
     if order is :point(..) { continue }
     if state.pointer.is_pressed() {
-      keeper.note_change(state.shop.own)
+      autosave.note_change(state.shop.own)
     } else {
-      keeper.keep(state.shop.own)
+      autosave.save_change(state.shop.own)
     }
   }
 
