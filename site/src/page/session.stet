@@ -39,7 +39,7 @@ var is_asked_to_save = false
 
 pub fn send(order: Order) { @orders.push(order) }
 
-// This waits for the orders that came before it, so that the cup is the one that they leave.
+// The shelf's dialog opens at the next frame, in `take_input`.
 pub fn ask_to_save_own_cup() { @is_asked_to_save = true }
 
 pub fn pick_up(chosen: Tool) { @tool = chosen }
@@ -65,7 +65,7 @@ task play {
   var last_frame = await Window.next_frame(), unspent = tick_seconds / 4.0
   loop {
     now = await Window.next_frame()
-    pass_on_orders(edit state)
+    take_input(edit state)
 
     // A hidden tab gets no frames, and a slow machine can't catch up, so the gap is limited.
     unspent = min(unspent + (now - last_frame) / 1000.0, 2.25 * tick_seconds)
@@ -89,7 +89,23 @@ task play {
   }
 }
 
-fn pass_on_orders(edit state: World) {
+// Tells the world all that has happened since the last frame. The order of these steps matters.
+fn take_input(edit state: World) {
+  // This comes first, or an order would change an old My cup, and save it over another tab's work.
+  catch_up_with_other_tabs(edit state)
+  pass_on_orders(edit state)
+
+  // This comes after the orders, or a touch that was meant for a removed cup would land on My cup.
+  pass_on_shelf_news(edit state)
+
+  // So does this, so that the cup to be shelved is the one that they leave.
+  if replace(edit @is_asked_to_save, false) { shelving.ask_to_save(state.shop.own) }
+
+  // The tool can change while the pointer is still, but only once the orders have ended any stroke.
+  state.obey(:point(@tool, state.pointer.place))
+}
+
+fn catch_up_with_other_tabs(edit state: World) {
   // A tab that the browser had frozen may not have heard another's save.
   if @orders.any(order => order is not :point(..)) {
     autosave.look_again()
@@ -97,30 +113,31 @@ fn pass_on_orders(edit state: World) {
   }
 
   if autosave.take_news() { state.adopt(autosave.own_cup()) }
+}
+
+fn pass_on_orders(edit state: World) {
   for order in replace(edit @orders, []) {
     state.obey(order)
-
-    // A stroke is saved when it ends, whichever order ends it.
-    if order is :point(..) { continue }
-    if state.pointer.is_pressed() {
-      autosave.note_change(state.shop.own)
-    } else {
-      autosave.save_change(state.shop.own)
-    }
+    if order is not :point(..) { autosave_own_cup(state) }
   }
+}
 
-  // This comes after the orders, or a touch that was meant for a removed cup would land on My cup.
+// A stroke is saved when it ends, whichever order ends it.
+fn autosave_own_cup(state: World) {
+  if state.pointer.is_pressed() {
+    autosave.note_change(state.shop.own)
+  } else {
+    autosave.save_change(state.shop.own)
+  }
+}
+
+fn pass_on_shelf_news(edit state: World) {
   for news in shelving.take_news() {
     match news {
       :renamed(id, name) => state.rename(id, name)
       :removed(id) => state.take_away(id)
     }
   }
-
-  if replace(edit @is_asked_to_save, false) { shelving.ask_to_save(state.shop.own) }
-
-  // The tool can change while the pointer is still.
-  state.obey(:point(@tool, state.pointer.place))
 }
 
 fn status_of(state: World) -> Status {
