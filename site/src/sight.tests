@@ -5,11 +5,12 @@ import ./bodies
 import ./cabin { Cabin }
 import ./design { Design }
 import ./drink { full }
-import ./film
+import ./sight/film
 import ./grid { Cell, Side }
 import ./picture/fields
 import ./picture/station
 import ./picture/water
+import ./sight/outlines
 import ./tally { milliliter }
 import ./vessel { Brush, Coat, Stroke, Vessel }
 import ./samples { no_limit }
@@ -74,7 +75,7 @@ test "whatever is drawn and erased, a cell that stops the drink is seen as wall"
   scribbles: [Scribble; 3],
 ) {
   walls = Vessel(scribbles.flat_map(it => it.strokes()))
-  outline = walls.outline()
+  outline = outlines.of(walls)
   for cell in cells_in_view() {
     expect walls.is_open(cell) or shows_wall(outline, grid.center(cell))
   }
@@ -84,7 +85,7 @@ test "whatever is drawn and erased, the drink touches the cup only near a wall t
   scribbles: [Scribble; 3],
 ) {
   walls = Vessel(scribbles.flat_map(it => it.strokes()))
-  outline = walls.outline()
+  outline = outlines.of(walls)
   for cell in cells_in_view().filter(it => walls.is_beside(it)) {
     expect grid.cells_along(grid.center(cell), grid.center(cell), 3.2).any(
       near => [-0.45, 0.0, 0.45].any(y => shows_wall(outline, grid.center(near) + vec2(0, F32(y))))
@@ -96,7 +97,7 @@ test "whatever is drawn and erased, a cup counts as having a wall if one is seen
   scribbles: [Scribble; 3],
 ) {
   walls = Vessel(scribbles.flat_map(it => it.strokes()))
-  outline = walls.outline()
+  outline = outlines.of(walls)
   expect walls.has_wall() or not cells_in_view().any(cell => shows_wall(outline, grid.center(cell)))
 }
 
@@ -117,7 +118,7 @@ test "a shaved wall looks unbroken if it holds, and shows a gap if it leaks" (
   (along, middle) = (direction(F32(slope) / 60), vec2(72, 45.003 + F32(shift) / 100))
   (across, kept) = (vec2(-along.y, along.x), F32(thickness) / 70)
   walls = Vessel(shaved(middle - along * 20, middle + along * 20, kept))
-  outline = walls.outline()
+  outline = outlines.of(walls)
 
   // The drink can cross where two open cells meet across the middle of what's left.
   core = middle + across * (kept / 2 - vessel.wall_radius)
@@ -147,7 +148,7 @@ test "a shaved wall looks unbroken if it holds, and shows a gap if it leaks" (
 data Closeup { middle: Vec2, is_air: List<Bool> }
 
 fn Closeup.of(walls: Vessel, middle: Vec2) -> Closeup {
-  outline = walls.outline()
+  outline = outlines.of(walls)
   is_air = List.filled_by(grid.cell_count, dot => {
     offset = (grid.center(dot) - vec2(36.5, 36.5)) / 4
     is_near(offset, 9)
@@ -267,7 +268,7 @@ test "so do a sharp tip on the padding, a pinhole behind slivers, and a crumb be
   strokes = scribbles.flat_map(it => it.strokes())
   expect_sealed_just_as_seen(strokes, vec2(50, 82))
   walls = Vessel(strokes)
-  outline = walls.outline()
+  outline = outlines.of(walls)
   expect cells_in_view().all(cell => walls.is_open(cell) or shows_wall(outline, grid.center(cell)))
 }
 
@@ -302,7 +303,7 @@ fn lines_through(values: [F32], place: Vec2) -> F32 {
 
 // A plain model of where picture/water.stet shows drink.
 fn drink_in_sight(room: Cabin) -> Set<Dot> {
-  outline = room.walls.outline()
+  outline = outlines.of(room.walls)
   amounts = room.liquid.amounts.map(amount => F32(amount) / full)
   levels = List.filled_by(
     grid.cell_count,

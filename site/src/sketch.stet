@@ -1,6 +1,7 @@
 // A cup's walls as SVG paths, for its small picture. A path's units are cells.
 import ./design { Design }
 import ./grid
+import ./sight/outlines
 import ./vessel { Coat, Vessel }
 
 pub data Patch { key coat: Coat, path: Text }
@@ -8,7 +9,7 @@ pub data Patch { key coat: Coat, path: Text }
 // It's made from the cells and not the strokes, so what's been rubbed out or painted over is gone.
 pub fn patches(cup: Design) -> List<Patch> {
   walls = Vessel(cup.strokes)
-  distances = walls.outline()
+  distances = outlines.of(walls)
   Coat.all.map(coat => Patch {
     coat,
     path: path_over(

@@ -1,7 +1,6 @@
 // The walls that a person has drawn, and their coatings.
 import json { Json }
 import shading { Vec2, saturate }
-import ./gaps
 import ./grid { Cell }
 
 // `liking` is how hard a wall pulls on liquid, as a share of how hard more liquid would.
@@ -42,7 +41,7 @@ pub const far: F32 = 5
 pub type Vessel {
   pub readonly distances: List<F32>,
   pub readonly coats: List<Coat>,
-  is_cut: List<Bool>,
+  pub readonly is_cut: List<Bool>,
 } where distances.size == coats.size == is_cut.size == grid.cell_count
 
 pub fn Vessel.new(strokes: [Stroke] = []) -> Vessel {
@@ -135,26 +134,6 @@ pub fn Vessel.has_wall(self) -> Bool {
   }
 
   false
-}
-
-// Any closed cell of an uncut wall is at least this far inside it.
-const closed_depth: F32 = 0.6
-
-// Each cell's distance from the walls, as the picture is to show them. It would blur a sliver away,
-// so a cut cell is drawn as deep in wall as any other that stops the drink. It would also join
-// walls that only just overlap, so a gap is drawn wherever the drink can pass between them.
-pub fn Vessel.outline(self) -> List<F32> {
-  var outline = copy @distances
-  for cut, is_cut in @is_cut {
-    if not is_cut { continue }
-    for cell in grid.cells_around(grid.center(cut), 2.3) {
-      from_cut = (grid.center(cell) - grid.center(cut)).length()
-      outline[cell] = min(outline[cell], from_cut - closed_depth)
-    }
-  }
-
-  gaps.show(edit outline, List.filled_by(grid.cell_count, cell => @is_open(cell)))
-  outline
 }
 
 // Whether liquid in this cell is touching the vessel.

@@ -4,8 +4,9 @@ import graphics { Frame, Texture }
 import shading { Vec2, exp, rgba, saturate, vec2 }
 import ../cabin { Cabin }
 import ../drink
-import ../film
+import ../sight/film
 import ../grid
+import ../sight/outlines
 import ../vessel { Coat }
 import ./shapes { cabin_size }
 
@@ -23,7 +24,7 @@ table coat_number(coat: Coat) -> F32 {
 
 pub fn Fields.of(edit frame: Frame, room: Cabin, cell_tints: [F32]) -> Fields {
   amounts = gpu.Buffer.of(room.liquid.amounts.map(amount => F32(amount) / drink.full))
-  outline = room.walls.outline()
+  outline = outlines.of(room.walls)
   distances = gpu.Buffer.of(outline)
   tints = gpu.Buffer.of(cell_tints)
   coats = gpu.Buffer.of(room.walls.coats.map(coat_number))

@@ -2,7 +2,7 @@
 import shading
 import ../bodies
 import ../cabin { Cabin }
-import ../film
+import ../sight/film
 import ../grid { Cell, Side }
 import ../tally { Fate }
 

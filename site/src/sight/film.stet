@@ -1,13 +1,13 @@
 // A drink spreads along the walls that it likes, in a film that's too thin to draw to scale, and
 // some of it lies in cells that the picture shows as wall. This says where to draw it anyway.
 import shading { smoothstep }
-import ./bodies
-import ./cabin { Cabin }
-import ./drink { Amount }
+import ../bodies
+import ../cabin { Cabin }
+import ../drink { Amount }
 import ./gaps
-import ./grid { Cell, Side }
-import ./tension
-import ./vessel { Vessel }
+import ../grid { Cell, Side }
+import ../tension
+import ../vessel { Vessel }
 
 // A film stops spreading when it has thinned to a wisp, so it never gets as faint as this.
 const faintest: Amount = tension.wisp / 4

@@ -1,7 +1,7 @@
 // A wall is drawn thicker than the cells that it closes, so the picture hides a skin of open cells.
 // Where two skins meet, the drink has a way between the walls. This has the picture show that way.
-import ./grid { Cell }
-import ./vessel
+import ../grid { Cell }
+import ../vessel
 
 // The steps to the eight cells around one, in order. The first is to the side, the second is to a
 // corner, and so on.
