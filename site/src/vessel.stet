@@ -118,9 +118,18 @@ pub fn is_hull(cell: Cell) -> Bool {
     and hull_cells <= grid.row(cell) < grid.height - hull_cells)
 }
 
+// A wall fades into the air over this many cells, half of which are on each side of its surface.
+const fading_width: F32 = 1.5
+
+// The shares of wall and of air in a cell that's this far from a wall's surface, which add up to
+// 1.0.
+fn wall_share(distance: F32) -> F32 { saturate(0.5 - distance / fading_width) }
+
+pub fn air_share(distance: F32) -> F32 { wall_share(-distance) }
+
 // How much of the cell is taken up by wall, from 0.0 to 1.0.
 pub fn Vessel.solidity(self, cell: Cell) -> F32 {
-  if is_hull(cell) { 1 } else { saturate(0.5 - @distances[cell] / 1.5) }
+  if is_hull(cell) { 1 } else { wall_share(@distances[cell]) }
 }
 
 // Whether liquid can enter the cell. A wall that's been shaved may be too thin to fill any cell, so

@@ -1,7 +1,7 @@
 // Sends the cabin's cells to the GPU, as small textures that the other shaders read.
 import gpu
 import graphics { Frame, Texture }
-import shading { Vec2, exp, rgba, saturate, vec2 }
+import shading { Vec2, exp, rgba, vec2 }
 import ../cabin { Cabin }
 import ../drink
 import ../sight/film
@@ -61,7 +61,7 @@ pub fn liquid_at(amounts: [F32], tints: [F32], distances: [F32], x: Int, y: Int)
       weight: F32 = if across == 0 and down == 0 { 8 } else { 1 }
       liquid += weight * amounts[cell]
       tint += weight * amounts[cell] * tints[cell]
-      room += weight * saturate(0.5 + distances[cell] / 1.5)
+      room += weight * vessel.air_share(distances[cell])
     }
   }
 

@@ -28,7 +28,7 @@ pub fn draw(state: World, extras: Scenery, canvas: HTMLCanvasElement) {
   steady = camera_for(vec2(F32(frame.width), F32(frame.height)))
   camera = Camera2d { ..steady, top_left: steady.top_left - scenery.shake(state) }
   seen = View { camera, pixel_size: camera.size.y / F32(frame.height), time: state.seconds() }
-  cells = Fields.of(edit frame, state.room, extras.cell_tints)
+  textures = Fields.of(edit frame, state.room, extras.cell_tints)
 
   // What's behind the drink is drawn apart, so that the drink can bend it.
   behind = frame.render_to_texture(frame.width, frame.height, shading.transparent, (edit pass) => {
@@ -41,7 +41,7 @@ pub fn draw(state: World, extras: Scenery, canvas: HTMLCanvasElement) {
 
   frame.render_to_screen(shading.black, (edit pass) => {
     pass.camera = camera
-    draw_cup_and_drink(edit pass, cells, behind, seen)
+    draw_cup_and_drink(edit pass, textures, behind, seen)
     draw_props(edit pass, state, extras, seen)
     if state.is_pouring() { draw_pouch(edit pass, extras, seen) }
   })
@@ -69,15 +69,15 @@ fn draw_background(edit pass: RenderPass, extras: Scenery, seen: View) {
   )
 }
 
-fn draw_cup_and_drink(edit pass: RenderPass, cells: Fields, behind: Texture, seen: View) {
+fn draw_cup_and_drink(edit pass: RenderPass, textures: Fields, behind: Texture, seen: View) {
   pass.fill(pixel => {
     at = pixel.position_2d()
-    cell = shapes.sample_cells(cells.cells, at)
-    board = walls.cast_on(water.cast_on(behind.sample(pixel.uv).rgb(), at, cells), at, cells)
-    film = cells.films.sample(at / cabin_size)
-    damp = water.lay_film(board, at, cell, film, cells, seen.pixel_size)
-    wet = water.lay_over(damp, at, cell, cells, behind, seen.camera, seen.pixel_size)
-    walled = walls.lay_over(wet, at, cell, cells, seen.pixel_size)
+    cell = shapes.sample_cells(textures.cells, at)
+    board = walls.cast_on(water.cast_on(behind.sample(pixel.uv).rgb(), at, textures), at, textures)
+    film = textures.films.sample(at / cabin_size)
+    damp = water.lay_film(board, at, cell, film, textures, seen.pixel_size)
+    wet = water.lay_over(damp, at, cell, textures, behind, seen.camera, seen.pixel_size)
+    walled = walls.lay_over(wet, at, cell, textures, seen.pixel_size)
     station.pad(water.lay_through_wall(walled, film), at, seen.pixel_size)
   })
 }

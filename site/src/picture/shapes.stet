@@ -2,6 +2,7 @@
 import graphics { Texture }
 import shading { Rgb, Rgba, Vec2, saturate, vec2 }
 import ../grid
+import ../sight/smoothing
 
 pub fn circle(at: Vec2, center: Vec2, radius: F32) -> F32 { (at - center).length() - radius }
 
@@ -24,8 +25,7 @@ pub fn ruled(position: F32, spacing: F32) -> F32 {
 
 pub const cabin_size = vec2(grid.width, grid.height)
 
-// Reads a texture that has a pixel for each cell. A cubic curve joins the cells, so no corners
-// show.
+// Reads a texture that has a pixel for each cell. The curve in smoothing.stet joins the cells.
 pub fn sample_cells(texture: Texture, at: Vec2) -> Rgba {
   corner = (at - vec2(0.5, 0.5)).map(shading.floor)
   (x, y) = (cubic_taps(at.x - 0.5 - corner.x), cubic_taps(at.y - 0.5 - corner.y))
@@ -41,8 +41,8 @@ fn tap(texture: Texture, corner: Vec2, x: F32, y: F32) -> Rgba {
 // A cubic weighs four cells, but a texture blends two in each sample. This gives the offsets of the
 // two samples that stand for them, and the weight of the second.
 fn cubic_taps(t: F32) -> shading.Vec3 {
-  (first, last) = ((1 - t).powi(3) / 6, t.powi(3) / 6)
-  second = (4 - 6 * t * t + 3 * t.powi(3)) / 6
+  (weights, whole) = (smoothing.weights(t), smoothing.whole)
+  (first, second, last) = (weights.first / whole, weights.second / whole, weights.last / whole)
   near = first + second
   shading.vec3(second / near - 1, last / (1 - near) + 1, 1 - near)
 }

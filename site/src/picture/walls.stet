@@ -1,5 +1,6 @@
 // The look of the cup: a glass rod, edged with the color of each side's coat.
 import shading { Rgb, Rgba, Vec2, exp, saturate, smoothstep, srgb, vec2 }
+import ../sight/smoothing
 import ./fields { Fields }
 import ./shapes { cabin_size, cover, ruled, sample_cells }
 
@@ -14,7 +15,7 @@ pub fn cast_on(board: Rgb, at: Vec2, fields: Fields) -> Rgb {
 
 // `cell` is the texture of cells, read at this place.
 pub fn lay_over(color: Rgb, at: Vec2, cell: Rgba, fields: Fields, pixel_size: F32) -> Rgb {
-  distance = cell.g - 0.1
+  distance = cell.g - smoothing.wall_edge
   if distance > pixel_size { return color }
   outward = vec2(
     sample_cells(fields.cells, at + vec2(0.3, 0)).g - cell.g,

@@ -45,6 +45,12 @@ pub fn lay_over(
   color.mix(shade(seen, normal, swell.r, color_of(cell.a / level)), coverage)
 }
 
+// Half a cell to the right, the distance from an upright wall has changed by 0.5, from a diagonal
+// one by 0.35, and from a level one by nothing. Beads are spaced down a wall that's steeper than
+// this, and across any other. It's a little past the diagonal, so a wall at that slant keeps to one
+// way.
+const upright_rise: F32 = 0.38
+
 // A film lines the wall's surface, and is drawn under both the wall and any deeper drink. `cell`
 // and `film` are those textures, read at this place.
 pub fn lay_film(
@@ -57,7 +63,7 @@ pub fn lay_film(
 ) -> Rgb {
   if film.r < 0.1 { return color }
   rise = sample_cells(fields.cells, at + vec2(0.5, 0)).g - cell.g
-  along_wall = if rise.abs() > 0.38 { at.y } else { at.x }
+  along_wall = if rise.abs() > upright_rise { at.y } else { at.x }
   color.mix(color_of_film(film), cover(from_film(along_wall, cell.g, film.r, film.g), pixel_size))
 }
 

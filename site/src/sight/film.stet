@@ -31,6 +31,10 @@ pub fn of(room: Cabin, outline: [F32], tints: [F32]) -> List<Film> {
     wet: F32 = if amount >= bodies.least_wet { 1 } else { 0 }
     for near in reach {
       edit film = films[near]
+
+      // Several cells may reach this one, and a cell gives its tint only if it's stronger than the
+      // film so far. So a wet cell beats a damp one, and a tie goes to the first in the grid's
+      // order. But a buried film doesn't record wetness, so there the last wet cell wins.
       if damp + wet > max(film.damp, film.buried) + film.wet { film.tint = tints[cell] }
       if is_by_air {
         (film.damp, film.wet) = (max(film.damp, damp), max(film.wet, wet))
