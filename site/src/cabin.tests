@@ -1,6 +1,6 @@
 import shading { vec2 }
 import ./vessel { Brush }
-import ./samples { no_limit }
+import ./samples { anywhere, no_limit }
 
 fn empty_cabin() -> Cabin { Cabin(Design { lip: vec2(100, 45), spout: vec2(60, 45) }) }
 
@@ -179,24 +179,21 @@ type Move =
   | thrust(Side?)
   | draw(Brush, u8, u8, u8, u8)
 
-// These reach a little past the cabin on every side.
-fn place_of(x: u8, y: u8) -> Vec2 { vec2(F32(x) * 0.6 - 4, F32(y) * 0.4 - 4) }
-
 fn Cabin.make(edit self, move: Move) {
   match move {
     :squeeze(x, y) => {
-      @spout = place_of(x, y)
+      @spout = anywhere(x, y)
       @squeeze()
     }
     :sip(x, y) => {
-      @lip = place_of(x, y)
+      @lip = anywhere(x, y)
       @sip(no_limit)
     }
     :bump(x, y) => @bump(vec2(F32(x), F32(y)))
-    :blow(x, y, across, down) => @blow(place_of(x, y), vec2(F32(across), F32(down)))
+    :blow(x, y, across, down) => @blow(anywhere(x, y), vec2(F32(across), F32(down)))
     :thrust(side) => @thrust = side
     :draw(brush, x, y, to_x, to_y) =>
-      @draw([Stroke { brush, start: place_of(x, y), end: place_of(to_x, to_y) }])
+      @draw([Stroke { brush, start: anywhere(x, y), end: anywhere(to_x, to_y) }])
   }
 }
 

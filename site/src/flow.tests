@@ -1,4 +1,5 @@
 import ./vessel { Coat, Stroke, Vessel }
+import ./samples { coated_walls }
 
 // Some liquid among some walls, with nobody to drink it.
 type Tank { liquid: Drink = Drink(), flow: Flow = Flow(), ground: Terrain }
@@ -35,10 +36,6 @@ fn Tank.extent(self) -> Vec2 {
   }
 
   high - low + vec2(1, 1)
-}
-
-fn coated_wall(start: Vec2, end: Vec2, coat: Coat) -> List<Stroke> {
-  [Stroke { brush: :wall, start, end }, Stroke { brush: :paint(coat), start, end }]
 }
 
 test "a long blob pulls itself round" {
@@ -110,7 +107,7 @@ test "a pushed blob drifts on, and slows without ever speeding up" {
 }
 
 fn drop_on(coat: Coat) -> Vec2 {
-  var tank = Tank(coated_wall(vec2(30, 60), vec2(110, 60), coat))
+  var tank = Tank(coated_walls([[vec2(30, 60), vec2(110, 60)]], coat))
   tank.fill(vec2(70, 53), vec2(70, 53), 7)
   tank.run(400)
   tank.extent()
@@ -125,9 +122,8 @@ test "a drop spreads on a loving wall, domes on a bare one and balls up on a she
 
 // How far a plug of liquid moves toward the narrow end of a channel.
 fn travel_in_taper(coat: Coat) -> F32 {
-  var tank = Tank(
-    coated_wall(vec2(30, 33), vec2(110, 41), coat) + coated_wall(vec2(30, 57), vec2(110, 49), coat)
-  )
+  var tank =
+    Tank(coated_walls([[vec2(30, 33), vec2(110, 41)], [vec2(30, 57), vec2(110, 49)]], coat))
   tank.fill(vec2(56, 45), vec2(64, 45), 8.5)
   tank.run(300)
   tank.middle().x - 60

@@ -11,6 +11,7 @@ import ./viewer {
   store_as_older_page, touch, trial_status,
 }
 import ./world { Order, World }
+import ./samples { coated_walls }
 
 with test_tabs
 
@@ -210,23 +211,16 @@ test "a still pointer's ring has the reach of any tool, picked between strokes o
 
 // ## Gaps
 
-fn loving_cup(paths: [List<Vec2>], lip: Vec2, spout: Vec2) -> Design {
-  var cup = Design { lip, spout }
-  for path in paths { cup.trace(:wall, path) }
-  for path in paths { cup.trace(:paint(:loving), path) }
-  cup
-}
-
 // The corners of its neck are this far from each other.
 fn cone(neck: F32) -> Design {
   (top, bottom) = (vec2(90, 45.5 - neck / 2), vec2(90, 45.5 + neck / 2))
   path = [vec2(110, 38), top, vec2(45, 25), vec2(45, 66), bottom, vec2(110, 53)]
-  loving_cup([path], lip: vec2(96, 45.5), spout: vec2(68, 45))
+  Design { strokes: coated_walls([path], :loving), lip: vec2(96, 45.5), spout: vec2(68, 45) }
 }
 
 fn box_whose_ends_overlap() -> Design {
   path = [vec2(80, 44), vec2(80, 25), vec2(40, 25), vec2(40, 65), vec2(80, 65), vec2(80, 47)]
-  loving_cup([path], lip: vec2(85.5, 45.5), spout: vec2(70, 45))
+  Design { strokes: coated_walls([path], :loving), lip: vec2(85.5, 45.5), spout: vec2(70, 45) }
 }
 
 test "where walls only just overlap, the picture shows a gap just if the drink gets through" {
@@ -270,7 +264,8 @@ test "a sliver that the eraser leaves is plain to see, if it holds the drink bac
 // ## Films
 
 fn long_walls(heights: [F64], lip: Vec2) -> Design {
-  loving_cup(heights.map(y => [vec2(10, F32(y)), vec2(134, F32(y))]), lip, spout: vec2(58, 45))
+  strokes = coated_walls(heights.map(y => [vec2(10, F32(y)), vec2(134, F32(y))]), :loving)
+  Design { strokes, lip, spout: vec2(58, 45) }
 }
 
 // A long wait is much quicker while there's no GPU to send each frame to.

@@ -12,8 +12,8 @@ import ./picture/station
 import ./picture/water
 import ./sight/outlines
 import ./tally { milliliter }
-import ./vessel { Brush, Coat, Stroke, Vessel }
-import ./samples { no_limit }
+import ./vessel { Coat, Stroke, Vessel }
+import ./samples { Patch, Percent, Scribble, coated_walls, no_limit, shaved_wall }
 
 // The weight of a cell that's this far away, in the cubic curve that the picture joins them by.
 fn weight(offset: F32) -> F32 {
@@ -39,33 +39,8 @@ fn shows_wall(outline: [F32], place: Vec2) -> Bool {
   draws_wall(outline, place) and not vessel.is_hull(grid.cell_under(place))
 }
 
-// A wall, of which the eraser leaves only this much of the upper side.
-fn shaved(start: Vec2, end: Vec2, thickness: F32) -> List<Stroke> {
-  along = (end - start).normalize_or_zero()
-  aside = vec2(-along.y, along.x) * (thickness - vessel.wall_radius + vessel.radius(:eraser))
-  [
-    Stroke { brush: :wall, start, end },
-    Stroke { brush: :eraser, start: start + aside, end: end + aside },
-  ]
-}
-
-type Percent = Int where 0 <= it <= 100
-type Mark = wall | eraser | shaved(Percent)
-data Scribble { mark: Mark, start: (Percent, Percent), end: (Percent, Percent) }
-
-// These reach from the open cabin, through the padding of its floor, to beyond that.
-fn place_of(offsets: (Percent, Percent)) -> Vec2 {
-  vec2(40 + F32(offsets.0) / 5, 92 - F32(offsets.1) / 7)
-}
-
-fn Scribble.strokes(self) -> List<Stroke> {
-  (start, end) = (place_of(@start), place_of(@end))
-  match @mark {
-    :wall => [Stroke { brush: :wall, start, end }]
-    :eraser => [Stroke { brush: :eraser, start, end }]
-    :shaved(percent) => shaved(start, end, F32(percent) / 70)
-  }
-}
+// This reaches up from beyond the padding of the cabin's floor, through that, into the open.
+const by_the_floor = Patch { corner: vec2(40, 92), steps_per_cell: vec2(5, -7) }
 
 fn cells_in_view() -> List<Cell> {
   grid.cells_around(vec2(50, 85), 18).filter(cell => not vessel.is_hull(cell))
@@ -74,7 +49,7 @@ fn cells_in_view() -> List<Cell> {
 test "whatever is drawn and erased, a cell that stops the drink is seen as wall" (
   scribbles: [Scribble; 3],
 ) {
-  walls = Vessel(scribbles.flat_map(it => it.strokes()))
+  walls = Vessel(by_the_floor.strokes_of(scribbles))
   outline = outlines.of(walls)
   for cell in cells_in_view() {
     expect walls.is_open(cell) or shows_wall(outline, grid.center(cell))
@@ -84,7 +59,7 @@ test "whatever is drawn and erased, a cell that stops the drink is seen as wall"
 test "whatever is drawn and erased, the drink touches the cup only near a wall that's seen" (
   scribbles: [Scribble; 3],
 ) {
-  walls = Vessel(scribbles.flat_map(it => it.strokes()))
+  walls = Vessel(by_the_floor.strokes_of(scribbles))
   outline = outlines.of(walls)
   for cell in cells_in_view().filter(it => walls.is_beside(it)) {
     expect grid.cells_along(grid.center(cell), grid.center(cell), 3.2).any(
@@ -96,14 +71,14 @@ test "whatever is drawn and erased, the drink touches the cup only near a wall t
 test "whatever is drawn and erased, a cup counts as having a wall if one is seen" (
   scribbles: [Scribble; 3],
 ) {
-  walls = Vessel(scribbles.flat_map(it => it.strokes()))
+  walls = Vessel(by_the_floor.strokes_of(scribbles))
   outline = outlines.of(walls)
   expect walls.has_wall() or not cells_in_view().any(cell => shows_wall(outline, grid.center(cell)))
 }
 
 test "paint is no wall, and nor is one that's been rubbed out, or is behind the padding" {
   wall = Stroke { brush: :wall, start: vec2(30, 70), end: vec2(90, 70) }
-  expect Vessel([wall]).has_wall() and Vessel(shaved(wall.start, wall.end, 0.5)).has_wall()
+  expect Vessel([wall]).has_wall() and Vessel(shaved_wall(wall.start, wall.end, 0.5)).has_wall()
   expect not Vessel().has_wall()
   expect not Vessel([Stroke { ..wall, brush: :paint(:loving) }]).has_wall()
   expect not Vessel([wall, Stroke { ..wall, brush: :eraser }]).has_wall()
@@ -117,7 +92,7 @@ test "a shaved wall looks unbroken if it holds, and shows a gap if it leaks" (
 ) {
   (along, middle) = (direction(F32(slope) / 60), vec2(72, 45.003 + F32(shift) / 100))
   (across, kept) = (vec2(-along.y, along.x), F32(thickness) / 70)
-  walls = Vessel(shaved(middle - along * 20, middle + along * 20, kept))
+  walls = Vessel(shaved_wall(middle - along * 20, middle + along * 20, kept))
   outline = outlines.of(walls)
 
   // The drink can cross where two open cells meet across the middle of what's left.
@@ -246,7 +221,7 @@ test "so does a wall that nearly meets the padding, along its side or in a corne
 
 test "so does whatever is drawn, shaved and erased" (scribbles: [Scribble; 5]) {
   set_time_limit(2m)
-  expect_sealed_just_as_seen(scribbles.flat_map(it => it.strokes()), vec2(50, 82))
+  expect_sealed_just_as_seen(by_the_floor.strokes_of(scribbles), vec2(50, 82))
 }
 
 test "so do a sharp tip on the padding, a pinhole behind slivers, and a crumb between gaps" {
@@ -265,7 +240,7 @@ test "so do a sharp tip on the padding, a pinhole behind slivers, and a crumb be
     ],
   )
 
-  strokes = scribbles.flat_map(it => it.strokes())
+  strokes = by_the_floor.strokes_of(scribbles)
   expect_sealed_just_as_seen(strokes, vec2(50, 82))
   walls = Vessel(strokes)
   outline = outlines.of(walls)
@@ -382,14 +357,9 @@ test "whatever the walls, a settled drop is in sight, and can be followed to the
   across = vec2(-along.y, along.x)
   other_along = along.rotate(direction((F32(splay) / 80).powi(3)))
   other_middle = middle + across * (F32(apart) / 10)
-  var cup = Design { lip: middle + along * 30 - across * 3, spout: middle - across * 4 }
-  for (coat, path) in [
-    (coats.0, [middle - along * 60, middle + along * 60]),
-    (coats.1, [other_middle - other_along * 30, other_middle + other_along * 30]),
-  ] {
-    cup.trace(:wall, path)
-    cup.trace(:paint(coat), path)
-  }
+  strokes = coated_walls([[middle - along * 60, middle + along * 60]], coats.0)
+    + coated_walls([[other_middle - other_along * 30, other_middle + other_along * 30]], coats.1)
+  cup = Design { strokes, lip: middle + along * 30 - across * 3, spout: middle - across * 4 }
 
   var room = settled(cup, helping, seconds: 10)
   expect_drink_in_sight(room)
@@ -400,8 +370,8 @@ test "whatever the walls, a settled drop is in sight, and can be followed to the
 test "so is a drop far along a loving wall, through twenty sips, however that lies on the grid" {
   set_time_limit(5m)
   y: F32 = each(50.0, 50.25, 50.5, 50.75)
-  var cup = Design { lip: vec2(125, y - 3), spout: vec2(25, y - 4) }
-  for brush in [Brush.wall, :paint(:loving)] { cup.trace(brush, [vec2(10, y), vec2(134, y)]) }
+  strokes = coated_walls([[vec2(10, y), vec2(134, y)]], :loving)
+  cup = Design { strokes, lip: vec2(125, y - 3), spout: vec2(25, y - 4) }
   var room = settled(cup, 33, seconds: 30)
   for _ in 0..20 {
     expect_drink_in_sight(room)
@@ -414,9 +384,9 @@ test "so is a drop far along a loving wall, through twenty sips, however that li
 
 test "so is the smallest drop, on a wall that winds through the whole cabin" {
   set_time_limit(5m)
-  var cup = Design { lip: vec2(100, 20), spout: vec2(72, 42) }
   path =
     List.filled_by(14, k => vec2(if (k + 1) / 2 % 2 == 0 { 10 } else { 134 }, F32(k / 2 * 12 + 10)))
-  for brush in [Brush.wall, :paint(each(Coat.all))] { cup.trace(brush, path) }
+  strokes = coated_walls([path], each(Coat.all))
+  cup = Design { strokes, lip: vec2(100, 20), spout: vec2(72, 42) }
   expect_drink_in_sight(settled(cup, 5, seconds: 120))
 }

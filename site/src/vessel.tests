@@ -1,4 +1,5 @@
 import shading { vec2 }
+import ./samples { Patch, Scribble }
 
 const wall = Stroke { brush: :wall, start: vec2(20, 40), end: vec2(60, 40) }
 
@@ -36,24 +37,12 @@ test "the cabin's padding can't be erased or painted" {
   expect not vessel.is_open(grid.cell_at(2, 40)) and vessel.liking(grid.cell_at(2, 40)) == 0
 }
 
-type Offset = Int where 0 <= it <= 100
-data Scribble { is_eraser: Bool, start: (Offset, Offset), end: (Offset, Offset) }
-
-fn place_of(offsets: (Offset, Offset)) -> Vec2 {
-  vec2(40 + F32(offsets.0) / 5, 30 + F32(offsets.1) / 5)
-}
+const across_the_wall = Patch { corner: vec2(40, 30), steps_per_cell: vec2(5, 5) }
 
 test "whatever is drawn and erased, liquid touches the cup just where there's a wall to see" (
   scribbles: [Scribble; 5],
 ) {
-  vessel = Vessel(
-    [wall][..] + scribbles.map(it => Stroke {
-      brush: if it.is_eraser { :eraser } else { :wall },
-      start: place_of(it.start),
-      end: place_of(it.end),
-    })
-  )
-
+  vessel = Vessel([wall][..] + across_the_wall.strokes_of(scribbles))
   for cell in grid.cells_around(vec2(50, 40), 22) {
     walled = grid.cells_around(grid.center(cell), 3.2).filter(other => vessel.distances[other] <= 0)
     if walled.is_empty() {

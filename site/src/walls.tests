@@ -2,13 +2,14 @@
 import math { pi }
 import shading { Vec2, direction, vec2 }
 import ./cabin { Cabin }
-import ./cups { Cup }
+import ./cups
 import ./design { Design }
 import ./grid { Cell, Side }
 import ./hand { Tool }
 import ./tally { milliliter }
 import ./vessel { Brush, Coat, Stroke, Vessel }
 import ./world { World }
+import ./samples { coated_walls, shaving }
 
 // Whether the line from `from` to `to` meets the middle of this wall.
 fn crosses(from: Vec2, to: Vec2, wall: Stroke) -> Bool {
@@ -43,16 +44,15 @@ test "no ready-made cup has open cells that meet across a wall" {
 data Bend { turn: i8, length: u8, coat: Coat }
 
 test "nor has any line, however it's curved, kinked or coated" (bends: [Bend; 12]) {
-  var cup = Cup.own.design(), place = vec2(72, 45), angle: F32 = 0.3
+  var strokes = List<Stroke>(), place = vec2(72, 45), angle: F32 = 0.3
   for bend in bends {
     angle += F32(bend.turn) * pi / 128
     end = place + direction(angle) * (0.01 + (F32(bend.length) / 57).powi(2))
-    cup.trace(:wall, [place, end])
-    cup.trace(:paint(bend.coat), [place, end])
+    strokes.append(coated_walls([[place, end]], bend.coat))
     place = end
   }
 
-  expect_no_gaps(cup.strokes)
+  expect_no_gaps(strokes)
 }
 
 const middle = vec2(72, 45)
@@ -203,23 +203,20 @@ test "all over two walls that meet, it pours into the nearest part, or nowhere i
   }
 }
 
-// A box, of which the eraser has left only this much of the floor's thickness.
-fn shaved_box(thickness: F32, slope: F32) -> List<Stroke> {
+// A tilted box's corners, from its top left all the way round. Its floor is from the fourth to the
+// third.
+fn tilted_box(slope: F32) -> List<Vec2> {
   along = direction(slope)
   down = vec2(-along.y, along.x)
-  corners = [(-1, -1), (1, -1), (1, 1), (-1, 1), (-1, -1)].map(
+  [(-1, -1), (1, -1), (1, 1), (-1, 1), (-1, -1)].map(
     ((x, y)) => middle + along * F32(x * 12) + down * F32(y * 7)
   )
-  var cup = Cup.own.design()
-  cup.trace(:wall, corners)
-  cup.trace(:paint(:loving), corners)
-  aside = down * (thickness - vessel.wall_radius + vessel.radius(:eraser))
-  cup.trace(:eraser, [corners[2] + aside, corners[3] + aside])
-  cup.strokes
 }
 
 test "a wall that the eraser has shaved holds, so long as it's a cell thick" {
-  strokes = shaved_box(each(1.05, 1.5, 2.0), each(0.0, 0.2, 0.785))
+  corners = tilted_box(each(0.0, 0.2, 0.785))
+  strokes =
+    coated_walls([corners], :loving) + [shaving(corners[3], corners[2], each(1.05, 1.5, 2.0))]
   var room = Cabin(Design { strokes, lip: middle, spout: middle })
   room.thrust = :down
   for _ in 0..90 {

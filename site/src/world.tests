@@ -2,7 +2,8 @@ import math { pi }
 import shading { direction, vec2 }
 import ./logbook { Report }
 import ./tally { Tally }
-import ./vessel { Brush, Coat, Vessel }
+import ./vessel { Coat, Vessel }
+import ./samples { anywhere, coated_walls }
 
 fn World.run(edit self, ticks: Int) {
   for _ in 0..ticks { @tick() }
@@ -34,8 +35,15 @@ fn World.drag(edit self, tool: Tool, start: Vec2, end: Vec2, ticks: Int = 10) {
   @obey(:release)
 }
 
-fn World.trace(edit self, tool: Tool, path: [Vec2]) {
-  for k in 1..path.size { @drag(tool, path[k - 1], path[k], ticks: 1) }
+fn World.trace(edit self, tool: Tool, path: [Vec2], ticks: Int = 1) {
+  for k in 1..path.size { @drag(tool, path[k - 1], path[k], ticks) }
+}
+
+// Unlike `coated_walls`, this goes through the tools, as a person would.
+fn World.draw_loving(edit self, paths: [List<Vec2>], ticks: Int = 1) {
+  for tool in [Tool.wall, :loving] {
+    for path in paths { @trace(tool, path, ticks) }
+  }
 }
 
 fn World.tap(edit self, tool: Tool, place: Vec2) { @drag(tool, place, place, ticks: 1) }
@@ -52,21 +60,14 @@ fn blank_world() -> World {
 
 fn small_cone() -> World {
   var state = blank_world()
-  for tool in [Tool.wall, Tool.loving] {
-    state.trace(tool, [vec2(100, 41.5), vec2(65, 33), vec2(65, 57), vec2(100, 48.5)])
-  }
-
+  state.draw_loving([[vec2(100, 41.5), vec2(65, 33), vec2(65, 57), vec2(100, 48.5)]])
   state.tap(:squeeze, vec2(79, 45))
   state
 }
 
 fn narrow_straw() -> World {
   var state = blank_world()
-  for tool in [Tool.wall, Tool.loving] {
-    state.trace(tool, [vec2(20, 41.5), vec2(110, 41.5)])
-    state.trace(tool, [vec2(20, 48.5), vec2(110, 48.5)])
-  }
-
+  state.draw_loving([[vec2(20, 41.5), vec2(110, 41.5)], [vec2(20, 48.5), vec2(110, 48.5)]])
   state.tap(:lip, vec2(110, 45))
   state.tap(:squeeze, vec2(40, 45))
   state
@@ -134,11 +135,7 @@ test "each ready-made cup's trial takes 28 seconds, and gives its own figures" {
 test "a taper that's drawn and painted by hand passes the trial" {
   set_time_limit(2m)
   var state = blank_world()
-  for tool in [Tool.wall, Tool.loving] {
-    state.drag(tool, vec2(50, 20), vec2(110, 35))
-    state.drag(tool, vec2(50, 60), vec2(110, 45))
-  }
-
+  state.draw_loving([[vec2(50, 20), vec2(110, 35)], [vec2(50, 60), vec2(110, 45)]], ticks: 10)
   state.drag(:lip, vec2(20, 20), vec2(110, 40))
   state.drag(:squeeze, vec2(75, 40), vec2(75, 40))
   state.obey(:run_trial)
@@ -299,15 +296,11 @@ data Cone {
 fn Cone.design(self) -> Design {
   (back, front) = (vec2(0, F32(@back)), vec2(0, F32(@front)))
   (base, lip) = (vec2(65, 45), vec2(100, 45))
-  var cup = Design { lip, spout: base + vec2(F32(@spout.0) * 2, F32(@spout.1) / 2) }
-  for brush in [Brush.wall, Brush.paint(@coat)] {
-    cup.trace(brush, [base - back, lip - front])
-    cup.trace(brush, [base + back, lip + front])
-    if @has_back { cup.trace(brush, [base - back, base + back]) }
-    if @has_lid { cup.trace(brush, [lip - front, lip + front]) }
-  }
-
-  cup
+  var paths: List<List<Vec2>> = [[base - back, lip - front], [base + back, lip + front]]
+  if @has_back { paths.push([base - back, base + back]) }
+  if @has_lid { paths.push([lip - front, lip + front]) }
+  spout = base + vec2(F32(@spout.0) * 2, F32(@spout.1) / 2)
+  Design { strokes: coated_walls(paths, @coat), lip, spout }
 }
 
 test "whatever the cup, its trial ends with a line that adds up to 200 mL, or a reason" (
@@ -869,8 +862,8 @@ test "whatever is done, the cup in the cabin is the one that a trial would try" 
       :adopt(pick) => state.adopt(picked(pick).design())
       :rename => state.rename("a", "Best")
       :take_away => state.take_away("a")
-      :point(tool, x, y) => state.obey(:point(tool, vec2(F32(x) * 0.6 - 4, F32(y) * 0.4 - 4)))
-      :tap(tool, x, y) => state.tap(tool, vec2(F32(x) * 0.6 - 4, F32(y) * 0.4 - 4))
+      :point(tool, x, y) => state.obey(:point(tool, anywhere(x, y)))
+      :tap(tool, x, y) => state.tap(tool, anywhere(x, y))
     }
 
     state.tick()
