@@ -18,12 +18,6 @@ fn World.finish_trial(edit self) -> Report {
   report
 }
 
-fn tried(cup: Cup) -> Report {
-  var state = World()
-  state.obey(:choose(cup))
-  state.finish_trial()
-}
-
 fn World.drag(edit self, tool: Tool, start: Vec2, end: Vec2, ticks: Int = 10) {
   @obey(:point(tool, start))
   @obey(:press)
@@ -87,49 +81,39 @@ fn closed_ring(radius: F32) -> World {
   state
 }
 
-test "a loving taper brings nearly all of the drink to the lip, and spills none" {
-  set_time_limit(2m)
-  figures = tried(each(Cup.teardrop, Cup.nautilus))
-  expect figures.drunk >= 170 and figures.floating == 0
-}
-
-test "a scallop and a painted straw deliver most of it" {
-  set_time_limit(2m)
-  expect tried(each(Cup.scallop, Cup.straw)).drunk > 100
-}
-
-test "a mug gives no drink, and the bump sets most of it adrift" {
-  set_time_limit(2m)
-  figures = tried(:mug)
-  expect figures.drunk == 0 and figures.floating > 100 and figures.held > 0
-}
-
-test "a taper that points away from the lip strands the whole drink" {
-  set_time_limit(2m)
-  expect tried(:trumpet).held == 200
-}
-
-test "a waxed cone spits the whole drink out" {
-  set_time_limit(2m)
-  expect tried(:waxed).floating == 200
-}
-
-test "each ready-made cup's trial takes 28 seconds, and gives its own figures" {
-  set_time_limit(2m)
-  (cup, drunk, held, floating) = each(
-    (Cup.teardrop, 190, 10, 0),
-    (Cup.mug, 0, 58, 142),
-    (Cup.scallop, 186, 14, 0),
-    (Cup.trumpet, 0, 200, 0),
-    (Cup.nautilus, 188, 12, 0),
-    (Cup.waxed, 0, 0, 200),
-    (Cup.straw, 143, 57, 0),
-  )
-
+// A ready-made cup's trial takes 28 seconds, and gives these figures.
+fn expect_trial(cup: Cup, drunk: Int, held: Int, floating: Int) {
   var state = World()
   state.obey(:choose(cup))
   expect state.finish_trial() == Report { cup: cup.title(), drunk, held, floating }
   expect state.seconds() == 28
+}
+
+test "a loving taper brings nearly all of the drink to the lip, and spills none" {
+  set_time_limit(2m)
+  expect_trial(:teardrop, drunk: 190, held: 10, floating: 0)
+  expect_trial(:nautilus, drunk: 188, held: 12, floating: 0)
+}
+
+test "a scallop and a painted straw deliver most of it" {
+  set_time_limit(2m)
+  expect_trial(:scallop, drunk: 186, held: 14, floating: 0)
+  expect_trial(:straw, drunk: 143, held: 57, floating: 0)
+}
+
+test "a mug gives no drink, and the bump sets most of it adrift" {
+  set_time_limit(2m)
+  expect_trial(:mug, drunk: 0, held: 58, floating: 142)
+}
+
+test "a taper that points away from the lip strands the whole drink" {
+  set_time_limit(2m)
+  expect_trial(:trumpet, drunk: 0, held: 200, floating: 0)
+}
+
+test "a waxed cone spits the whole drink out" {
+  set_time_limit(2m)
+  expect_trial(:waxed, drunk: 0, held: 0, floating: 200)
 }
 
 test "a taper that's drawn and painted by hand passes the trial" {
@@ -343,13 +327,11 @@ test "meddling calls a trial off, and leaves the drink where it is" {
   expect state.running is none and state.figures().served == served > 0
 }
 
-// Each is a way to meddle with a trial, or to stop it.
-fn meddlings() -> List<List<Order>> {
-  var orders: List<Order> = [:stop_trial, :sip, :bump, :mop, :undo, :redo, :clear, :choose(:own)]
-  orders.push(:thrust(none))
+// Each is a way to meddle with the cabin, short of emptying it. The tools are used at this place.
+fn meddlings(place: Vec2) -> List<List<Order>> {
+  var orders: List<Order> = [:stop_trial, :sip, :bump, :mop, :undo, :redo, :clear, :thrust(none)]
   for side in Side.all { orders.push(:thrust(side)) }
-  orders.map(order => [order])
-    + Tool.all.map(tool => [:point(tool, vec2(20, 80)), :press, :release])
+  orders.map(order => [order]) + Tool.all.map(tool => [:point(tool, place), :press, :release])
 }
 
 test "any meddling calls a trial off, at any stage, up to its very last tick" {
@@ -359,7 +341,7 @@ test "any meddling calls a trial off, at any stage, up to its very last tick" {
     state.run(moment - ticks)
     ticks = moment
     expect state.running is not none
-    for orders in meddlings() {
+    for orders in meddlings(vec2(20, 80)) + [[:choose(:own)]] {
       var meddled = copy state
       for order in orders { meddled.obey(order) }
       served = meddled.room.liquid.served
@@ -689,13 +671,6 @@ test "a sip that finds less than a mouthful takes just what it did before there 
   expect state.figures().served == 19 and state.take_sip() == 69_647_236
 }
 
-// Each is something to do in the middle of a sip, with the lip in the drink.
-fn interruptions() -> List<List<Order>> {
-  orders: List<Order> = [:stop_trial, :sip, :bump, :mop, :undo, :redo, :clear, :thrust(Side.up)]
-  orders.map(order => [order])
-    + Tool.all.map(tool => [:point(tool, vec2(60, 47)), :press, :release])
-}
-
 test "whatever is done during a sip, in a trial or by hand, it takes just one mouthful" {
   set_time_limit(5m)
   var state = blank_world()
@@ -706,7 +681,7 @@ test "whatever is done during a sip, in a trial or by hand, it takes just one mo
 
   // Her mouth is partly full at the first of these, and full at the second.
   state.run(each(25, 50))
-  for orders in interruptions() {
+  for orders in meddlings(vec2(60, 47)) {
     var meddled = copy state
     for order in orders { meddled.obey(order) }
     mopped = state.room.liquid.drunk - meddled.room.liquid.drunk
