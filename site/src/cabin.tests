@@ -1,6 +1,6 @@
 import shading { vec2 }
-import ./vessel { Brush }
 import ./samples { anywhere, no_limit }
+import ./vessel { Brush }
 
 fn empty_cabin() -> Cabin { Cabin(Design { lip: vec2(100, 45), spout: vec2(60, 45) }) }
 

@@ -1,5 +1,5 @@
-import ./vessel { Coat, Stroke, Vessel }
 import ./samples { coated_walls }
+import ./vessel { Coat, Stroke, Vessel }
 
 // Some liquid among some walls, with nobody to drink it.
 type Tank { liquid: Drink = Drink(), flow: Flow = Flow(), ground: Terrain }

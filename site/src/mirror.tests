@@ -4,9 +4,9 @@ import ./cabin { Cabin }
 import ./cups { Cup }
 import ./design { Design }
 import ./grid { Cell, Side }
+import ./samples { no_limit }
 import ./tally { milliliter }
 import ./vessel { Coat, Stroke }
-import ./samples { no_limit }
 
 // One of the grid's eight symmetries. The cabin isn't square, so a scene is played near the top
 // left corner, and its copy near whichever corner the mirror takes that to.

@@ -6,12 +6,12 @@ import ./cups { Cup }
 import ./design { Design }
 import ./hand { Tool }
 import ./logbook { Report }
+import ./samples { coated_walls }
 import ./viewer {
   Hue, color_at, develop, drag, draw, figures, hue_at, open_cabin, open_my_cup, open_on, point_at,
   store_as_older_page, touch, trial_status,
 }
 import ./world { Order, World }
-import ./samples { coated_walls }
 
 with test_tabs
 

@@ -5,15 +5,15 @@ import ./bodies
 import ./cabin { Cabin }
 import ./design { Design }
 import ./drink { full }
-import ./sight/film
 import ./grid { Cell, Side }
 import ./picture/fields
 import ./picture/station
 import ./picture/water
+import ./samples { Patch, Percent, Scribble, coated_walls, no_limit, shaved_wall }
+import ./sight/film
 import ./sight/outlines
 import ./tally { milliliter }
 import ./vessel { Coat, Stroke, Vessel }
-import ./samples { Patch, Percent, Scribble, coated_walls, no_limit, shaved_wall }
 
 // The weight of a cell that's this far away, in the cubic curve that the picture joins them by.
 fn weight(offset: F32) -> F32 {

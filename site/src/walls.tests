@@ -6,10 +6,10 @@ import ./cups
 import ./design { Design }
 import ./grid { Cell, Side }
 import ./hand { Tool }
+import ./samples { coated_walls, shaving }
 import ./tally { milliliter }
 import ./vessel { Brush, Coat, Stroke, Vessel }
 import ./world { World }
-import ./samples { coated_walls, shaving }
 
 // Whether the line from `from` to `to` meets the middle of this wall.
 fn crosses(from: Vec2, to: Vec2, wall: Stroke) -> Bool {
