@@ -82,10 +82,7 @@ view Page() {
       <panel.Log/>
     </aside>
     if session.status.question is some(replacement) { <stage.Question replacement={replacement}/> }
-    if shelving.naming is some(naming) { <shelf_panel.NameDialog naming={naming}/> }
-    if shelving.objection is some(objection) {
-      <shelf_panel.ObjectionDialog objection={objection}/>
-    }
+    if shelving.prompt is some(prompt) { <shelf_panel.Dialog prompt={prompt}/> }
     <dialog.ConfirmDialog/>
     <tooltips.Tooltips/>
   </main>

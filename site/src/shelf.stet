@@ -37,6 +37,7 @@ pub Shelved is Json { is_saved = true }
 
 pub fn Shelved.cup(self) -> Cup { :shelved(@id, @name, @design) }
 
+// Why the shelf wouldn't make a change, or the browser couldn't store it.
 pub type Refusal =
   | no_wall
   | already_shelved(name: Text)
@@ -46,6 +47,8 @@ pub type Refusal =
   | name_like_my_cup
   | name_taken(name: Text)
   | no_storage
+  | score_not_stored
+  | not_removed(name: Text)
 
 pub table Refusal.reason(self) -> Text {
   :no_wall               => "This cup has no wall. Draw one first."
@@ -56,6 +59,8 @@ pub table Refusal.reason(self) -> Text {
   :name_like_my_cup      => "A name can't begin with “My cup”."
   :name_taken(name)      => "There's already a cup called {name}."
   :no_storage            => "This browser couldn't store that. Its storage may be full or turned off."
+  :score_not_stored      => "This browser couldn't store a score. Make room, and run that trial again."
+  :not_removed(name)     => "This browser wouldn't remove {name}."
 }
 
 pub data Shelf { cups: List<Shelved> = [] }
@@ -121,7 +126,7 @@ pub fn Shelf.name_for(self, id: ShelfId, typed: Str) -> Text fails Refusal {
 // ## Saving
 
 // Why this cup can't be saved, whatever it's called.
-pub fn Shelf.objection_to(self, design: Design) -> Refusal? {
+pub fn Shelf.refusal_of(self, design: Design) -> Refusal? {
   if not Vessel(design.strokes).has_wall() { return Refusal.no_wall }
   for cup in @cups {
     if cup.design.value == design { return Refusal.already_shelved(cup.name) }
@@ -154,7 +159,7 @@ pub fn Shelf.admit(self, id: ShelfId, typed: Str, design: Design, lines: [Line])
     }
   }
 
-  if @objection_to(design) is some(refusal) { fail refusal }
+  if @refusal_of(design) is some(refusal) { fail refusal }
   tried = lines.last_where(line => line.design.value == design)
   Shelved {
     id,

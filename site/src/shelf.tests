@@ -131,20 +131,20 @@ test "the lowest free number is suggested, whatever case the others are in" {
 
 test "two cups are the same only if their drawings, lips and spouts are" {
   (shelf, cup) = (shelf_of(["Good"]), drawing(0))
-  expect shelf.objection_to(cup) == Refusal.already_shelved("Good")
-  expect shelf.objection_to(drawing(1)) is none
-  expect shelf.objection_to(Design { ..cup, lip: vec2(9, 9) }) is none
-  expect shelf.objection_to(Design { ..cup, spout: vec2(9, 9) }) is none
+  expect shelf.refusal_of(cup) == Refusal.already_shelved("Good")
+  expect shelf.refusal_of(drawing(1)) is none
+  expect shelf.refusal_of(Design { ..cup, lip: vec2(9, 9) }) is none
+  expect shelf.refusal_of(Design { ..cup, spout: vec2(9, 9) }) is none
 }
 
 test "a cup whose wall has been rubbed out is refused, and so is a thirteenth" {
   var rubbed_out = drawing(0)
   rubbed_out.trace(:eraser, [vec2(30, 20), vec2(40, 20)])
-  expect Shelf {}.objection_to(rubbed_out) == Refusal.no_wall
+  expect Shelf {}.refusal_of(rubbed_out) == Refusal.no_wall
 
   full = shelf_of(List.filled_by(12, number => "Cup {number}"))
-  expect full.objection_to(drawing(12)) == Refusal.full
-  expect full.objection_to(drawing(3)) == Refusal.already_shelved("Cup 3")
+  expect full.refusal_of(drawing(12)) == Refusal.full
+  expect full.refusal_of(drawing(3)) == Refusal.already_shelved("Cup 3")
 }
 
 test "a cup that gave nothing still ranks above an unscored one, and ties go in the order saved" {

@@ -39,7 +39,7 @@ fn expect_refusal(tab: BrowserTab, name: Str, reason: Str) {
 }
 
 // The same, for a cup that no name would do for.
-fn expect_objection(tab: BrowserTab, reason: Str, button: Str = "Save to shelf") {
+fn expect_outright_refusal(tab: BrowserTab, reason: Str, button: Str = "Save to shelf") {
   before = (names(tab), tab.stored_keys(:local), stored_cup(tab))
   click(tab, button)
   expect reasons(tab) == [reason] and tab.count(css("dialog input")) == 0
@@ -132,13 +132,13 @@ test "a cup that has only paint is refused, without being asked for a name" {
   set_time_limit(5m)
   tab = open_my_cup()
   touch(tab, :loving, (60.0, 70.0))
-  expect_objection(tab, "This cup has no wall. Draw one first.")
+  expect_outright_refusal(tab, "This cup has no wall. Draw one first.")
 }
 
 test "Close or Escape closes a refusal, and once there's a wall a name is asked for" {
   set_time_limit(5m)
   tab = open_my_cup()
-  expect_objection(tab, "This cup has no wall. Draw one first.")
+  expect_outright_refusal(tab, "This cup has no wall. Draw one first.")
   for key in ["escape", "enter"] {
     click(tab, "Save to shelf")
     expect tab.is_focused("Close")
@@ -245,7 +245,7 @@ test "a line saves the cup as it was tried, which keeps its spout, whatever is d
   expect is_at(stored_cup(tab).lip, 130, 10)
   click(tab, "Undo")
   for button in ["Save to shelf", "Save to shelf: My cup 1"] {
-    expect_objection(tab, "This cup is already on the shelf, as Good.", button)
+    expect_outright_refusal(tab, "This cup is already on the shelf, as Good.", button)
   }
 
   choose(tab, "Good")
@@ -371,13 +371,13 @@ test "a score that can't be stored is told of, and the next trial of the same cu
   save_as(tab, "Wax")
   tab.set_storage_full(true)
   run_trial(tab)
-  trouble = "This browser couldn't store a score. Make room, and run that trial again."
-  expect places(tab) == ["Wax No score yet"] and tab.is_visible(trouble)
+  reason = "This browser couldn't store a score. Make room, and run that trial again."
+  expect places(tab) == ["Wax No score yet"] and tab.is_visible(reason)
 
   tab.set_storage_full(false)
   click(tab, "Waxed cone")
   wait(28500ms)
-  expect places(tab) == ["Wax 0 drunk, 0 held, 200 floating"] and not tab.is_visible(trouble)
+  expect places(tab) == ["Wax 0 drunk, 0 held, 200 floating"] and not tab.is_visible(reason)
 }
 
 test "a score from before sips had a limit gives way to a new trial's, and its cup stays" {
@@ -576,7 +576,7 @@ test "a thirteenth cup is refused, until one is removed, whose name is then sugg
   tab = open_tab("/")
   fill_shelf(tab)
   make_the_copy(tab)
-  expect_objection(tab, "The shelf is full, with 12 cups. Remove one first.")
+  expect_outright_refusal(tab, "The shelf is full, with 12 cups. Remove one first.")
   click(tab, "Remove Cup 3")
   tab.press("escape")
   expect questions(tab).is_empty() and names(tab) == List.filled_by(12, at => "Cup {at + 1}")

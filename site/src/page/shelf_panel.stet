@@ -1,4 +1,4 @@
-// The shelf's part of the panel, and the dialogs for saving and renaming a cup.
+// The shelf's part of the panel, and the dialog for saving and renaming a cup.
 import browser
 import icons { Icon }
 import widgets/dialog
@@ -8,7 +8,7 @@ import ../grid
 import ../shelf { Refusal, Shelved }
 import ../sketch
 import ./session
-import ./shelving { Naming }
+import ./shelving { Naming, Prompt }
 
 const saving_title = "Save this cup to the shelf"
 
@@ -24,7 +24,7 @@ pub view Shelf() {
         </button>
       }
     </header>
-    if shelving.trouble is some(trouble) { <p class="warning" role="alert">{trouble}</p> }
+    if shelving.refusal_on_shelf is some(refusal) { <Reason refusal={refusal}/> }
     if @ranked.is_empty() {
       <p class="muted">"Save My cup here to keep it, with its score, while you try other ideas."</p>
     } else {
@@ -87,41 +87,51 @@ view Sketch(cup: Design) {
   </svg>
 }
 
-pub view NameDialog(naming: Naming) {
+view Reason(refusal: Refusal) {
+  <p class="warning" role="alert">{refusal.reason()}</p>
+}
+
+// ## The dialog
+
+pub view Dialog(prompt: Prompt) {
+  match prompt {
+    :ask_name(naming, refusal) => <NameDialog naming={naming} refusal={refusal}/>
+    :refuse(refusal) => {
+      <Frame title={saving_title} on.submit={shelving.close_prompt()}>
+        <Reason refusal={refusal}/>
+        <footer><button class="primary" autofocus>"Close"</button></footer>
+      </Frame>
+    }
+  }
+}
+
+view NameDialog(naming: Naming, refusal: Refusal?) {
   var typed = match naming {
     :new_cup(_) => shelving.shelf.suggested_name()
     :shelved_cup(_, name) => name
   }
 
-  <dialog.Dialog class="naming" aria-labelledby="naming" on.close={shelving.stop_naming()}>
-    <form on.submit={shelving.give_name(@typed, session.status.log.lines)}>
-      <h2 id="naming">
-        match naming {
-          :new_cup(_) => "{saving_title}"
-          :shelved_cup(_, name) => "Rename {name}"
-        }
-      </h2>
-      <label>
-        "Name"
-        <input autofocus autocomplete="off" value={edit @typed} on.mount={element.select()}/>
-      </label>
-      if shelving.refusal is some(refusal) {
-        <p class="warning" role="alert">{refusal.reason()}</p>
-      }
-      <footer>
-        <button type="button" on.click={shelving.stop_naming()}>"Cancel"</button>
-        <button class="primary">"Save"</button>
-      </footer>
-    </form>
-  </dialog.Dialog>
+  <Frame
+    title={if naming is :shelved_cup(_, name) { "Rename {name}" } else { saving_title }}
+    on.submit={shelving.give_name(@typed, session.status.log.lines)}
+  >
+    <label>
+      "Name"
+      <input autofocus autocomplete="off" value={edit @typed} on.mount={element.select()}/>
+    </label>
+    if refusal is some(refused) { <Reason refusal={refused}/> }
+    <footer>
+      <button type="button" on.click={shelving.close_prompt()}>"Cancel"</button>
+      <button class="primary">"Save"</button>
+    </footer>
+  </Frame>
 }
 
-pub view ObjectionDialog(objection: Refusal) {
-  <dialog.Dialog class="naming" aria-labelledby="objection" on.close={shelving.close_objection()}>
-    <form on.submit={shelving.close_objection()}>
-      <h2 id="objection">{saving_title}</h2>
-      <p class="warning" role="alert">{objection.reason()}</p>
-      <footer><button class="primary" autofocus>"Close"</button></footer>
+view Frame(title: Str, children: view(), on.submit) {
+  <dialog.Dialog class="naming" aria-labelledby="prompt" on.close={shelving.close_prompt()}>
+    <form on.submit={on.submit()}>
+      <h2 id="prompt">{title}</h2>
+      children()
     </form>
   </dialog.Dialog>
 }

@@ -11,18 +11,19 @@ import ../shelf_store
 // What a name is being asked for.
 pub type Naming = new_cup(Design) | shelved_cup(id: ShelfId, name: Text)
 
+// What the shelf's dialog is open for. It asks for a name, and says why if the last one that was
+// given was refused. Or else it just says why no name would do.
+pub type Prompt = ask_name(Naming, refusal: Refusal?) | refuse(Refusal)
+
 // What has become of a shelved cup, in this tab or another.
 pub type News = renamed(id: ShelfId, name: Text) | removed(id: ShelfId)
 
 pub var shelf = shelf_store.load()
-pub var naming: Naming? = none
-pub var refusal: Refusal? = none
+pub var prompt: Prompt? = none
 
-// Why a cup can't be saved under any name, while the person is being told so.
-pub var objection: Refusal? = none
-
-// What went wrong outside any dialog, if the last such change couldn't be stored.
-pub var trouble: Text? = none
+// A score or a removal has no dialog open, so if the last one was refused, the shelf itself says
+// so.
+pub var refusal_on_shelf: Refusal? = none
 
 // A hidden tab's world stands still, so this waits for it, in order.
 var news: List<News> = []
@@ -46,7 +47,7 @@ pub fn look_again() {
     }
   }
 
-  if @naming is :shelved_cup(id, _) and now.find(id) is none { stop_naming() }
+  if @prompt is :ask_name(:shelved_cup(id, _), _) and now.find(id) is none { close_prompt() }
   @shelf = now
 }
 
@@ -55,39 +56,40 @@ pub fn take_news() -> List<News> { replace(edit @news, []) }
 // If no name would do, the person is told so, and isn't asked for one.
 pub fn ask_to_save(design: Design) {
   look_again()
-  @objection = @shelf.objection_to(design)
-  if @objection is none { (@naming, @refusal) = (:new_cup(design), none) }
+  @prompt = match @shelf.refusal_of(design) {
+    some(refusal) => :refuse(refusal)
+    none => :ask_name(:new_cup(design), none)
+  }
 }
 
-pub fn close_objection() { @objection = none }
+pub fn ask_to_rename(cup: Shelved) { @prompt = :ask_name(:shelved_cup(cup.id, cup.name), none) }
 
-pub fn ask_to_rename(cup: Shelved) { (@naming, @refusal) = (:shelved_cup(cup.id, cup.name), none) }
-
-pub fn stop_naming() { @naming = none }
+pub fn close_prompt() { @prompt = none }
 
 // `lines` are the logbook's, from which a new cup may get its score.
 pub fn give_name(typed: Str, lines: [Line]) {
   look_again()
-  match @naming else return {
+  some(:ask_name(naming, _)) = @prompt else return
+  match naming {
     :new_cup(design) => shelf_store.add(@shelf.admit(page.uuid(), typed, design, lines))
     :shelved_cup(id, _) => shelf_store.rename(id, @shelf.name_for(id, typed))
-  } catch refused {
-    @refusal = refused
+  } catch refusal {
+    @prompt = :ask_name(naming, refusal)
     return
   }
 
-  stop_naming()
+  close_prompt()
   look_again()
 }
 
 pub fn give_score(line: Line) {
   look_again()
   shelf_store.give_score(@shelf, line) catch _ {
-    @trouble = "This browser couldn't store a score. Make room, and run that trial again."
+    @refusal_on_shelf = :score_not_stored
     return
   }
 
-  @trouble = none
+  @refusal_on_shelf = none
   look_again()
 }
 
@@ -102,8 +104,8 @@ pub action ask_to_remove(id: ShelfId, name: Text) {
     is_destructive: true,
   )
   if not is_agreed { return }
-  @trouble = none
-  shelf_store.remove(id) catch _ { @trouble = "This browser wouldn't remove {name}." }
+  @refusal_on_shelf = none
+  shelf_store.remove(id) catch _ { @refusal_on_shelf = :not_removed(name) }
   look_again()
 
   // The button that had the focus has gone.
