@@ -96,8 +96,8 @@ pub fn Shelf.suggested_name(self) -> Text {
 
 spec fn Shelf.allows_name(self, id: ShelfId, name: Str) -> Bool {
   key = wording.key(name)
-  wording.as_read(name) != ""
-    and unicode.grapheme_count(wording.as_read(name)) <= 24
+  wording.visible_text(name) != ""
+    and unicode.grapheme_count(wording.visible_text(name)) <= 24
     and not key.starts_with("my cup")
     and (every cup in cups.ready_made { wording.key(cup.title()) != key })
     and every cup in @cups { cup.id == id or wording.key(cup.name) != key }
@@ -105,12 +105,12 @@ spec fn Shelf.allows_name(self, id: ShelfId, name: Str) -> Bool {
 
 // The name that the cup with this id is to have, when this has been typed.
 pub fn Shelf.name_for(self, id: ShelfId, typed: Str) -> Text fails Refusal {
-  claim succeeds == @allows_name(id, wording.tidied(typed))
-  claim if succeeds { result == wording.tidied(typed) }
+  claim succeeds == @allows_name(id, wording.name_to_store(typed))
+  claim if succeeds { result == wording.name_to_store(typed) }
 
-  name = wording.tidied(typed)
-  if wording.as_read(name).is_empty() { fail Refusal.no_name }
-  if unicode.grapheme_count(wording.as_read(name)) > longest_name { fail Refusal.long_name }
+  name = wording.name_to_store(typed)
+  if wording.visible_text(name).is_empty() { fail Refusal.no_name }
+  if unicode.grapheme_count(wording.visible_text(name)) > longest_name { fail Refusal.long_name }
   if wording.key(name).starts_with("my cup") { fail Refusal.name_like_my_cup }
   for cup in cups.ready_made {
     if are_alike(cup.title(), name) { fail Refusal.name_taken(cup.title()) }
@@ -142,10 +142,10 @@ pub fn Shelf.admit(self, id: ShelfId, typed: Str, design: Design, lines: [Line])
     == (Vessel(design.strokes).has_wall()
       and (every cup in @cups { cup.design.value != design })
       and @cups.size < 12
-      and @allows_name(id, wording.tidied(typed)))
+      and @allows_name(id, wording.name_to_store(typed)))
   claim if succeeds {
     identical((result.id, result.design.value), (id, design))
-      and result.name == wording.tidied(typed)
+      and result.name == wording.name_to_store(typed)
       and every cup in @cups { cup.turn < result.turn }
   }
 
