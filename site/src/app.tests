@@ -5,7 +5,7 @@ import test_tabs { css, open_tab, wait }
 import ./design { Design }
 import ./viewer {
   Shown, click, drag, draw, figures, has_wall_at, is_at, is_showing, let_page_respond, on_canvas,
-  open_cabin, open_my_cup, open_on, open_phone, press, stored_cup, touch, trial_status,
+  open_cabin, open_my_cup, open_on, open_phone, press, save_as, stored_cup, touch, trial_status,
 }
 
 with test_tabs
@@ -175,6 +175,25 @@ test "Sip stays under the pointer when pressing it calls a trial off" {
 }
 
 // ## Making a cup
+
+test "the first cup in README.md gives what it says, and can be shelved with that score" {
+  set_time_limit(15m)
+  tab = open_my_cup(has_gpu: true)
+  for tool in [Tool.wall, :loving] {
+    draw(tab, tool, [(48.0, 22.5), (101.0, 40.0)])
+    draw(tab, tool, [(48.0, 67.5), (101.0, 50.0)])
+  }
+
+  touch(tab, :squeeze, (72.0, 45.0))
+  tab.click("Run a trial")
+
+  // A long wait is much quicker while there's no GPU to send each frame to.
+  tab.lose_gpu(missing_for: 30s)
+  wait(30s)
+  expect tab.texts(css(".log td")) == ["My cup 1", "189", "11", "0"]
+  save_as(tab, "Funnel")
+  expect tab.texts(css(".choice")) == ["Funnel 189 drunk, 11 held, 0 floating"]
+}
 
 test "Undo goes back 100 steps, and no further" {
   set_time_limit(15m)
