@@ -181,7 +181,7 @@ pub fn World.obey(edit self, order: Order) {
     :stop_trial | :keep_cup | :release => {}
   }
 
-  if order is not :point(..) { @drop_stale_shortfall() }
+  if order is :undo | :redo | :clear | :replace_cup { @drop_stale_shortfall() }
 }
 
 // Takes the person's own cup as another tab has left it.
